@@ -38,6 +38,11 @@ pub fn sign_in(request: http.SignInRequest, admin_token: keys.Key) -> auth.SignI
   })
 }
 
+// Returns the id of the person who signed in.
+pub fn person_id(caller: SignedIn<Text>) -> Int {
+  caller.id.to_int() else panic("sign_in names each caller by their row's id")
+}
+
 // ## People
 
 pub type People {}
@@ -52,6 +57,8 @@ pub People is row_ids.Table {
   Key = Int
   fn column() -> row_ids.Column { People.whole().ids_in("id") }
 }
+
+pub fn people() -> sql.Rows<Person> { People.readable() }
 
 pub fn people_for_staff(staff: Staff<Text>) -> sql.Writable<People, sql.Everyone> {
   People.whole().for_staff(staff)

@@ -1,13 +1,22 @@
-// Staff add people.
+// Staff add people and hand out their tokens. Everyone can look up who is who.
+import error
 import json { Json }
-import server/db { Tx }
-import server/http { Created, Staff }
+import server/auth
+import server/db { Page, Tx }
+import server/http { Created, SignedIn, Staff }
 import server/row
 import server/verbs { Verbs }
 import ./access { Person, Role }
-import ./api { Name }
+import ./api { Name, Paging }
 
-pub fn add_routes(edit router: http.Router<Text>) { router.change("POST /people", add_person) }
+pub fn add_routes(edit router: http.Router<Text>) {
+  router.change("POST /people", add_person)
+  router.read("GET /people", list_people)
+  router.read("GET /me", show_caller)
+
+  // A token is never stored, so a retry can't be sent the same one. It gets a new one.
+  router.change("POST /people/:id/token", replace_token, key: :ignored)
+}
 
 data NewPerson is Json { name: Name, role: Role }
 
@@ -16,4 +25,21 @@ fn add_person(staff: Staff<Text>, edit tx: Tx, new: NewPerson) -> Created<Person
     insert into {access.people_for_staff(staff)} (name, role) values ({new.name}, {new.role})
     returning id, name, role
     """)))
+}
+
+fn list_people(_: SignedIn<Text>, paging: Paging) -> Page<Person> {
+  db.page<Person>(access.people(), "id", paging.page())
+}
+
+fn show_caller(caller: SignedIn<Text>) -> Person {
+  error.found(db.find<Person>(access.people(), access.person_id(caller)))
+}
+
+// The person's last token stops working.
+fn replace_token(staff: Staff<Text>, edit tx: Tx, id: Int) -> http.Response {
+  token = auth.new_token()
+  tx.must_change(
+    "update {access.people_for_staff(staff)} set token_hash = {token.hash} where id = {id}"
+  )
+  http.json_with_token(201, "token", token)
 }

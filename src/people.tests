@@ -1,5 +1,5 @@
 import server/scenarios { anonymous }
-import ./scene { admin, with_server, with_token }
+import ./scene { add_user, admin, with_server, with_token }
 
 with scenarios
 
@@ -13,5 +13,30 @@ test "the admin adds a person, and a stranger can't" {
     added = admin().post("/people", ann)
     expect added.status() == 201
     expect added.body == `{"id":2,"name":"Ann","role":"researcher"}`
+  })
+}
+
+test "only staff add people and hand out tokens, and a new token ends the last one" {
+  with_server(() => {
+    (ann, sam) = (add_user("Ann"), add_user("Sam", "staff"))
+    expect ann.client.get("/me").text_at("name") == "Ann"
+    expect ann.client.post("/people", `{"name":"Eve","role":"staff"}`).status() == 403
+    expect ann.client.post("/people/{sam.id}/token", "").status() == 403
+    expect sam.client.post("/people/99/token", "").status() == 404
+
+    token = sam.client.post("/people/{ann.id}/token", "").text_at("token")
+    expect ann.client.get("/me").status() == 401
+    expect with_token("Ann", token).get("/me").int_at("id") == ann.id
+  })
+}
+
+test "the list of people comes in pages, and only to those who sign in" {
+  with_server(() => {
+    ann = add_user("Ann")
+    expect anonymous().get("/people").status() == 401
+
+    first = ann.client.get("/people?limit=1")
+    expect first.json_at("items") == `[{"id":1,"name":"admin","role":"staff"}]`
+    expect ann.client.get("/people?after={first.text_at("next")}").text_at("items.0.name") == "Ann"
   })
 }

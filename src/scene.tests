@@ -1,5 +1,6 @@
 // Helpers for the tests that run the real server beside an empty database, on a simulated network
 // and clock. Each scene starts on 2027-03-01, just after 09:00 UTC.
+import json
 import server/db { Schema }
 import server/scenarios { TestClient, as_user }
 import server/test_db
@@ -17,3 +18,11 @@ pub fn with_token(name: Str, token: Str) -> TestClient {
 }
 
 pub fn admin() -> TestClient { with_token("admin", admin_token) }
+
+pub data User { id: Int, client: TestClient }
+
+pub fn add_user(name: Str, role: Str = "researcher") -> User {
+  body = json.object().text("name", name).text("role", role).finish()
+  id = admin().post("/people", body).int_at("id")
+  User { id, client: with_token(name, admin().post("/people/{id}/token", "").text_at("token")) }
+}
