@@ -63,3 +63,43 @@ pub fn people() -> sql.Rows<Person> { People.readable() }
 pub fn people_for_staff(staff: Staff<Text>) -> sql.Writable<People, sql.Everyone> {
   People.whole().for_staff(staff)
 }
+
+// ## Instruments and their modes
+
+pub type Instruments {}
+pub data Instrument is Json, Row { id: Id<Instruments>, name: Text }
+
+Instruments is tables.Unowned {
+  name = "instrument"
+  Public = Instrument
+}
+
+pub Instruments is row_ids.Table {
+  Key = Int
+  fn column() -> row_ids.Column { Instruments.whole().ids_in("id") }
+}
+
+pub fn instruments() -> sql.Rows<Instrument> { Instruments.readable() }
+
+pub fn instruments_for_staff(staff: Staff<Text>) -> sql.Writable<Instruments, sql.Everyone> {
+  Instruments.whole().for_staff(staff)
+}
+
+pub type Modes {}
+pub data Mode is Json, Row { id: Id<Modes>, instrument_id: Int, name: Text }
+
+Modes is tables.Unowned {
+  name = "mode"
+  Public = Mode
+}
+
+pub Modes is row_ids.Table {
+  Key = Int
+  fn column() -> row_ids.Column { Modes.whole().ids_in("id") }
+}
+
+pub fn modes() -> sql.Rows<Mode> { Modes.readable() }
+
+pub fn modes_for_staff(staff: Staff<Text>) -> sql.Writable<Modes, sql.Everyone> {
+  Modes.whole().for_staff(staff)
+}

@@ -22,5 +22,17 @@ pub Migrations is db.Schema {
         insert into person (name, role) values ('admin', 'staff')
         """,
     ),
+    db.step(
+      "create_instrument",
+      """
+        create table instrument (id bigserial primary key, name text not null unique);
+        create table mode (
+          id bigserial primary key,
+          instrument_id bigint not null references instrument,
+          name text not null,
+          unique (instrument_id, name),
+          unique (instrument_id, id))
+        """,
+    ),
   ]
 }

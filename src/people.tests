@@ -1,5 +1,5 @@
 import server/scenarios { anonymous }
-import ./scene { add_user, admin, with_server, with_token }
+import ./scene { new_user, admin, with_server, with_token }
 
 with scenarios
 
@@ -18,7 +18,7 @@ test "the admin adds a person, and a stranger can't" {
 
 test "only staff add people and hand out tokens, and a new token ends the last one" {
   with_server(() => {
-    (ann, sam) = (add_user("Ann"), add_user("Sam", "staff"))
+    (ann, sam) = (new_user("Ann"), new_user("Sam", "staff"))
     expect ann.client.get("/me").text_at("name") == "Ann"
     expect ann.client.post("/people", `{"name":"Eve","role":"staff"}`).status() == 403
     expect ann.client.post("/people/{sam.id}/token", "").status() == 403
@@ -32,7 +32,7 @@ test "only staff add people and hand out tokens, and a new token ends the last o
 
 test "the list of people comes in pages, and only to those who sign in" {
   with_server(() => {
-    ann = add_user("Ann")
+    ann = new_user("Ann")
     expect anonymous().get("/people").status() == 401
 
     first = ann.client.get("/people?limit=1")

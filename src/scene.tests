@@ -2,7 +2,7 @@
 // and clock. Each scene starts on 2027-03-01, just after 09:00 UTC.
 import json
 import server/db { Schema }
-import server/scenarios { TestClient, as_user }
+import server/scenarios { Reply, TestClient, as_user }
 import server/test_db
 import ./database
 import ./main
@@ -21,8 +21,23 @@ pub fn admin() -> TestClient { with_token("admin", admin_token) }
 
 pub data User { id: Int, client: TestClient }
 
-pub fn add_user(name: Str, role: Str = "researcher") -> User {
+pub fn new_user(name: Str, role: Str = "researcher") -> User {
   body = json.object().text("name", name).text("role", role).finish()
   id = admin().post("/people", body).int_at("id")
   User { id, client: with_token(name, admin().post("/people/{id}/token", "").text_at("token")) }
+}
+
+// Returns a reply's status, followed by its error's code if it has one.
+pub fn outcome(reply: Reply) -> Text {
+  if not reply.body.contains(`"code":`) { return "{reply.status()}" }
+  "{reply.status()} {reply.text_at("code")}"
+}
+
+pub fn new_instrument(name: Str) -> Int {
+  admin().post("/instruments", json.object().text("name", name).finish()).int_at("id")
+}
+
+pub fn new_mode(instrument: Int, name: Str) -> Int {
+  body = json.object().text("name", name).finish()
+  admin().post("/instruments/{instrument}/modes", body).int_at("id")
 }

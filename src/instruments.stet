@@ -1,0 +1,43 @@
+// Staff add instruments and their imaging modes, and everyone can list them.
+import error
+import json { Json }
+import server/db { Page, Tx }
+import server/http { Created, SignedIn, Staff }
+import server/verbs { Verbs }
+import ./access { Instrument, Mode }
+import ./api { Name, Paging }
+
+pub fn add_routes(edit router: http.Router<Text>) {
+  router.change("POST /instruments", add_instrument)
+  router.read("GET /instruments", list_instruments)
+  router.change("POST /instruments/:id/modes", add_mode)
+  router.query("GET /instruments/:id/modes", list_modes)
+}
+
+data Named is Json { name: Name }
+
+fn add_instrument(staff: Staff<Text>, edit tx: Tx, new: Named) -> Created<Instrument> {
+  added = tx.execute_one<Instrument>("""
+    insert into {access.instruments_for_staff(staff)} (name) values ({new.name})
+    on conflict (name) do nothing returning *
+    """)
+  Created(added else fail error.conflict("An instrument has that name.", code: "name_taken"))
+}
+
+fn list_instruments(_: SignedIn<Text>, paging: Paging) -> Page<Instrument> {
+  db.page<Instrument>(access.instruments(), "id", paging.page())
+}
+
+fn add_mode(staff: Staff<Text>, edit tx: Tx, id: Int, new: Named) -> Created<Mode> {
+  _ = error.found(tx.find<Instrument>(access.instruments(), id))
+  added = tx.execute_one<Mode>("""
+    insert into {access.modes_for_staff(staff)} (instrument_id, name) values ({id}, {new.name})
+    on conflict (instrument_id, name) do nothing returning *
+    """)
+  Created(added else fail error.conflict("One of its modes has that name.", code: "name_taken"))
+}
+
+fn list_modes(_: SignedIn<Text>, edit tx: Tx, id: Int, paging: Paging) -> Page<Mode> {
+  _ = error.found(tx.find<Instrument>(access.instruments(), id))
+  tx.page<Mode>(access.modes().where("instrument_id = {id}"), "id", paging.page())
+}
