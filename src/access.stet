@@ -1,11 +1,12 @@
 // Who is calling, and which rows they may reach. A statement takes each table from one of these
 // functions, so a handler can't forget the rule.
 
+import error
 import json { Json }
 import keys
 import sql { Row }
 import server/auth
-import server/http { SignedIn, Staff }
+import server/http { MaybeStaff, SignedIn, Staff }
 import server/row_ids { Id }
 import server/tables
 
@@ -102,4 +103,19 @@ pub fn modes() -> sql.Rows<Mode> { Modes.readable() }
 
 pub fn modes_for_staff(staff: Staff<Text>) -> sql.Writable<Modes, sql.Everyone> {
   Modes.whole().for_staff(staff)
+}
+
+// ## Certifications
+
+pub type Certifications {}
+Certifications is tables.Shared { name = "certification" }
+
+pub fn certifications_for_staff(staff: Staff<Text>) -> sql.Writable<Certifications, sql.Everyone> {
+  Certifications.whole().for_staff(staff)
+}
+
+// Staff may read anyone's, and a researcher only their own.
+pub fn certifications_of(user: MaybeStaff<Text>, person: Int) -> sql.Rows<Certifications> {
+  if user.staff is none and person != person_id(user.caller) { fail error.forbidden() }
+  Certifications.rows().where("person_id = {person}").read_only()
 }

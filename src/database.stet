@@ -34,5 +34,16 @@ pub Migrations is db.Schema {
           unique (instrument_id, id))
         """,
     ),
+    db.step(
+      "create_certification",
+      """
+        create table certification (
+          person_id bigint not null references person,
+          mode_id bigint not null references mode,
+          certified_by bigint not null references person,
+          certified_at timestamptz not null default now(),
+          primary key (person_id, mode_id))
+        """,
+    ),
   ]
 }

@@ -9,6 +9,7 @@ import server/config
 import server/db { Db }
 import server/http
 import ./access { Role }
+import ./certifications
 import ./database
 import ./instruments
 import ./people
@@ -16,6 +17,7 @@ import ./people
 fn add_routes(edit router: http.Router<Text>) {
   people.add_routes(edit router)
   instruments.add_routes(edit router)
+  certifications.add_routes(edit router)
   router.health("/healthz", () => true)
 }
 
