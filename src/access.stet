@@ -6,6 +6,7 @@ import json { Json }
 import keys
 import sql { Row }
 import server/auth
+import server/db { Tx }
 import server/http { MaybeStaff, SignedIn, Staff }
 import server/row_ids { Id }
 import server/tables
@@ -118,4 +119,69 @@ pub fn certifications_for_staff(staff: Staff<Text>) -> sql.Writable<Certificatio
 pub fn certifications_of(user: MaybeStaff<Text>, person: Int) -> sql.Rows<Certifications> {
   if user.staff is none and person != person_id(user.caller) { fail error.forbidden() }
   Certifications.rows().where("person_id = {person}").read_only()
+}
+
+// ## Grants and their spenders
+
+pub type BudgetHours = Int where 0 <= it <= 1_000_000
+
+pub type Grants {}
+
+pub data Grant is Json, Row {
+  id: Id<Grants>,
+  name: Text,
+  holder_id: Int,
+  budget_hours: BudgetHours,
+}
+
+Grants is tables.Shared { name = "research_grant" }
+
+pub Grants is row_ids.Table {
+  Key = Int
+  fn column() -> row_ids.Column { Grants.whole().ids_in("id") }
+}
+
+pub type Spenders {}
+Spenders is tables.Shared { name = "spender" }
+
+pub fn grants_for_staff(staff: Staff<Text>) -> sql.Writable<Grants, sql.Everyone> {
+  Grants.whole().for_staff(staff)
+}
+
+// A grant is seen by its holder, its spenders and staff.
+pub fn visible_grants(user: MaybeStaff<Text>) -> sql.Rows<Grants> {
+  all = Grants.rows().read_only()
+  if user.staff is not none { return all }
+
+  me = person_id(user.caller)
+  all.where_any([
+    "holder_id = {me}",
+    "id in (select spender.grant_id from {Spenders.rows()} where spender.person_id = {me})",
+  ])
+}
+
+// Shows that the caller holds this grant.
+pub check Holder { grant_id: Int }
+
+// Staff aren't let in, since only the holder decides who spends the hours.
+pub fn as_holder(edit tx: Tx, user: MaybeStaff<Text>, grant_id: Int) -> Holder {
+  grant = error.found(tx.find<Grant>(visible_grants(user), grant_id))
+  if grant.holder_id != person_id(user.caller) {
+    fail error.forbidden("Only the grant's holder may do that.", code: "not_the_holder")
+  }
+
+  Holder { grant_id }
+}
+
+pub fn spenders_of(grant: Grant) -> sql.Rows<Spenders> {
+  Spenders.rows().where("grant_id = {grant.id}").read_only()
+}
+
+pub fn spenders_for_holder(holder: Holder) -> sql.Writable<Spenders, sql.Everyone> {
+  Spenders.rows().restrict_to("grant_id = {holder.grant_id}")
+}
+
+pub fn add_holder_as_spender(staff: Staff<Text>, grant: Grant) -> sql.Statement {
+  spenders = Spenders.whole().for_staff(staff)
+  "insert into {spenders} (grant_id, person_id) values ({grant.id}, {grant.holder_id})"
 }

@@ -45,5 +45,21 @@ pub Migrations is db.Schema {
           primary key (person_id, mode_id))
         """,
     ),
+    db.step(
+      "create_grant",
+      """
+        create table research_grant (
+          id bigserial primary key,
+          name text not null,
+          holder_id bigint not null references person,
+          budget_hours bigint not null check (budget_hours between 0 and 1000000));
+        create index grant_by_holder on research_grant (holder_id);
+        create table spender (
+          grant_id bigint not null references research_grant,
+          person_id bigint not null references person,
+          primary key (grant_id, person_id));
+        create index spender_by_person on spender (person_id)
+        """,
+    ),
   ]
 }

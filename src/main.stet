@@ -11,6 +11,7 @@ import server/http
 import ./access { Role }
 import ./certifications
 import ./database
+import ./grants
 import ./instruments
 import ./people
 
@@ -18,6 +19,7 @@ fn add_routes(edit router: http.Router<Text>) {
   people.add_routes(edit router)
   instruments.add_routes(edit router)
   certifications.add_routes(edit router)
+  grants.add_routes(edit router)
   router.health("/healthz", () => true)
 }
 

@@ -41,3 +41,11 @@ pub fn new_mode(instrument: Int, name: Str) -> Int {
   body = json.object().text("name", name).finish()
   admin().post("/instruments/{instrument}/modes", body).int_at("id")
 }
+
+pub fn new_grant(holder: User, hours: Int) -> Int {
+  body = json.object()
+    .text("name", "{holder.client.name}'s grant")
+    .int("holder_id", holder.id)
+    .int("budget_hours", hours)
+  admin().post("/grants", body.finish()).int_at("id")
+}

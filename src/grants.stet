@@ -1,0 +1,57 @@
+// Staff set up a grant, and its holder chooses who may spend its hours.
+import error
+import json { Json }
+import sql { Row }
+import server/db { Page, Tx }
+import server/http { Created, MaybeStaff, SignedIn, Staff }
+import server/row
+import server/verbs { Verbs }
+import ./access { BudgetHours, Grant, Person }
+import ./api { Name, Paging }
+
+pub fn add_routes(edit router: http.Router<Text>) {
+  router.change("POST /grants", add_grant)
+  router.read("GET /grants", list_grants)
+  router.query("GET /grants/:id/spenders", list_spenders)
+  router.change("PUT /grants/:id/spenders/:person_id", add_spender)
+  router.change("DELETE /grants/:id/spenders/:person_id", remove_spender)
+}
+
+data NewGrant is Json { name: Name, holder_id: Int, budget_hours: BudgetHours }
+
+// The holder starts as the only spender.
+fn add_grant(staff: Staff<Text>, edit tx: Tx, new: NewGrant) -> Created<Grant> {
+  holder = tx.find<Person>(access.people(), new.holder_id)
+  _ = error.check_field("holder_id", holder, "must be a person's id")
+  grant = row.required(tx.execute_one<Grant>("""
+    insert into {access.grants_for_staff(staff)} (name, holder_id, budget_hours)
+    values ({new.name}, {new.holder_id}, {new.budget_hours}) returning *
+    """))
+  tx.execute(access.add_holder_as_spender(staff, grant))
+  Created(grant)
+}
+
+fn list_grants(user: MaybeStaff<Text>, paging: Paging) -> Page<Grant> {
+  db.page<Grant>(access.visible_grants(user), "id", paging.page())
+}
+
+data Spender is Json, Row { person_id: Int }
+
+fn list_spenders(user: MaybeStaff<Text>, edit tx: Tx, id: Int, paging: Paging) -> Page<Spender> {
+  grant = error.found(tx.find<Grant>(access.visible_grants(user), id))
+  tx.page<Spender>(access.spenders_of(grant), "person_id", paging.page())
+}
+
+fn add_spender(user: MaybeStaff<Text>, edit tx: Tx, id: Int, person_id: Int) {
+  spenders = access.spenders_for_holder(access.as_holder(edit tx, user, id))
+  _ = error.found(tx.find<Person>(access.people(), person_id))
+  tx.execute("""
+    insert into {spenders} (grant_id, person_id) values ({id}, {person_id})
+    on conflict (grant_id, person_id) do nothing
+    """)
+}
+
+fn remove_spender(user: MaybeStaff<Text>, edit tx: Tx, id: Int, person_id: Int) {
+  holder = access.as_holder(edit tx, user, id)
+  tx.must_change("delete from {access.spenders_for_holder(holder)} where person_id = {person_id}")
+}
