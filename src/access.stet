@@ -185,3 +185,29 @@ pub fn add_holder_as_spender(staff: Staff<Text>, grant: Grant) -> sql.Statement 
   spenders = Spenders.whole().for_staff(staff)
   "insert into {spenders} (grant_id, person_id) values ({grant.id}, {grant.holder_id})"
 }
+
+// ## Bookings
+
+pub type Bookings {}
+
+Bookings is tables.Shared {
+  name = "booking"
+  fixed = ["researcher_id", "grant_id", "instrument_id", "mode_id", "starts_at", "ends_at"]
+}
+
+pub fn own_bookings(caller: SignedIn<Text>) -> sql.Writable<Bookings, sql.Everyone> {
+  Bookings.rows().restrict_to("researcher_id = {person_id(caller)}")
+}
+
+// Every spender's, to add up. package.stet lets only ledger.stet call this.
+pub fn bookings_of_grant(grant: Grant) -> sql.Rows<Bookings> {
+  Bookings.rows().where("grant_id = {grant.id}").read_only()
+}
+
+// ## The clock
+
+pub type LabClock {}
+LabClock is tables.Shared { name = "lab_clock" }
+
+// package.stet lets only clock.stet call this.
+pub fn clock() -> sql.Writable<LabClock, sql.Everyone> { LabClock.rows() }

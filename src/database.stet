@@ -61,5 +61,34 @@ pub Migrations is db.Schema {
         create index spender_by_person on spender (person_id)
         """,
     ),
+    db.step(
+      "create_clock",
+      """
+        create table lab_clock (
+          id boolean primary key default true check (id),
+          latest timestamptz not null);
+        insert into lab_clock (latest) values ('epoch')
+        """,
+    ),
+
+    // A range of one id stands in for `instrument_id with =`, which would need an extension.
+    db.step(
+      "create_booking",
+      """
+        create table booking (
+          id bigserial primary key,
+          researcher_id bigint not null references person,
+          grant_id bigint not null references research_grant,
+          instrument_id bigint not null,
+          mode_id bigint not null,
+          starts_at timestamptz not null,
+          ends_at timestamptz not null check (starts_at < ends_at),
+          foreign key (instrument_id, mode_id) references mode (instrument_id, id),
+          constraint slot_is_free exclude using gist (
+            int8range(instrument_id, instrument_id, '[]') with &&,
+            tstzrange(starts_at, ends_at) with &&));
+        create index booking_by_grant on booking (grant_id, ends_at)
+        """,
+    ),
   ]
 }

@@ -9,6 +9,7 @@ import server/config
 import server/db { Db }
 import server/http
 import ./access { Role }
+import ./bookings
 import ./certifications
 import ./database
 import ./grants
@@ -20,6 +21,7 @@ fn add_routes(edit router: http.Router<Text>) {
   instruments.add_routes(edit router)
   certifications.add_routes(edit router)
   grants.add_routes(edit router)
+  bookings.add_routes(edit router)
   router.health("/healthz", () => true)
 }
 

@@ -49,3 +49,49 @@ pub fn new_grant(holder: User, hours: Int) -> Int {
     .int("budget_hours", hours)
   admin().post("/grants", body.finish()).int_at("id")
 }
+
+pub fn User.certify(self, mode: Int) {
+  expect admin().put("/people/{@id}/certifications/{mode}", "").status() == 204
+}
+
+pub fn User.allow(self, spender: User, grant: Int) {
+  expect @client.put("/grants/{grant}/spenders/{spender.id}", "").status() == 204
+}
+
+// Returns a time such as "10:30" on the scene's first day.
+pub fn today(time_of_day: Str) -> Text { "2027-03-01T{time_of_day}:00.000Z" }
+
+pub fn User.book(self, mode: Int, grant: Int, start: Str, end: Str) -> Reply {
+  body = json.object()
+    .int("mode_id", mode)
+    .int("grant_id", grant)
+    .text("starts_at", today(start))
+    .text("ends_at", today(end))
+  @client.post("/bookings", body.finish())
+}
+
+// Ann and Bo are both certified for the one mode, and each holds a grant of four hours.
+pub data Lab { instrument: Int, mode: Int, ann: User, bo: User, anns_grant: Int, bos_grant: Int }
+
+pub fn with_lab(scene: fn(Lab)) {
+  with_server(() => {
+    instrument = new_instrument("Zeiss")
+    mode = new_mode(instrument, "confocal")
+    (ann, bo) = (new_user("Ann"), new_user("Bo"))
+    ann.certify(mode)
+    bo.certify(mode)
+    (anns_grant, bos_grant) = (new_grant(ann, hours: 4), new_grant(bo, hours: 4))
+    scene(Lab { instrument, mode, ann, bo, anns_grant, bos_grant })
+  })
+}
+
+// These book on the person's own grant, and return the booking's path.
+pub fn Lab.book_ann(self, start: Str, end: Str) -> Text {
+  path_of(@ann.book(@mode, @anns_grant, start, end))
+}
+
+pub fn Lab.book_bo(self, start: Str, end: Str) -> Text {
+  path_of(@bo.book(@mode, @bos_grant, start, end))
+}
+
+pub fn path_of(booked: Reply) -> Text { "/bookings/{booked.int_at("id")}" }

@@ -1,0 +1,69 @@
+// Researchers book an instrument's time against a grant.
+import error
+import json { Json }
+import sql { Row }
+import server/db { Tx }
+import server/http { Created, MaybeStaff }
+import server/verbs { Verbs }
+import ./access { Grant, Mode }
+import ./admission { Refusal }
+import ./clock
+import ./ledger
+import ./minute { Minute }
+
+pub fn add_routes(edit router: http.Router<Text>) { router.change("POST /bookings", book) }
+
+data Booking is Json, Row {
+  id: Int,
+  researcher_id: Int,
+  grant_id: Int,
+  instrument_id: Int,
+  mode_id: Int,
+  starts_at: Minute,
+  ends_at: Minute,
+}
+
+data NewBooking is Json { mode_id: Int, grant_id: Int, starts_at: Minute, ends_at: Minute }
+
+// The transaction is serializable, so what's read here is still true when the booking is saved.
+fn book(user: MaybeStaff<Text>, edit tx: Tx, new: NewBooking) -> Created<Booking> {
+  me = access.person_id(user.caller)
+  found = tx.find<Mode>(access.modes(), new.mode_id)
+  mode = error.check_field("mode_id", found, "must be a mode's id")
+  grant =
+    tx.find<Grant>(access.visible_grants(user), new.grant_id) else fail explain(:not_a_spender)
+
+  request = admission.Request {
+    starts_at: new.starts_at,
+    ends_at: new.ends_at,
+    is_spender: tx.one<Int>("select 1 from {access.spenders_of(grant)} where person_id = {me}")
+      is not none,
+    is_certified: tx.one<Int>(
+      "select 1 from {access.certifications_of(user, me)} where mode_id = {mode.id}"
+    ) is not none,
+  }
+
+  now = clock.advance(edit tx)
+  if admission.refusal(request, ledger.balance(edit tx, grant, now), now) is some(refusal) {
+    fail explain(refusal)
+  }
+
+  // The only constraint that a new row can conflict with is `slot_is_free`.
+  added = tx.execute_one<Booking>("""
+    insert into {access.own_bookings(user.caller)}
+      (researcher_id, grant_id, instrument_id, mode_id, starts_at, ends_at)
+    values ({me}, {grant.id}, {mode.instrument_id}, {mode.id}, {new.starts_at}, {new.ends_at})
+    on conflict do nothing returning *
+    """)
+  Created(added else fail error.conflict("Some of that time is booked.", code: "slot_taken"))
+}
+
+fn explain(refusal: Refusal) -> error.Error {
+  match refusal {
+    :empty_slot => error.bad_request("A booking has to end after it starts.", code: "{refusal}")
+    :in_the_past => error.conflict("A booking can't start in the past.", code: "{refusal}")
+    :not_a_spender => error.forbidden("You may not spend that grant's hours.", code: "{refusal}")
+    :not_certified => error.forbidden("You aren't certified for that mode.", code: "{refusal}")
+    :over_budget => error.conflict("The grant can't cover that much time.", code: "{refusal}")
+  }
+}

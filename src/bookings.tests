@@ -1,0 +1,103 @@
+import tasks
+import server/scenarios
+import ./scene { Lab, User, admin, new_grant, new_instrument, new_mode, outcome, with_lab }
+
+with scenarios
+
+test "a booking needs a certification for that very mode" {
+  with_lab(lab => {
+    tirf = new_mode(lab.instrument, "TIRF")
+    expect outcome(lab.ann.book(tirf, lab.anns_grant, "10:00", "11:00")) == "403 not_certified"
+    lab.ann.certify(tirf)
+    booked = lab.ann.book(tirf, lab.anns_grant, "10:00", "11:00")
+    expect booked.status() == 201 and booked.int_at("instrument_id") == lab.instrument
+    expect lab.ann.book(99, lab.anns_grant, "11:00", "12:00").text_at("field") == "mode_id"
+  })
+}
+
+test "a booking needs the holder's leave, even for staff" {
+  with_lab(lab => {
+    staff = User { id: 1, client: admin() }
+    staff.certify(lab.mode)
+    for user in [lab.bo, staff] {
+      for grant in [lab.anns_grant, 99] {
+        expect outcome(user.book(lab.mode, grant, "10:00", "11:00")) == "403 not_a_spender"
+      }
+    }
+
+    lab.ann.allow(lab.bo, lab.anns_grant)
+    expect outcome(lab.bo.book(lab.mode, lab.anns_grant, "10:00", "11:00")) == "201"
+  })
+}
+
+test "slots on one instrument may touch but not overlap, whatever their modes" {
+  with_lab(lab => {
+    (tirf, elsewhere) =
+      (new_mode(lab.instrument, "TIRF"), new_mode(new_instrument("Leica"), "STED"))
+    for mode in [tirf, elsewhere] { lab.bo.certify(mode) }
+    _ = lab.book_ann("10:00", "11:00")
+
+    for (start, end) in [
+      ("09:30", "10:01"),
+      ("10:59", "12:00"),
+      ("10:10", "10:20"),
+      ("09:30", "12:00"),
+    ] {
+      expect outcome(lab.bo.book(tirf, lab.bos_grant, start, end)) == "409 slot_taken"
+    }
+
+    expect outcome(lab.bo.book(tirf, lab.bos_grant, "09:00", "10:00")) == "201"
+    expect outcome(lab.bo.book(tirf, lab.bos_grant, "11:00", "12:00")) == "201"
+    expect outcome(lab.bo.book(elsewhere, lab.bos_grant, "10:00", "11:00")) == "201"
+  })
+}
+
+test "a slot is whole minutes, in order, and not in the past" {
+  with_lab(lab => {
+    expect outcome(lab.ann.book(lab.mode, lab.anns_grant, "10:00", "10:00")) == "400 empty_slot"
+    expect outcome(lab.ann.book(lab.mode, lab.anns_grant, "08:59", "10:00")) == "409 in_the_past"
+
+    body = `{"mode_id":1,"grant_id":1,"starts_at":"9999-12-31T23:00:00Z","ends_at":"END"}`
+    for end in ["9999-12-31T23:30:30Z", "9999-12-31T23:30:00-01:00", "tomorrow"] {
+      expect lab.ann.client.post("/bookings", body.replace("END", end)).text_at("field")
+        == "ends_at"
+    }
+
+    expect outcome(lab.ann.client.post("/bookings", body.replace("END", "9999-12-31T23:59:00Z")))
+      == "201"
+  })
+}
+
+test "a grant covers all of its spenders' bookings, to the minute" {
+  with_lab(lab => {
+    lab.ann.allow(lab.bo, lab.anns_grant)
+    _ = lab.book_ann("10:00", "13:00")
+    expect outcome(lab.bo.book(lab.mode, lab.anns_grant, "13:00", "14:01")) == "409 over_budget"
+    expect outcome(lab.bo.book(lab.mode, lab.anns_grant, "13:00", "14:00")) == "201"
+    expect outcome(lab.ann.book(lab.mode, lab.anns_grant, "15:00", "15:01")) == "409 over_budget"
+  })
+}
+
+test "when two people ask for overlapping slots at once, one gets it" {
+  with_lab(lab => {
+    (ann, bo) = simulate(
+      only: [],
+      () => tasks.all(
+        () => outcome(lab.ann.book(lab.mode, lab.anns_grant, "10:00", "11:00")),
+        () => outcome(lab.bo.book(lab.mode, lab.bos_grant, "10:30", "11:30")),
+      ),
+    )
+    expect [ann, bo].sorted() == ["201", "409 slot_taken"]
+  })
+}
+
+test "when four bookings arrive at once on a grant that covers two, two are accepted" {
+  with_lab(lab => {
+    grant = new_grant(lab.ann, hours: 2)
+    outcomes = simulate(only: [], () => tasks.map_index(4, i => {
+      outcome(lab.ann.book(lab.mode, grant, "1{i}:00", "1{i + 1}:00"))
+    }))
+
+    expect outcomes.sorted() == ["201", "201", "409 over_budget", "409 over_budget"]
+  })
+}
