@@ -10,6 +10,7 @@ import server/db { Tx }
 import server/http { MaybeStaff, SignedIn, Staff }
 import server/row_ids { Id }
 import server/tables
+import ./minute { Minute }
 
 // ## Callers
 
@@ -197,6 +198,23 @@ Bookings is tables.Shared {
 
 pub fn own_bookings(caller: SignedIn<Text>) -> sql.Writable<Bookings, sql.Everyone> {
   Bookings.rows().restrict_to("researcher_id = {person_id(caller)}")
+}
+
+// A booking is seen by its researcher, its grant's holder and staff, who may all change it too.
+pub fn visible_bookings(user: MaybeStaff<Text>) -> sql.Writable<Bookings, sql.Everyone> {
+  if user.staff is not none { return Bookings.rows() }
+
+  me = person_id(user.caller)
+  held = Grants.rows().where("holder_id = {me}")
+  Bookings.rows()
+    .where_any(["researcher_id = {me}", "grant_id in (select held.id from {held} held)"])
+}
+
+pub data TakenSlot is Json, Row { starts_at: Minute, ends_at: Minute }
+
+// Anyone may see when an instrument is taken, but not by whom.
+pub fn taken_slots(instrument_id: Int) -> sql.Rows<TakenSlot> {
+  "select starts_at, ends_at from {Bookings.rows()} where instrument_id = {instrument_id}"
 }
 
 // Every spender's, to add up. package.stet lets only ledger.stet call this.

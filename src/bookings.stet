@@ -2,16 +2,21 @@
 import error
 import json { Json }
 import sql { Row }
-import server/db { Tx }
+import server/db { Page, Tx }
 import server/http { Created, MaybeStaff }
 import server/verbs { Verbs }
 import ./access { Grant, Mode }
 import ./admission { Refusal }
+import ./api { Paging }
 import ./clock
 import ./ledger
 import ./minute { Minute }
 
-pub fn add_routes(edit router: http.Router<Text>) { router.change("POST /bookings", book) }
+pub fn add_routes(edit router: http.Router<Text>) {
+  router.change("POST /bookings", book)
+  router.query("GET /bookings", list_bookings)
+  router.query("GET /bookings/:id", show_booking)
+}
 
 data Booking is Json, Row {
   id: Int,
@@ -66,4 +71,22 @@ fn explain(refusal: Refusal) -> error.Error {
     :not_certified => error.forbidden("You aren't certified for that mode.", code: "{refusal}")
     :over_budget => error.conflict("The grant can't cover that much time.", code: "{refusal}")
   }
+}
+
+data Filter is http.Query { grant_id: Int? = none, instrument_id: Int? = none }
+
+fn list_bookings(
+  user: MaybeStaff<Text>,
+  edit tx: Tx,
+  filter: Filter,
+  paging: Paging,
+) -> Page<Booking> {
+  var rows = access.visible_bookings(user)
+  if filter.grant_id is some(id) { rows = rows.where("grant_id = {id}") }
+  if filter.instrument_id is some(id) { rows = rows.where("instrument_id = {id}") }
+  tx.page<Booking>(rows, "id desc", paging.page())
+}
+
+fn show_booking(user: MaybeStaff<Text>, edit tx: Tx, id: Int) -> Booking {
+  error.found(tx.find<Booking>(access.visible_bookings(user), id))
 }

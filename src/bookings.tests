@@ -1,6 +1,9 @@
 import tasks
 import server/scenarios
-import ./scene { Lab, User, admin, new_grant, new_instrument, new_mode, outcome, with_lab }
+import ./scene {
+  Lab, User, admin, balance_of, new_grant, new_instrument, new_mode, new_user, outcome, path_of,
+  set_clock, today, with_lab,
+}
 
 with scenarios
 
@@ -99,5 +102,74 @@ test "when four bookings arrive at once on a grant that covers two, two are acce
     }))
 
     expect outcomes.sorted() == ["201", "201", "409 over_budget", "409 over_budget"]
+  })
+}
+
+test "a booking is seen by its researcher, its grant's holder and staff, and by no other spender" {
+  with_lab(lab => {
+    cy = new_user("Cy")
+    for spender in [lab.bo, cy] { lab.ann.allow(spender, lab.anns_grant) }
+    booking = path_of(lab.bo.book(lab.mode, lab.anns_grant, "10:00", "11:00"))
+    own = lab.book_bo("11:00", "12:00")
+
+    for client in [lab.bo.client, lab.ann.client, admin()] {
+      expect client.get(booking).text_at("starts_at") == today("10:00")
+      expect client.get("/bookings?grant_id={lab.anns_grant}").int_at("items.size") == 1
+    }
+
+    expect cy.client.get(booking).status() == 404
+    expect cy.client.get("/bookings").int_at("items.size") == 0
+    expect lab.ann.client.get(own).status() == 404
+    expect lab.bo.client.get("/bookings?instrument_id={lab.instrument}").int_at("items.size") == 2
+    expect lab.bo.client.get("/bookings?instrument_id=99").int_at("items.size") == 0
+  })
+}
+
+test "an instrument's schedule has the times that are still taken, and no names" {
+  with_lab(lab => {
+    _ = lab.book_ann("12:00", "13:00")
+    _ = lab.book_ann("09:00", "10:00")
+    _ = lab.book_ann("10:00", "11:00")
+    set_clock("10:00")
+
+    schedule = lab.bo.client.get("/instruments/{lab.instrument}/schedule")
+    expect schedule.int_at("items.size") == 2
+    expect schedule.json_at("items.0")
+      == `{"starts_at":"2027-03-01T10:00:00.000Z","ends_at":"2027-03-01T11:00:00.000Z"}`
+  })
+}
+
+test "booked time that passes unused goes back to the grant" {
+  with_lab(lab => {
+    _ = lab.book_ann("10:00", "11:00")
+    expect balance_of(lab.anns_grant) == (0, 60, 180)
+    expect lab.bo.client.get("/grants/{lab.anns_grant}/balance").status() == 404
+
+    set_clock("10:20")
+    expect balance_of(lab.anns_grant) == (0, 40, 200)
+    set_clock("11:30")
+    expect balance_of(lab.anns_grant) == (0, 0, 240)
+  })
+}
+
+test "setting the clock back doesn't bring back time that was given to another booking" {
+  with_lab(lab => {
+    _ = lab.book_ann("10:00", "11:00")
+    set_clock("11:00")
+    _ = lab.book_ann("12:00", "16:00")
+
+    set_clock("09:30")
+    expect balance_of(lab.anns_grant) == (0, 240, 0)
+    expect outcome(lab.bo.book(lab.mode, lab.bos_grant, "09:30", "10:00")) == "409 in_the_past"
+  })
+}
+
+// This runs many times, and loses a different reply from the database each time.
+test "a retry doesn't book twice, even if a reply is lost" {
+  with_lab(lab => {
+    ann = User { id: lab.ann.id, client: lab.ann.client.with_header("idempotency-key", "k") }
+    _ = simulate(only: [:lost_reply], () => ann.book(lab.mode, lab.anns_grant, "10:00", "11:00"))
+    expect outcome(ann.book(lab.mode, lab.anns_grant, "10:00", "11:00")) == "201"
+    expect ann.client.get("/bookings").int_at("items.size") == 1
   })
 }

@@ -87,7 +87,9 @@ pub Migrations is db.Schema {
           constraint slot_is_free exclude using gist (
             int8range(instrument_id, instrument_id, '[]') with &&,
             tstzrange(starts_at, ends_at) with &&));
-        create index booking_by_grant on booking (grant_id, ends_at)
+        create index booking_by_grant on booking (grant_id, ends_at);
+        create index booking_by_instrument on booking (instrument_id, ends_at);
+        create index booking_by_researcher on booking (researcher_id, id)
         """,
     ),
   ]

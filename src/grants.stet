@@ -8,10 +8,13 @@ import server/row
 import server/verbs { Verbs }
 import ./access { BudgetHours, Grant, Person }
 import ./api { Name, Paging }
+import ./clock
+import ./ledger
 
 pub fn add_routes(edit router: http.Router<Text>) {
   router.change("POST /grants", add_grant)
   router.read("GET /grants", list_grants)
+  router.query("GET /grants/:id/balance", show_balance)
   router.query("GET /grants/:id/spenders", list_spenders)
   router.change("PUT /grants/:id/spenders/:person_id", add_spender)
   router.change("DELETE /grants/:id/spenders/:person_id", remove_spender)
@@ -33,6 +36,25 @@ fn add_grant(staff: Staff<Text>, edit tx: Tx, new: NewGrant) -> Created<Grant> {
 
 fn list_grants(user: MaybeStaff<Text>, paging: Paging) -> Page<Grant> {
   db.page<Grant>(access.visible_grants(user), "id", paging.page())
+}
+
+data BalanceView is Json {
+  budget_minutes: Int,
+  used_minutes: Int,
+  reserved_minutes: Int,
+  available_minutes: Int,
+}
+
+fn show_balance(user: MaybeStaff<Text>, edit tx: Tx, id: Int) -> BalanceView {
+  grant = error.found(tx.find<Grant>(access.visible_grants(user), id))
+  now = clock.read(edit tx)
+  balance = ledger.balance(edit tx, grant, now)
+  BalanceView {
+    budget_minutes: balance.budget,
+    used_minutes: balance.used,
+    reserved_minutes: balance.reserved,
+    available_minutes: balance.available(),
+  }
 }
 
 data Spender is Json, Row { person_id: Int }

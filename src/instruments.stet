@@ -4,14 +4,16 @@ import json { Json }
 import server/db { Page, Tx }
 import server/http { Created, SignedIn, Staff }
 import server/verbs { Verbs }
-import ./access { Instrument, Mode }
+import ./access { Instrument, Mode, TakenSlot }
 import ./api { Name, Paging }
+import ./clock
 
 pub fn add_routes(edit router: http.Router<Text>) {
   router.change("POST /instruments", add_instrument)
   router.read("GET /instruments", list_instruments)
   router.change("POST /instruments/:id/modes", add_mode)
   router.query("GET /instruments/:id/modes", list_modes)
+  router.query("GET /instruments/:id/schedule", show_schedule)
 }
 
 data Named is Json { name: Name }
@@ -40,4 +42,11 @@ fn add_mode(staff: Staff<Text>, edit tx: Tx, id: Int, new: Named) -> Created<Mod
 fn list_modes(_: SignedIn<Text>, edit tx: Tx, id: Int, paging: Paging) -> Page<Mode> {
   _ = error.found(tx.find<Instrument>(access.instruments(), id))
   tx.page<Mode>(access.modes().where("instrument_id = {id}"), "id", paging.page())
+}
+
+// The slots that haven't ended yet. They never overlap, so no two have the same end.
+fn show_schedule(_: SignedIn<Text>, edit tx: Tx, id: Int, paging: Paging) -> Page<TakenSlot> {
+  _ = error.found(tx.find<Instrument>(access.instruments(), id))
+  now = clock.read(edit tx)
+  tx.page<TakenSlot>(access.taken_slots(id).where("ends_at > {now}"), "ends_at", paging.page())
 }

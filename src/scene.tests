@@ -1,8 +1,9 @@
 // Helpers for the tests that run the real server beside an empty database, on a simulated network
 // and clock. Each scene starts on 2027-03-01, just after 09:00 UTC.
 import json
+import time
 import server/db { Schema }
-import server/scenarios { Reply, TestClient, as_user }
+import server/scenarios { Reply, TestClient, as_user, checkpoint, move_clock }
 import server/test_db
 import ./database
 import ./main
@@ -60,6 +61,22 @@ pub fn User.allow(self, spender: User, grant: Int) {
 
 // Returns a time such as "10:30" on the scene's first day.
 pub fn today(time_of_day: Str) -> Text { "2027-03-01T{time_of_day}:00.000Z" }
+
+// Sets the wall clock, forward or back, to ten seconds into that minute.
+pub fn set_clock(time_of_day: Str) {
+  wanted = time.parse(today(time_of_day)) else panic("that isn't a time of day")
+  move_clock(wanted + 10s - Moment.from_ms(checkpoint().at))
+}
+
+// Returns a grant's minutes as (used, reserved, available).
+pub fn balance_of(grant: Int) -> (Int, Int, Int) {
+  reply = admin().get("/grants/{grant}/balance")
+  (
+    reply.int_at("used_minutes"),
+    reply.int_at("reserved_minutes"),
+    reply.int_at("available_minutes"),
+  )
+}
 
 pub fn User.book(self, mode: Int, grant: Int, start: Str, end: Str) -> Reply {
   body = json.object()
