@@ -210,11 +210,22 @@ pub fn visible_bookings(user: MaybeStaff<Text>) -> sql.Writable<Bookings, sql.Ev
     .where_any(["researcher_id = {me}", "grant_id in (select held.id from {held} held)"])
 }
 
+pub fn bookings_for_staff(staff: Staff<Text>) -> sql.Writable<Bookings, sql.Everyone> {
+  Bookings.whole().for_staff(staff)
+}
+
+pub fn bookings_for_holder(holder: Holder) -> sql.Writable<Bookings, sql.Everyone> {
+  Bookings.rows().where("grant_id = {holder.grant_id}")
+}
+
 pub data TakenSlot is Json, Row { starts_at: Minute, ends_at: Minute }
 
 // Anyone may see when an instrument is taken, but not by whom.
 pub fn taken_slots(instrument_id: Int) -> sql.Rows<TakenSlot> {
-  "select starts_at, ends_at from {Bookings.rows()} where instrument_id = {instrument_id}"
+  """
+    select starts_at, ends_at from {Bookings.rows()}
+    where instrument_id = {instrument_id} and canceled_at is null
+    """
 }
 
 // Every spender's, to add up. package.stet lets only ledger.stet call this.

@@ -1,7 +1,8 @@
-// Researchers book an instrument's time against a grant.
+// Researchers book an instrument's time against a grant, and cancel it.
 import error
+import format
 import json { Json }
-import sql { Row }
+import sql
 import server/db { Page, Tx }
 import server/http { Created, MaybeStaff }
 import server/verbs { Verbs }
@@ -10,28 +11,26 @@ import ./admission { Refusal }
 import ./api { Paging }
 import ./clock
 import ./ledger
+import ./lifecycle { Booking, Status }
 import ./minute { Minute }
 
 pub fn add_routes(edit router: http.Router<Text>) {
   router.change("POST /bookings", book)
   router.query("GET /bookings", list_bookings)
   router.query("GET /bookings/:id", show_booking)
+  router.change("POST /bookings/:id/cancel", cancel)
 }
 
-data Booking is Json, Row {
-  id: Int,
-  researcher_id: Int,
-  grant_id: Int,
-  instrument_id: Int,
-  mode_id: Int,
-  starts_at: Minute,
-  ends_at: Minute,
+pub data BookingView is Json { booking: format.Flat<Booking>, status: Status }
+
+pub fn view(booking: Booking, now: Minute) -> BookingView {
+  BookingView { booking: format.Flat(booking), status: booking.status(now) }
 }
 
 data NewBooking is Json { mode_id: Int, grant_id: Int, starts_at: Minute, ends_at: Minute }
 
 // The transaction is serializable, so what's read here is still true when the booking is saved.
-fn book(user: MaybeStaff<Text>, edit tx: Tx, new: NewBooking) -> Created<Booking> {
+fn book(user: MaybeStaff<Text>, edit tx: Tx, new: NewBooking) -> Created<BookingView> {
   me = access.person_id(user.caller)
   found = tx.find<Mode>(access.modes(), new.mode_id)
   mode = error.check_field("mode_id", found, "must be a mode's id")
@@ -60,7 +59,8 @@ fn book(user: MaybeStaff<Text>, edit tx: Tx, new: NewBooking) -> Created<Booking
     values ({me}, {grant.id}, {mode.instrument_id}, {mode.id}, {new.starts_at}, {new.ends_at})
     on conflict do nothing returning *
     """)
-  Created(added else fail error.conflict("Some of that time is booked.", code: "slot_taken"))
+    else fail error.conflict("Some of that time is booked.", code: "slot_taken")
+  Created(view(added, now))
 }
 
 fn explain(refusal: Refusal) -> error.Error {
@@ -80,13 +80,37 @@ fn list_bookings(
   edit tx: Tx,
   filter: Filter,
   paging: Paging,
-) -> Page<Booking> {
+) -> Page<BookingView> {
   var rows = access.visible_bookings(user)
   if filter.grant_id is some(id) { rows = rows.where("grant_id = {id}") }
   if filter.instrument_id is some(id) { rows = rows.where("instrument_id = {id}") }
-  tx.page<Booking>(rows, "id desc", paging.page())
+  page = tx.page<Booking>(rows, "id desc", paging.page())
+  now = clock.read(edit tx)
+  Page<BookingView> { items: page.items.map(booking => view(booking, now)), next: page.next }
 }
 
-fn show_booking(user: MaybeStaff<Text>, edit tx: Tx, id: Int) -> Booking {
-  error.found(tx.find<Booking>(access.visible_bookings(user), id))
+fn show_booking(user: MaybeStaff<Text>, edit tx: Tx, id: Int) -> BookingView {
+  booking = error.found(tx.find<Booking>(access.visible_bookings(user), id))
+  view(booking, clock.read(edit tx))
+}
+
+fn cancel(user: MaybeStaff<Text>, edit tx: Tx, id: Int) -> BookingView {
+  rows = access.visible_bookings(user)
+  booking = error.found(tx.find<Booking>(rows, id))
+  now = clock.advance(edit tx)
+  if not booking.may_cancel(now) { fail wrong_status(booking.status(now)) }
+
+  canceled = Booking { ..booking, canceled_at: now }
+  tx.save(rows, booking, canceled)
+  view(canceled, now)
+}
+
+pub fn wrong_status(status: Status) -> error.Error {
+  error.conflict("That can't be done while the booking is {status}.", code: "{status}")
+}
+
+// Cancels those of `rows` that could still be checked in to, once the right to them has ended.
+pub fn cancel_all(edit tx: Tx, rows: sql.Writable<access.Bookings, sql.Everyone>) {
+  now = clock.advance(edit tx)
+  tx.execute("update {rows} set canceled_at = {now} where canceled_at is null and ends_at > {now}")
 }

@@ -97,6 +97,7 @@ test "when two people ask for overlapping slots at once, one gets it" {
 test "when four bookings arrive at once on a grant that covers two, two are accepted" {
   with_lab(lab => {
     grant = new_grant(lab.ann, hours: 2)
+    _ = lab.book_bo("15:00", "16:00")  // So that the four don't conflict over the clock's row.
     outcomes = simulate(only: [], () => tasks.map_index(4, i => {
       outcome(lab.ann.book(lab.mode, grant, "1{i}:00", "1{i + 1}:00"))
     }))
@@ -171,5 +172,84 @@ test "a retry doesn't book twice, even if a reply is lost" {
     _ = simulate(only: [:lost_reply], () => ann.book(lab.mode, lab.anns_grant, "10:00", "11:00"))
     expect outcome(ann.book(lab.mode, lab.anns_grant, "10:00", "11:00")) == "201"
     expect ann.client.get("/bookings").int_at("items.size") == 1
+  })
+}
+
+test "canceling frees the slot and the hours" {
+  with_lab(lab => {
+    booking = lab.book_ann("10:00", "14:00")
+    expect lab.bo.client.post("{booking}/cancel", "").status() == 404
+    expect lab.ann.client.post("{booking}/cancel", "").text_at("status") == "canceled"
+    expect outcome(lab.ann.client.post("{booking}/cancel", "")) == "409 canceled"
+
+    expect balance_of(lab.anns_grant) == (0, 0, 240)
+    expect admin().get("/instruments/{lab.instrument}/schedule").int_at("items.size") == 0
+    expect outcome(lab.bo.book(lab.mode, lab.bos_grant, "10:00", "11:00")) == "201"
+  })
+}
+
+test "the holder and staff can cancel too, until the slot ends" {
+  with_lab(lab => {
+    lab.ann.allow(lab.bo, lab.anns_grant)
+    bookings = [("10:00", "11:00"), ("11:00", "12:00"), ("12:00", "13:00")].map(
+      ((start, end)) => path_of(lab.bo.book(lab.mode, lab.anns_grant, start, end))
+    )
+    set_clock("11:00")
+    expect outcome(lab.bo.client.post("{bookings[0]}/cancel", "")) == "409 missed"
+    expect outcome(lab.ann.client.post("{bookings[1]}/cancel", "")) == "200"
+    expect outcome(admin().post("{bookings[2]}/cancel", "")) == "200"
+  })
+}
+
+fn status_of(booking: Str) -> Text { admin().get(booking).text_at("status") }
+
+test "withdrawing a certification cancels just that person's coming bookings in that mode" {
+  with_lab(lab => {
+    tirf = new_mode(lab.instrument, "TIRF")
+    lab.ann.certify(tirf)
+    bookings = [
+      lab.book_ann("09:00", "10:00"),
+      lab.book_ann("10:00", "11:00"),
+      path_of(lab.ann.book(tirf, lab.anns_grant, "11:00", "12:00")),
+      lab.book_bo("12:00", "13:00"),
+    ]
+    set_clock("10:00")
+    expect admin().delete("/people/{lab.ann.id}/certifications/{lab.mode}").status() == 204
+    expect bookings.map(status_of) == ["missed", "canceled", "booked", "booked"]
+  })
+}
+
+test "removing a spender cancels just their coming bookings on that grant" {
+  with_lab(lab => {
+    lab.ann.allow(lab.bo, lab.anns_grant)
+    bookings = [
+      path_of(lab.bo.book(lab.mode, lab.anns_grant, "10:00", "11:00")),
+      lab.book_bo("11:00", "12:00"),
+      lab.book_ann("12:00", "13:00"),
+    ]
+    expect lab.ann.client.delete("/grants/{lab.anns_grant}/spenders/{lab.bo.id}").status() == 204
+    expect bookings.map(status_of) == ["canceled", "booked", "booked"]
+  })
+}
+
+test "a booking that races the loss of a right doesn't outlive it" {
+  with_lab(lab => {
+    lab.ann.allow(lab.bo, lab.anns_grant)
+    (client, right) = each(
+      (admin(), "/people/{lab.bo.id}/certifications/{lab.mode}"),
+      (lab.ann.client, "/grants/{lab.anns_grant}/spenders/{lab.bo.id}"),
+    )
+
+    // Now the clock's row is up to date, so it isn't what the two requests conflict over.
+    _ = lab.book_ann("12:00", "13:00")
+    (booked, removed) = simulate(
+      only: [],
+      () => tasks.all(
+        () => lab.bo.book(lab.mode, lab.anns_grant, "10:00", "11:00"),
+        () => client.delete(right),
+      ),
+    )
+    expect removed.status() == 204
+    expect booked.status() == 403 or status_of(path_of(booked)) == "canceled"
   })
 }

@@ -7,6 +7,7 @@ import server/http { MaybeStaff, Staff }
 import server/verbs { Verbs }
 import ./access { Mode, Person }
 import ./api { Paging }
+import ./bookings
 
 pub fn add_routes(edit router: http.Router<Text>) {
   router.change("PUT /people/:id/certifications/:mode_id", certify)
@@ -30,6 +31,8 @@ fn withdraw(staff: Staff<Text>, edit tx: Tx, id: Int, mode_id: Int) {
     delete from {access.certifications_for_staff(staff)}
     where person_id = {id} and mode_id = {mode_id}
     """)
+  theirs = access.bookings_for_staff(staff).where("researcher_id = {id} and mode_id = {mode_id}")
+  bookings.cancel_all(edit tx, theirs)
 }
 
 data Certification is Json, Row { mode_id: Int, certified_by: Int, certified_at: Moment }

@@ -83,10 +83,11 @@ pub Migrations is db.Schema {
           mode_id bigint not null,
           starts_at timestamptz not null,
           ends_at timestamptz not null check (starts_at < ends_at),
+          canceled_at timestamptz,
           foreign key (instrument_id, mode_id) references mode (instrument_id, id),
           constraint slot_is_free exclude using gist (
             int8range(instrument_id, instrument_id, '[]') with &&,
-            tstzrange(starts_at, ends_at) with &&));
+            tstzrange(starts_at, ends_at) with &&) where (canceled_at is null));
         create index booking_by_grant on booking (grant_id, ends_at);
         create index booking_by_instrument on booking (instrument_id, ends_at);
         create index booking_by_researcher on booking (researcher_id, id)

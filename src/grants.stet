@@ -8,6 +8,7 @@ import server/row
 import server/verbs { Verbs }
 import ./access { BudgetHours, Grant, Person }
 import ./api { Name, Paging }
+import ./bookings
 import ./clock
 import ./ledger
 
@@ -76,4 +77,6 @@ fn add_spender(user: MaybeStaff<Text>, edit tx: Tx, id: Int, person_id: Int) {
 fn remove_spender(user: MaybeStaff<Text>, edit tx: Tx, id: Int, person_id: Int) {
   holder = access.as_holder(edit tx, user, id)
   tx.must_change("delete from {access.spenders_for_holder(holder)} where person_id = {person_id}")
+  theirs = access.bookings_for_holder(holder).where("researcher_id = {person_id}")
+  bookings.cancel_all(edit tx, theirs)
 }

@@ -13,6 +13,6 @@ pub fn balance(edit tx: Tx, grant: Grant, now: Minute) -> Balance {
 fn reserved(edit tx: Tx, grant: Grant, now: Minute) -> Minutes {
   row.required(tx.one<Minutes>("""
     select coalesce(sum(extract(epoch from ends_at - greatest(starts_at, {now})) / 60), 0)::bigint
-    from {access.bookings_of_grant(grant)} where ends_at > {now}
+    from {access.bookings_of_grant(grant)} where canceled_at is null and ends_at > {now}
     """))
 }
