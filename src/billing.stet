@@ -1,0 +1,125 @@
+// Decides which session pays for each minute that an instrument is in use. It's the one that
+// checked in first, of those that are there. Nobody can check in outside their own slot, so when
+// two are there, the first has run over.
+import ./minute { Minute }
+
+// A session is there from the minute of its check-in up to, but not including, `until`. That's the
+// minute of its check-out, or the present if it's still running.
+pub data Session {
+  id: Int,
+  instrument_id: Int,
+  checked_in_at: Minute,
+  until: Minute,
+  booked_end: Minute,
+} where checked_in_at <= until
+
+// A session pays for the minutes from `billed_from` up to its `until`.
+pub data Bill { billed_from: Minute, minutes: Size, overrun_minutes: Size }
+
+// `sessions` must have every earlier session that overlaps this one. It may have any others too.
+pub fn bill(session: Session, sessions: [Session]) -> Bill {
+  claim every at: Minute {
+    (result.billed_from <= at < session.until) == pays_for(session, sessions, at)
+  }
+
+  claim result.minutes == Int(session.until) - Int(result.billed_from)
+
+  // The overrun is those of the billed minutes that are past the booked end.
+  claim result.overrun_minutes
+    == result.minutes - (Int(session.booked_end) - Int(result.billed_from)).clamp(0, result.minutes)
+
+  // Nobody is billed for longer than they were there, or for an overrun if they left on time.
+  claim result.minutes <= Int(session.until) - Int(session.checked_in_at)
+  claim if session.until <= session.booked_end { result.overrun_minutes == 0 }
+
+  var handover = session.checked_in_at
+  for other in sessions {
+    is_earlier = other.checked_in_at < session.checked_in_at
+      or (other.checked_in_at == session.checked_in_at and other.id < session.id)
+    if is_earlier and other.instrument_id == session.instrument_id {
+      handover = max(handover, other.until)
+    }
+  }
+
+  billed_from = min(handover, session.until)
+  overrun_from = min(max(billed_from, session.booked_end), session.until)
+  Bill {
+    billed_from,
+    minutes: minute.between(billed_from, session.until),
+    overrun_minutes: minute.between(overrun_from, session.until),
+  }
+}
+
+// ## What's proved of the rule
+
+spec fn is_there(session: Session, at: Minute) -> Bool {
+  session.checked_in_at <= at < session.until
+}
+
+spec fn is_ahead_of(first: Session, second: Session) -> Bool {
+  first.instrument_id == second.instrument_id
+    and if first.checked_in_at == second.checked_in_at {
+      first.id < second.id
+    } else {
+      first.checked_in_at < second.checked_in_at
+    }
+}
+
+spec fn pays_for(session: Session, sessions: [Session], at: Minute) -> Bool {
+  is_there(session, at)
+    and every other in sessions { not (is_ahead_of(other, session) and is_there(other, at)) }
+}
+
+pub proof fn no_minute_is_billed_twice(sessions: [Session], a: Session, b: Session, at: Minute) {
+  require sessions.has(a) and sessions.has(b)
+  require a.id != b.id and a.instrument_id == b.instrument_id
+
+  claim not (pays_for(a, sessions, at) and pays_for(b, sessions, at))
+}
+
+pub proof fn no_minute_goes_unbilled(sessions: [Session], session: Session, at: Minute) {
+  require sessions.has(session) and is_there(session, at)
+
+  claim any payer in sessions {
+    payer.instrument_id == session.instrument_id and pays_for(payer, sessions, at)
+  }
+
+  prove pays_for(first_there(sessions, session, at), sessions, at)
+}
+
+// Returns whichever of `session` and those ahead of it was the first there.
+spec fn first_there(sessions: [Session], session: Session, at: Minute) -> Session {
+  claim result == session or sessions.has(result)
+  claim result.instrument_id == session.instrument_id
+  claim if is_there(session, at) { pays_for(result, sessions, at) }
+
+  last = sessions.last() else return session
+  first = first_there(sessions[..sessions.size - 1], session, at)
+  if is_ahead_of(last, first) and is_there(last, at) { last } else { first }
+}
+
+pub proof fn the_next_person_never_pays_for_an_overrun(
+  sessions: [Session],
+  late: Session,
+  next: Session,
+  at: Minute,
+) {
+  require sessions.has(late) and late.instrument_id == next.instrument_id
+  require late.checked_in_at < late.booked_end <= next.checked_in_at
+  require is_there(late, at)
+
+  claim not pays_for(next, sessions, at)
+}
+
+// A bill is saved at check-out, while other sessions may still be running. It's still right once
+// they've gone on for longer.
+pub proof fn a_bill_is_final(session: Session, then: [Session], later: [Session], at: Minute) {
+  require then.size == later.size
+  require every i in 0..then.size {
+    later[i] == then[i]
+      or (session.until <= then[i].until <= later[i].until
+        and later[i] == Session { ..then[i], until: later[i].until })
+  }
+
+  claim pays_for(session, then, at) == pays_for(session, later, at)
+}
