@@ -8,5 +8,5 @@ limits src/main.stet
   // One file says which rows a statement can reach. Plain SQL can reach any.
   only src/access may use server/tables
   only src/clock may use src/access.clock
-  only src/ledger may use src/access.bookings_of_grant
+  only src/ledger may use src/access.bookings_of_grant, src/access.bookings_on
   nobody may use db.unchecked

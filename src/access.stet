@@ -10,6 +10,7 @@ import server/db { Tx }
 import server/http { MaybeStaff, SignedIn, Staff }
 import server/row_ids { Id }
 import server/tables
+import ./lifecycle { Booking }
 import ./minute { Minute }
 
 // ## Callers
@@ -200,7 +201,8 @@ pub fn own_bookings(caller: SignedIn<Text>) -> sql.Writable<Bookings, sql.Everyo
   Bookings.rows().restrict_to("researcher_id = {person_id(caller)}")
 }
 
-// A booking is seen by its researcher, its grant's holder and staff, who may all change it too.
+// A booking is seen by its researcher, its grant's holder and staff, who may all cancel it or check
+// it out.
 pub fn visible_bookings(user: MaybeStaff<Text>) -> sql.Writable<Bookings, sql.Everyone> {
   if user.staff is not none { return Bookings.rows() }
 
@@ -208,6 +210,18 @@ pub fn visible_bookings(user: MaybeStaff<Text>) -> sql.Writable<Bookings, sql.Ev
   held = Grants.rows().where("holder_id = {me}")
   Bookings.rows()
     .where_any(["researcher_id = {me}", "grant_id in (select held.id from {held} held)"])
+}
+
+// Nobody can start a session in another person's name.
+pub fn for_check_in(
+  caller: SignedIn<Text>,
+  booking: Booking,
+) -> sql.Writable<Bookings, sql.Everyone> {
+  if booking.researcher_id != person_id(caller) {
+    fail error.forbidden("Only the booking's researcher may check in.", code: "not_the_researcher")
+  }
+
+  own_bookings(caller)
 }
 
 pub fn bookings_for_staff(staff: Staff<Text>) -> sql.Writable<Bookings, sql.Everyone> {
@@ -224,13 +238,18 @@ pub data TakenSlot is Json, Row { starts_at: Minute, ends_at: Minute }
 pub fn taken_slots(instrument_id: Int) -> sql.Rows<TakenSlot> {
   """
     select starts_at, ends_at from {Bookings.rows()}
-    where instrument_id = {instrument_id} and canceled_at is null
+    where instrument_id = {instrument_id} and canceled_at is null and checked_out_at is null
     """
 }
 
 // Every spender's, to add up. package.stet lets only ledger.stet call this.
 pub fn bookings_of_grant(grant: Grant) -> sql.Rows<Bookings> {
   Bookings.rows().where("grant_id = {grant.id}").read_only()
+}
+
+// Everyone's, to find who was there first. package.stet lets only ledger.stet call this.
+pub fn bookings_on(instrument_ids: [Int]) -> sql.Rows<Bookings> {
+  Bookings.rows().where("instrument_id = any({instrument_ids})").read_only()
 }
 
 // ## The clock

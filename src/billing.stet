@@ -1,11 +1,12 @@
 // Decides which session pays for each minute that an instrument is in use. It's the one that
 // checked in first, of those that are there. Nobody can check in outside their own slot, so when
 // two are there, the first has run over.
+import sql { Row }
 import ./minute { Minute }
 
 // A session is there from the minute of its check-in up to, but not including, `until`. That's the
 // minute of its check-out, or the present if it's still running.
-pub data Session {
+pub data Session is Row {
   id: Int,
   instrument_id: Int,
   checked_in_at: Minute,

@@ -73,7 +73,11 @@ fn explain(refusal: Refusal) -> error.Error {
   }
 }
 
-data Filter is http.Query { grant_id: Int? = none, instrument_id: Int? = none }
+data Filter is http.Query {
+  grant_id: Int? = none,
+  instrument_id: Int? = none,
+  in_use: Bool? = none,
+}
 
 fn list_bookings(
   user: MaybeStaff<Text>,
@@ -84,6 +88,10 @@ fn list_bookings(
   var rows = access.visible_bookings(user)
   if filter.grant_id is some(id) { rows = rows.where("grant_id = {id}") }
   if filter.instrument_id is some(id) { rows = rows.where("instrument_id = {id}") }
+  if filter.in_use is some(wanted) {
+    rows = rows.where("(checked_in_at is not null and checked_out_at is null) = {wanted}")
+  }
+
   page = tx.page<Booking>(rows, "id desc", paging.page())
   now = clock.read(edit tx)
   Page<BookingView> { items: page.items.map(booking => view(booking, now)), next: page.next }
@@ -112,5 +120,8 @@ pub fn wrong_status(status: Status) -> error.Error {
 // Cancels those of `rows` that could still be checked in to, once the right to them has ended.
 pub fn cancel_all(edit tx: Tx, rows: sql.Writable<access.Bookings, sql.Everyone>) {
   now = clock.advance(edit tx)
-  tx.execute("update {rows} set canceled_at = {now} where canceled_at is null and ends_at > {now}")
+  tx.execute("""
+    update {rows} set canceled_at = {now}
+    where canceled_at is null and checked_in_at is null and ends_at > {now}
+    """)
 }

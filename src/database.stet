@@ -84,13 +84,23 @@ pub Migrations is db.Schema {
           starts_at timestamptz not null,
           ends_at timestamptz not null check (starts_at < ends_at),
           canceled_at timestamptz,
+          checked_in_at timestamptz,
+          checked_out_at timestamptz,
+          billed_from timestamptz,
+          billed_minutes bigint,
+          overrun_minutes bigint,
           foreign key (instrument_id, mode_id) references mode (instrument_id, id),
           constraint slot_is_free exclude using gist (
             int8range(instrument_id, instrument_id, '[]') with &&,
-            tstzrange(starts_at, ends_at) with &&) where (canceled_at is null));
+            tstzrange(starts_at, least(ends_at, checked_out_at)) with &&)
+            where (canceled_at is null));
         create index booking_by_grant on booking (grant_id, ends_at);
         create index booking_by_instrument on booking (instrument_id, ends_at);
-        create index booking_by_researcher on booking (researcher_id, id)
+        create index booking_by_researcher on booking (researcher_id, id);
+        create index session_by_end on booking (instrument_id, coalesce(checked_out_at, 'infinity'))
+          where checked_in_at is not null;
+        create index running_session on booking (grant_id)
+          where checked_in_at is not null and checked_out_at is null
         """,
     ),
   ]

@@ -1,6 +1,7 @@
 // A booking, where it stands at a given time, and what may be done with it then.
 import json { Json }
 import sql { Row }
+import ./billing { Session }
 import ./minute { Minute }
 
 pub data Booking is Json, Row {
@@ -12,19 +13,50 @@ pub data Booking is Json, Row {
   starts_at: Minute,
   ends_at: Minute,
   canceled_at: Minute?,
+  checked_in_at: Minute?,
+  checked_out_at: Minute?,
+  billed_from: Minute?,  // These three are set at check-out.
+  billed_minutes: Int?,
+  overrun_minutes: Int?,
 }
 
-pub type Status = booked | canceled | missed
+pub type Status = booked | canceled | missed | in_use | finished
 pub Status is Json
 
 // It isn't stored, since a booking is missed just by time passing.
 pub fn Booking.status(self, now: Minute) -> Status {
   if @canceled_at is not none { return :canceled }
+  if @checked_out_at is not none { return :finished }
+  if @checked_in_at is not none { return :in_use }
   if now >= @ends_at { :missed } else { :booked }
 }
 
+spec fn Booking.is_untouched(self) -> Bool {
+  @canceled_at is none and @checked_in_at is none and @checked_out_at is none
+}
+
 pub fn Booking.may_cancel(self, now: Minute) -> Bool {
-  claim result == (@canceled_at is none and now < @ends_at)
+  claim result == (@is_untouched() and now < @ends_at)
 
   @status(now) is :booked
+}
+
+// Billing relies on nobody checking in outside their own slot.
+pub fn Booking.may_check_in(self, now: Minute) -> Bool {
+  claim result == (@is_untouched() and @starts_at <= now < @ends_at)
+
+  @status(now) is :booked and now >= @starts_at
+}
+
+// Returns the session so far, or none unless it's in use. The lab's clock never runs backward, so
+// `now` isn't before the check-in.
+pub fn Booking.running_session(self, now: Minute) -> Session? {
+  if @status(now) is not :in_use { return none }
+  Session {
+    id: @id,
+    instrument_id: @instrument_id,
+    checked_in_at: try @checked_in_at,
+    until: now,
+    booked_end: @ends_at,
+  }
 }

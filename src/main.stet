@@ -15,6 +15,7 @@ import ./database
 import ./grants
 import ./instruments
 import ./people
+import ./sessions
 
 fn add_routes(edit router: http.Router<Text>) {
   people.add_routes(edit router)
@@ -22,6 +23,7 @@ fn add_routes(edit router: http.Router<Text>) {
   certifications.add_routes(edit router)
   grants.add_routes(edit router)
   bookings.add_routes(edit router)
+  sessions.add_routes(edit router)
   router.health("/healthz", () => true)
 }
 

@@ -112,3 +112,19 @@ pub fn Lab.book_bo(self, start: Str, end: Str) -> Text {
 }
 
 pub fn path_of(booked: Reply) -> Text { "/bookings/{booked.int_at("id")}" }
+
+// These first set the clock to that time of day.
+pub fn User.check_in(self, booking: Str, at: Str) -> Reply {
+  set_clock(at)
+  @client.post("{booking}/check-in", "")
+}
+
+pub fn User.check_out(self, booking: Str, at: Str) -> Reply {
+  set_clock(at)
+  @client.post("{booking}/check-out", "")
+}
+
+// Returns a finished booking's (billed minutes, overrun minutes).
+pub fn bill_of(booking: Reply) -> (Int, Int) {
+  (booking.int_at("billed_minutes"), booking.int_at("overrun_minutes"))
+}

@@ -1,0 +1,52 @@
+// A researcher checks in to a booking and out again, which bills its grant.
+import error
+import server/db { Tx }
+import server/http { MaybeStaff }
+import server/verbs { Verbs }
+import ./access
+import ./bookings { BookingView }
+import ./clock
+import ./ledger
+import ./lifecycle { Booking }
+
+pub fn add_routes(edit router: http.Router<Text>) {
+  router.change("POST /bookings/:id/check-in", check_in)
+  router.change("POST /bookings/:id/check-out", check_out)
+}
+
+// This doesn't wait for the last session to check out. Nor does it look at the researcher's rights
+// again, because losing one cancels the booking.
+fn check_in(user: MaybeStaff<Text>, edit tx: Tx, id: Int) -> BookingView {
+  booking = error.found(tx.find<Booking>(access.visible_bookings(user), id))
+  rows = access.for_check_in(user.caller, booking)
+  now = clock.advance(edit tx)
+  if not booking.may_check_in(now) {
+    status = booking.status(now)
+    if status is not :booked { fail bookings.wrong_status(status) }
+    fail error.conflict("The booking hasn't started yet.", code: "too_early")
+  }
+
+  started = Booking { ..booking, checked_in_at: now }
+  tx.save(rows, booking, started)
+  bookings.view(started, now)
+}
+
+// The budget isn't consulted, since an overrun is charged even past it.
+fn check_out(user: MaybeStaff<Text>, edit tx: Tx, id: Int) -> BookingView {
+  rows = access.visible_bookings(user)
+  booking = error.found(tx.find<Booking>(rows, id))
+  now = clock.advance(edit tx)
+  session = booking.running_session(now) else fail bookings.wrong_status(booking.status(now))
+
+  bill = ledger.bills(edit tx, [session], now)[0]
+  finished = Booking {
+    ..booking,
+    checked_out_at: now,
+    billed_from: bill.billed_from,
+    billed_minutes: bill.minutes,
+    overrun_minutes: bill.overrun_minutes,
+  }
+
+  tx.save(rows, booking, finished)
+  bookings.view(finished, now)
+}
