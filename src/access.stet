@@ -168,11 +168,21 @@ pub check Holder { grant_id: Int }
 // Staff aren't let in, since only the holder decides who spends the hours.
 pub fn as_holder(edit tx: Tx, user: MaybeStaff<Text>, grant_id: Int) -> Holder {
   grant = error.found(tx.find<Grant>(visible_grants(user), grant_id))
-  if grant.holder_id != person_id(user.caller) {
+  check_holder(user.caller, grant)
+  Holder { grant_id }
+}
+
+// Staff may read any grant's report, since they see every booking anyway.
+pub fn grant_to_report_on(edit tx: Tx, user: MaybeStaff<Text>, grant_id: Int) -> Grant {
+  grant = error.found(tx.find<Grant>(visible_grants(user), grant_id))
+  if user.staff is none { check_holder(user.caller, grant) }
+  grant
+}
+
+fn check_holder(caller: SignedIn<Text>, grant: Grant) {
+  if grant.holder_id != person_id(caller) {
     fail error.forbidden("Only the grant's holder may do that.", code: "not_the_holder")
   }
-
-  Holder { grant_id }
 }
 
 pub fn spenders_of(grant: Grant) -> sql.Rows<Spenders> {

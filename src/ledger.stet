@@ -1,4 +1,6 @@
 // Adds up a grant's time from its bookings. No total is stored, so none can drift.
+import json { Json }
+import sql { Row }
 import server/db { Tx }
 import server/row
 import ./access { Grant }
@@ -20,11 +22,7 @@ fn used(edit tx: Tx, grant: Grant, now: Minute) -> Minutes {
   rows = access.bookings_of_grant(grant)
   billed =
     row.required(tx.one<Minutes>("select coalesce(sum(billed_minutes), 0)::bigint from {rows}"))
-  running = tx.all<Booking>(
-    "select * from {rows} where checked_in_at is not null and checked_out_at is null"
-  )
-  sessions = running.filter_map(booking => booking.running_session(now))
-  billed + bills(edit tx, sessions, now).sum(bill => bill.minutes)
+  billed + running(edit tx, grant, now).sum(((_, bill)) => bill.minutes)
 }
 
 // A booking reserves the part of its slot that's still to come.
@@ -36,9 +34,53 @@ fn reserved(edit tx: Tx, grant: Grant, now: Minute) -> Minutes {
     """))
 }
 
+pub data Usage is Json, Row {
+  researcher_id: Int,
+  researcher: Text,
+  instrument_id: Int,
+  instrument: Text,
+  used_minutes: Int,
+  overrun_minutes: Int,
+}
+
+// Splits the balance's `used` by researcher and instrument.
+pub fn usage(edit tx: Tx, grant: Grant, now: Minute) -> List<Usage> {
+  so_far = running(edit tx, grant, now)
+  tx.all<Usage>("""
+    select researcher_id, person.name as researcher, instrument_id, instrument.name as instrument,
+      coalesce(sum(billed_minutes), 0)::bigint as used_minutes,
+      coalesce(sum(overrun_minutes), 0)::bigint as overrun_minutes
+    from (
+      select researcher_id, instrument_id, billed_minutes, overrun_minutes
+      from {access.bookings_of_grant(grant)} where checked_out_at is not null
+      union all
+      select * from unnest(
+        {so_far.map(((booking, _)) => booking.researcher_id)}::bigint[],
+        {so_far.map(((booking, _)) => booking.instrument_id)}::bigint[],
+        {so_far.map(((_, bill)) => Int(bill.minutes))}::bigint[],
+        {so_far.map(((_, bill)) => Int(bill.overrun_minutes))}::bigint[])
+    ) bill
+    join {access.people()} person on person.id = researcher_id
+    join {access.instruments()} instrument on instrument.id = instrument_id
+    group by researcher_id, person.name, instrument_id, instrument.name
+    order by researcher_id, instrument_id
+    """)
+}
+
+// Returns the grant's bookings that are in use, each with its bill so far.
+fn running(edit tx: Tx, grant: Grant, now: Minute) -> List<(Booking, Bill)> {
+  in_use = tx.all<Booking>("""
+    select * from {access.bookings_of_grant(grant)}
+    where checked_in_at is not null and checked_out_at is null
+    """)
+  sessions = in_use.map(booking => booking.running_session(now) else panic("it's in use"))
+  so_far = bills(edit tx, sessions, now)
+  List.filled_by(in_use.size, i => (in_use[i], so_far[i]))
+}
+
 // Returns the bill that each of these sessions would get if it checked out now.
-pub fn bills(edit tx: Tx, running: [Session], now: Minute) -> List<Bill> {
-  check_ins = running.map(session => session.checked_in_at)
+pub fn bills(edit tx: Tx, sessions: [Session], now: Minute) -> List<Bill> {
+  check_ins = sessions.map(session => session.checked_in_at)
   first = check_ins.min() else return []
   last = check_ins.max() else return []
 
@@ -46,8 +88,8 @@ pub fn bills(edit tx: Tx, running: [Session], now: Minute) -> List<Bill> {
   earlier = tx.all<Session>("""
     select id, instrument_id, checked_in_at, coalesce(checked_out_at, {now}) as until,
       ends_at as booked_end
-    from {access.bookings_on(running.map(session => session.instrument_id))}
+    from {access.bookings_on(sessions.map(session => session.instrument_id))}
     where checked_in_at <= {last} and coalesce(checked_out_at, 'infinity') > {first}
     """)
-  running.map(session => billing.bill(session, earlier))
+  sessions.map(session => billing.bill(session, earlier))
 }

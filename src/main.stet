@@ -16,6 +16,7 @@ import ./grants
 import ./instruments
 import ./people
 import ./sessions
+import ./usage
 
 fn add_routes(edit router: http.Router<Text>) {
   people.add_routes(edit router)
@@ -24,6 +25,7 @@ fn add_routes(edit router: http.Router<Text>) {
   grants.add_routes(edit router)
   bookings.add_routes(edit router)
   sessions.add_routes(edit router)
+  usage.add_routes(edit router)
   router.health("/healthz", () => true)
 }
 
