@@ -1,5 +1,6 @@
 // The tables, and the rules that the database keeps whichever route or copy of the server writes.
 import server/db
+import server/db_rules
 import server/idempotency_sql
 
 pub type Migrations {}
@@ -103,5 +104,54 @@ pub Migrations is db.Schema {
           where checked_in_at is not null and checked_out_at is null
         """,
     ),
+
+    // The routes already keep the rest of these, so a write that breaks one is a bug.
+    db.step(
+      "constrain_sessions",
+      """
+        alter table booking
+          add constraint check_in_during_slot check (
+            checked_in_at is null
+            or (canceled_at is null and starts_at <= checked_in_at and checked_in_at < ends_at)),
+          add constraint billed_at_check_out check (
+            num_nulls(checked_out_at, billed_from, billed_minutes, overrun_minutes) = 4
+            or num_nulls(checked_in_at, checked_out_at, billed_from, billed_minutes, overrun_minutes) = 0),
+          add constraint bill_adds_up check (
+            billed_from between checked_in_at and checked_out_at
+            and billed_minutes * 60 = extract(epoch from checked_out_at - billed_from)
+            and overrun_minutes * 60
+              = greatest(0, extract(epoch from checked_out_at - greatest(billed_from, ends_at)))),
+          add constraint billed_once exclude using gist (
+            int8range(instrument_id, instrument_id, '[]') with &&,
+            tstzrange(billed_from, checked_out_at) with &&)
+            where (checked_out_at is not null)
+        """,
+    ),
+    db_rules.on_insert(
+      "booked_by_certified",
+      "booking",
+      """
+        exists (select 1 from certification
+          where person_id = new.researcher_id and mode_id = new.mode_id)
+        """,
+    ),
+    db_rules.on_insert(
+      "booked_by_spender",
+      "booking",
+      "exists (select 1 from spender where person_id = new.researcher_id and grant_id = new.grant_id)",
+    ),
+    db_rules.on_update(
+      "check_in_has_rights",
+      "booking",
+      """
+        new.checked_in_at is not distinct from old.checked_in_at
+        or (exists (select 1 from certification
+            where person_id = new.researcher_id and mode_id = new.mode_id)
+          and exists (select 1 from spender
+            where person_id = new.researcher_id and grant_id = new.grant_id))
+        """,
+    ),
+    db_rules.on_update("bill_is_final", "booking", "old.checked_out_at is null"),
+    db_rules.on_delete("session_is_kept", "booking", "old.checked_in_at is null"),
   ]
 }

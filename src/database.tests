@@ -1,0 +1,78 @@
+// These send the database what no route should, to show that it refuses by itself.
+import sql
+import server/db
+import server/scenarios
+import server/test_db
+import ./scene { admin, today, with_lab }
+
+with scenarios
+
+// Returns "saved", or why the database refused.
+fn attempt(statement: sql.Statement) -> Text {
+  with db.Pool = db.new_pool(), db.Db = test_db.of_scene() {
+    db.transaction(tx => tx.must_change(statement)) catch e {
+      return match e.cause {
+        :duplicate(name) | :constraint(name) => name
+        else => "{e}"
+      }
+    }
+  }
+
+  "saved"
+}
+
+fn insert_booking(researcher: Int, grant: Int) -> Text {
+  attempt("""
+    insert into booking (researcher_id, grant_id, instrument_id, mode_id, starts_at, ends_at)
+    values ({researcher}, {grant}, 1, 1, '2027-03-01 10:00Z', '2027-03-01 11:00Z')
+    """)
+}
+
+test "the database refuses a booking without its rights or its slot" {
+  with_lab(lab => {
+    expect insert_booking(lab.bo.id, lab.anns_grant).contains("booked_by_spender")
+    _ = admin().delete("/people/{lab.bo.id}/certifications/{lab.mode}")
+    expect insert_booking(lab.bo.id, lab.bos_grant).contains("booked_by_certified")
+    expect insert_booking(lab.ann.id, lab.anns_grant) == "saved"
+    expect insert_booking(lab.ann.id, lab.anns_grant) == "slot_is_free"
+  })
+}
+
+fn check_in_first(at: Str) -> Text {
+  attempt("update booking set checked_in_at = {today(at)}::text::timestamptz where id = 1")
+}
+
+test "the database refuses a check-in outside the slot, or without its rights" {
+  with_lab(lab => {
+    _ = lab.book_ann("10:00", "11:00")
+    expect check_in_first("09:59") == "check_in_during_slot"
+    expect check_in_first("11:00") == "check_in_during_slot"
+    expect attempt(each("delete from certification", "delete from spender")) == "saved"
+    expect check_in_first("10:00").contains("check_in_has_rights")
+  })
+}
+
+fn bill_second(billed_from: Str, minutes: Int, overrun: Int) -> Text {
+  attempt("""
+    update booking set checked_out_at = '2027-03-01 12:05Z',
+      billed_from = {today(billed_from)}::text::timestamptz,
+      billed_minutes = {minutes}, overrun_minutes = {overrun}
+    where id = 2
+    """)
+}
+
+test "the database refuses a bill that repeats a minute, doesn't add up or has been changed" {
+  with_lab(lab => {
+    (late, next) = (lab.book_ann("10:00", "11:00"), lab.book_bo("11:00", "12:00"))
+    _ = lab.ann.check_in(late, "10:00")
+    _ = lab.bo.check_in(next, "11:00")
+    _ = lab.ann.check_out(late, "11:10")
+
+    expect bill_second("11:09", 56, 5) == "billed_once"
+    expect bill_second("11:10", 56, 5) == "bill_adds_up"
+    expect bill_second("11:10", 55, 0) == "bill_adds_up"
+    expect bill_second("11:10", 55, 5) == "saved"
+    expect bill_second("11:20", 45, 5).contains("bill_is_final")
+    expect attempt("delete from booking where id = 2").contains("session_is_kept")
+  })
+}
