@@ -17,7 +17,7 @@ pub fn Balance.available(self) -> Int {
 
 pub data Request { starts_at: Minute, ends_at: Minute, is_spender: Bool, is_certified: Bool }
 
-pub type Refusal = empty_slot | in_the_past | not_a_spender | not_certified | over_budget
+pub type Refusal = not_a_spender | not_certified | empty_slot | in_the_past | over_budget
 
 pub fn refusal(request: Request, balance: Balance, now: Minute) -> Refusal? {
   spec length = Int(request.ends_at) - Int(request.starts_at)
@@ -31,12 +31,12 @@ pub fn refusal(request: Request, balance: Balance, now: Minute) -> Refusal? {
   claim if balance.used + balance.reserved >= balance.budget { result is not none }
 
   // Someone who may not spend a grant doesn't learn from a refusal what's left of it.
-  claim if result is some(:over_budget) { request.is_spender }
+  claim (result is some(:not_a_spender)) == not request.is_spender
 
-  if request.ends_at <= request.starts_at { return :empty_slot }
-  if request.starts_at < now { return :in_the_past }
   if not request.is_spender { return :not_a_spender }
   if not request.is_certified { return :not_certified }
+  if request.ends_at <= request.starts_at { return :empty_slot }
+  if request.starts_at < now { return :in_the_past }
   if minute.between(request.starts_at, request.ends_at) > balance.available() {
     return :over_budget
   }

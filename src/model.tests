@@ -1,0 +1,254 @@
+// Runs days of random requests against both the server and a plain model of the spec, which bills
+// one minute at a time as the clock ticks. The model calls none of the server's code.
+import json
+import random
+import server/scenarios
+import ./scene {
+  Lab, User, admin, balance_of, new_grant, new_instrument, new_mode, outcome, set_clock, with_lab,
+}
+
+with scenarios
+
+type State = booked | canceled | in_use | finished
+
+// People, grants and instruments are 0 or 1, and times are minutes of the day.
+data Entry {
+  person: Int,
+  grant: Int,
+  instrument: Int,
+  start: Int,
+  end: Int,
+  path: Text = "",
+  state: State = :booked,
+  billed: Int = 0,
+  overrun: Int = 0,
+}
+
+const budget_hours = [5, 9]
+
+data Model {
+  now: Int = 9 * 60,
+  entries: List<Entry> = [],
+  present: List<Int> = [],                // The entries that are in use, in order of arrival.
+  uncertified: Set<(Int, Int)> = Set(),   // (person, instrument)
+  not_spending: Set<(Int, Int)> = Set(),  // (person, grant)
+  shared_minutes: Int = 0,
+}
+
+fn Model.tick(edit self) {
+  for instrument in 0..2 {
+    there = @present.filter(at => @entries[at].instrument == instrument)
+    payer = there.first() else continue
+    @entries[payer].billed += 1
+    if @now >= @entries[payer].end { @entries[payer].overrun += 1 }
+    if there.size > 1 {
+      expect @now >= @entries[payer].end  // Whoever pays for a shared minute has run over.
+      @shared_minutes += 1
+    }
+  }
+
+  @now += 1
+}
+
+fn Entry.holds(self, minute: Int) -> Bool {
+  @state is :booked | :in_use and @start <= minute < @end
+}
+
+fn Model.used(self, grant: Int) -> Int {
+  @entries.filter(entry => entry.grant == grant).sum(entry => entry.billed)
+}
+
+fn Model.reserved(self, grant: Int) -> Int {
+  var total = 0
+  for entry in @entries {
+    for minute in @now..entry.end {
+      if entry.grant == grant and entry.holds(minute) { total += 1 }
+    }
+  }
+
+  total
+}
+
+fn Model.answer_to(self, new: Entry) -> Str {
+  if @not_spending.has((new.person, new.grant)) { return "403 not_a_spender" }
+  if @uncertified.has((new.person, new.instrument)) { return "403 not_certified" }
+  if new.start < @now { return "409 in_the_past" }
+  if @used(new.grant) + @reserved(new.grant) + new.end - new.start > budget_hours[new.grant] * 60 {
+    return "409 over_budget"
+  }
+
+  for minute in new.start..new.end {
+    if @entries.any(entry => entry.instrument == new.instrument and entry.holds(minute)) {
+      return "409 slot_taken"
+    }
+  }
+
+  "201"
+}
+
+fn Model.cancel_where(edit self, is_affected: fn(Entry) -> Bool) {
+  for edit entry in @entries {
+    if entry.state is :booked and @now < entry.end and is_affected(entry) {
+      entry.state = :canceled
+    }
+  }
+}
+
+fn time_of_day(minute: Int) -> Text { "{(minute / 60).zero_pad(2)}:{(minute % 60).zero_pad(2)}" }
+
+// The server's side of each of the model's numbers. Ann holds both grants.
+data Cast { people: List<User>, grants: List<Int>, instruments: List<Int>, modes: List<Int> }
+
+fn Cast.new(lab: Lab) -> Cast {
+  leica = new_instrument("Leica")
+  sted = new_mode(leica, "STED")
+  grants = budget_hours.map(hours => new_grant(lab.ann, hours))
+  for user in [lab.ann, lab.bo] { user.certify(sted) }
+  for grant in grants { lab.ann.allow(lab.bo, grant) }
+  Cast {
+    people: [lab.ann, lab.bo],
+    grants,
+    instruments: [lab.instrument, leica],
+    modes: [lab.mode, sted],
+  }
+}
+
+fn book(cast: Cast, edit model: Model, edit rng: random.Rng) -> Text {
+  start = model.now + [-1, 0, 0, 1, 10, 20, 40][rng.below(7)]
+  end = start + [1, 10, 20, 40][rng.below(4)]
+  new = Entry { person: rng.below(2), grant: rng.below(2), instrument: rng.below(2), start, end }
+  reply = cast.people[new.person].book(
+    cast.modes[new.instrument],
+    cast.grants[new.grant],
+    time_of_day(start),
+    time_of_day(end),
+  )
+  expect outcome(reply) == model.answer_to(new)
+  if reply.status() == 201 {
+    model.entries.push(Entry { ..new, path: scene.path_of(reply) })
+  }
+
+  outcome(reply)
+}
+
+type Action = check_in | check_out | cancel
+
+fn act(cast: Cast, edit model: Model, at: Int, action: Action) {
+  entry = copy model.entries[at]
+  is_allowed = match action {
+    :check_in => entry.state is :booked and entry.holds(model.now)
+    :check_out => entry.state is :in_use
+    :cancel => entry.state is :booked and model.now < entry.end
+  }
+
+  reply = cast.people[entry.person].client.post("{entry.path}/{action.name.replace("_", "-")}", "")
+  expect reply.status() == if is_allowed { 200 } else { 409 }
+  if not is_allowed { return }
+
+  match action {
+    :check_in => {
+      model.entries[at].state = :in_use
+      model.present.push(at)
+    }
+    :check_out => {
+      expect scene.bill_of(reply) == (entry.billed, entry.overrun)
+      model.entries[at].state = :finished
+      model.present.retain(other => other != at)
+    }
+    :cancel => model.entries[at].state = :canceled
+  }
+}
+
+// Gives back a right that's missing, or else takes one away.
+fn change_rights(cast: Cast, edit model: Model, edit rng: random.Rng) {
+  if model.uncertified.is_empty() and model.not_spending.is_empty() {
+    (person, which) = (rng.below(2), rng.below(2))
+    id = cast.people[person].id
+    if rng.below(2) == 0 {
+      _ = admin().delete("/people/{id}/certifications/{cast.modes[which]}")
+      model.uncertified.add((person, which))
+      model.cancel_where(entry => entry.person == person and entry.instrument == which)
+    } else {
+      _ = cast.people[0].client.delete("/grants/{cast.grants[which]}/spenders/{id}")
+      model.not_spending.add((person, which))
+      model.cancel_where(entry => entry.person == person and entry.grant == which)
+    }
+
+    return
+  }
+
+  for (person, which) in model.uncertified { cast.people[person].certify(cast.modes[which]) }
+  for (person, which) in model.not_spending {
+    cast.people[0].allow(cast.people[person], cast.grants[which])
+  }
+
+  model.uncertified = Set()
+  model.not_spending = Set()
+}
+
+fn compare_grant(cast: Cast, model: Model, grant: Int) {
+  (used, reserved, budget) = (model.used(grant), model.reserved(grant), budget_hours[grant] * 60)
+  expect balance_of(cast.grants[grant]) == (used, reserved, budget - used - reserved)
+
+  report = json.parse(admin().get("/grants/{cast.grants[grant]}/usage").body)
+  expect report.at("used_minutes").int() == used
+  expect used + reserved - report.at("overrun_minutes").int() <= budget
+
+  var expected = List<(Int, Int, Int, Int)>(), lines = List<(Int, Int, Int, Int)>()
+  for person, user in cast.people {
+    for instrument, id in cast.instruments {
+      theirs = model.entries.filter(entry => {
+        (entry.grant, entry.person, entry.instrument) == (grant, person, instrument)
+          and entry.state is :in_use | :finished
+      })
+
+      if theirs.is_empty() { continue }
+      expected.push(
+        (user.id, id, theirs.sum(entry => entry.billed), theirs.sum(entry => entry.overrun))
+      )
+    }
+  }
+
+  for line in report.at("lines").items() {
+    ids = (line.at("researcher_id").int(), line.at("instrument_id").int())
+    lines.push((ids.0, ids.1, line.at("used_minutes").int(), line.at("overrun_minutes").int()))
+  }
+
+  expect lines == expected
+}
+
+test "the server agrees with a model that bills minute by minute" {
+  set_time_limit(5m)
+  var answers = Set<Text>(), shared_minutes = 0
+  for seed in 0..8 {
+    with_lab(lab => {
+      cast = Cast(lab)
+      var model = Model {}, rng = random.new(u64(seed))
+      while model.now < 19 * 60 {
+        for _ in 0..rng.below(3) { answers.add(book(cast, edit model, edit rng)) }
+        if rng.below(8) == 0 { change_rights(cast, edit model, edit rng) }
+
+        // Mostly people arrive and leave, but each also tries what may be refused.
+        for at in 0..model.entries.size {
+          entry = copy model.entries[at]
+          if entry.state is :booked and entry.holds(model.now) and rng.below(3) > 0 {
+            act(cast, edit model, at, :check_in)
+          } else if entry.state is :in_use and rng.below(4) == 0 {
+            act(cast, edit model, at, :check_out)
+          } else if model.now < entry.end + 20 and rng.below(8) == 0 {
+            act(cast, edit model, at, Action.all[rng.below(3)])
+          }
+        }
+
+        for _ in 0..[0, 1, 9, 10, 20][rng.below(5)] { model.tick() }
+        set_clock(time_of_day(model.now))
+        compare_grant(cast, model, rng.below(2))
+      }
+
+      shared_minutes += model.shared_minutes
+    })
+  }
+
+  // The runs met every answer to a booking, and plenty of handovers.
+  expect answers.size == 6 and shared_minutes > 300
+}
