@@ -1,0 +1,157 @@
+#!/usr/bin/env python3
+"""Races two real copies of the server on one database, and then gives them years of history."""
+import collections, json, os, subprocess, time, urllib.error, urllib.request
+from concurrent.futures import ThreadPoolExecutor
+from datetime import datetime, timedelta, timezone
+
+ADMIN = "the-admin-token-for-this-script"
+PORTS = [int(os.environ["PORT"]), int(os.environ["PORT"]) + 1]
+TOMORROW = datetime.now(timezone.utc).replace(second=0, microsecond=0) + timedelta(days=1)
+http = urllib.request.build_opener(urllib.request.ProxyHandler({}))
+
+
+def call(token, method, path, body=None, copy=0):
+    request = urllib.request.Request(
+        f"http://127.0.0.1:{PORTS[copy % 2]}{path}",
+        method=method,
+        data=None if body is None else json.dumps(body).encode(),
+        headers={"authorization": f"Bearer {token}", "content-type": "application/json"},
+    )
+    try:
+        reply = http.open(request, timeout=60)
+    except urllib.error.HTTPError as refusal:
+        reply = refusal
+    return reply.status, json.loads(reply.read() or "{}")
+
+
+def ok(token, method, path, body=None):
+    status, reply = call(token, method, path, body)
+    assert status < 300, (method, path, status, reply)
+    return reply
+
+
+def sql(statements):
+    command = ["psql", "-qX", "-v", "ON_ERROR_STOP=1", os.environ["DATABASE_URL"]]
+    subprocess.run(command, input=statements, text=True, check=True)
+
+
+def wait_until_up(copy):
+    for _ in range(600):
+        try:
+            if call(ADMIN, "GET", "/me", copy=copy)[0] == 200:
+                return
+        except OSError:
+            pass
+        time.sleep(0.1)
+    raise SystemExit("the server didn't start")
+
+
+class Lab:
+    """Eight instruments, and a researcher who is certified on each."""
+
+    def __init__(self):
+        self.person = ok(ADMIN, "POST", "/people", {"name": "Ann", "role": "researcher"})["id"]
+        self.token = ok(ADMIN, "POST", f"/people/{self.person}/token")["token"]
+        self.modes = []
+        for n in range(8):
+            instrument = ok(ADMIN, "POST", "/instruments", {"name": f"scope {n}"})["id"]
+            mode = ok(ADMIN, "POST", f"/instruments/{instrument}/modes", {"name": "confocal"})["id"]
+            ok(ADMIN, "PUT", f"/people/{self.person}/certifications/{mode}")
+            self.modes.append(mode)
+
+    def new_grant(self, hours):
+        grant = {"name": "R01", "holder_id": self.person, "budget_hours": hours}
+        return ok(ADMIN, "POST", "/grants", grant)["id"]
+
+    def book(self, mode, grant, start, length=timedelta(hours=1), copy=0):
+        slot = {"starts_at": start.isoformat(), "ends_at": (start + length).isoformat()}
+        body = {"mode_id": self.modes[mode], "grant_id": grant, **slot}
+        status, reply = call(self.token, "POST", "/bookings", body, copy)
+        return reply.get("code", status)
+
+
+def at_once(count, request):
+    started = time.monotonic()
+    with ThreadPoolExecutor(count) as pool:
+        outcomes = collections.Counter(pool.map(request, range(count)))
+    print(f"{count} at once: {dict(outcomes)} in {time.monotonic() - started:.2f} s")
+    return outcomes
+
+
+def race(lab):
+    grants = [lab.new_grant(100) for _ in range(40)]
+    outcomes = at_once(40, lambda i: lab.book(0, grants[i], TOMORROW + timedelta(minutes=i), copy=i))
+    assert outcomes == {201: 1, "slot_taken": 39}, outcomes
+
+    grant = lab.new_grant(25)
+    outcomes = at_once(40, lambda i: lab.book(i % 8, grant, TOMORROW + timedelta(days=1 + i), copy=i))
+    assert outcomes == {201: 25, "over_budget": 15}, outcomes
+    assert ok(lab.token, "GET", f"/grants/{grant}/balance")["available_minutes"] == 0
+
+
+def years_of_history(lab):
+    # The largest budget has 40,000 finished sessions, 10,000 bookings to come, and a session on
+    # the first instrument that should have ended an hour ago.
+    grant = lab.new_grant(1_000_000)
+    columns = "researcher_id, grant_id, instrument_id, mode_id, starts_at, ends_at"
+    sql(f"""
+        insert into booking ({columns},
+          checked_in_at, checked_out_at, billed_from, billed_minutes, overrun_minutes)
+        select {lab.person}, {grant}, instrument_id, id, at, at + '1h', at, at + '65m', at, 65, 5
+        from mode, generate_series(1, 5000) n,
+          lateral (select date_trunc('minute', now()) - n * interval '5h' as at) slot;
+        insert into booking ({columns})
+        select {lab.person}, {grant}, instrument_id, id, at, at + '1h'
+        from mode, generate_series(1, 1250) n,
+          lateral (select date_trunc('minute', now()) + '100 days' + n * interval '5h' as at) slot;
+        insert into booking (id, {columns}, checked_in_at)
+        select 0, {lab.person}, {grant}, instrument_id, id, at, at + '1h', at
+        from mode, (select date_trunc('minute', now()) - interval '2h' as at) slot
+        where id = {lab.modes[0]};
+        analyze""")
+
+    def timed(method, path):
+        started = time.monotonic()
+        reply = ok(lab.token, method, path)
+        print(f"{method} {path}: {1000 * (time.monotonic() - started):.0f} ms")
+        return reply
+
+    bill = timed("POST", "/bookings/0/check-out")
+    assert bill["overrun_minutes"] == bill["billed_minutes"] - 60 >= 60, bill
+    usage = timed("GET", f"/grants/{grant}/usage")
+    assert usage["used_minutes"] == 40_000 * 65 + bill["billed_minutes"], usage
+    assert usage["overrun_minutes"] == 40_000 * 5 + bill["overrun_minutes"], usage
+    balance = timed("GET", f"/grants/{grant}/balance")
+    assert (balance["used_minutes"], balance["reserved_minutes"]) == (usage["used_minutes"], 600_000)
+    assert len(timed("GET", "/bookings")["items"]) == 100
+    assert timed("GET", "/bookings?in_use=true")["items"] == []
+    assert len(timed("GET", "/instruments/1/schedule")["items"]) == 100
+
+    outcomes = at_once(20, lambda i: lab.book(i % 8, grant, TOMORROW + timedelta(days=50 + i), copy=i))
+    assert outcomes == {201: 20}, outcomes
+
+    # One booking may take all that's left, and not a minute more.
+    left = timedelta(minutes=ok(lab.token, "GET", f"/grants/{grant}/balance")["available_minutes"])
+    later = TOMORROW + timedelta(days=1000)
+    assert lab.book(0, grant, later, left + timedelta(minutes=1)) == "over_budget"
+    assert lab.book(0, grant, later, left) == 201
+
+
+servers = [
+    subprocess.Popen(
+        [os.environ["PROGRAM"]],
+        env={**os.environ, "PORT": str(port), "ADMIN_TOKEN": ADMIN},
+        stderr=open(f"server-{port}.log", "w"),
+    )
+    for port in PORTS
+]
+try:
+    for copy in range(2):
+        wait_until_up(copy)
+    lab = Lab()
+    race(lab)
+    years_of_history(lab)
+finally:
+    for server in servers:
+        server.terminate()
+        server.wait()
