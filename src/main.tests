@@ -20,6 +20,9 @@ fn set_up_researcher(name: Str) -> Customer {
   _ = user.client.post("{path_of(user.book(mode, grant, "09:00", "10:00"))}/check-in", "")
   _ = user.book(other, grant, "09:00", "10:00")
   _ = user.book(mode, grant, "11:00", "12:00")
+
+  // This slot is left free, so that its booking works again when it's replayed.
+  _ = user.client.post("{path_of(user.book(mode, grant, "13:00", "14:00"))}/cancel", "")
   _ = user.client.get("/bookings?after={user.client.get("/bookings?limit=1").text_at("next")}")
   Customer {
     people: [user.client],

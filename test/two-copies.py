@@ -108,7 +108,7 @@ def years_of_history(lab):
         select 0, {lab.person}, {grant}, instrument_id, id, at, at + '1h', at
         from mode, (select date_trunc('minute', now()) - interval '2h' as at) slot
         where id = {lab.modes[0]};
-        analyze""")
+        analyze booking""")
 
     def timed(method, path):
         started = time.monotonic()
