@@ -22,3 +22,25 @@
 6. A holder's report adds up to what the grant was billed, and calls a minute overrun only if it was
    past the booked end.
 7. Only the researcher, the grant's holder and staff can see or change a booking.
+
+## Other rules
+- Time counts in whole minutes of the clock, and seconds are dropped. A session from 10:00:50 to
+  10:02:10 is billed two minutes.
+- A session is billed from its check-in to its check-out, and not for the rest of its slot.
+- Check-in is open from the booked start until the booked end. Nobody can check in early.
+- An early check-out frees the rest of the slot. An overrun doesn't block a booking or a check-in.
+- A grant's commitments are what it has used, including running sessions up to now, and the booked
+  time that's still to come. Booked time that passes unused goes back to it, minute by minute.
+- A booking that was accepted stands, even if overruns then take its grant past its budget.
+- A booking can be canceled, for free, until it's checked in to or its slot ends. It can't be moved
+  or extended, so cancel it or book another.
+- Withdrawing a certification, or removing a spender, cancels the coming bookings that needed it. A
+  session that has started goes on, and is billed.
+- A certification is for one mode of one instrument, and doesn't expire. Staff may certify themselves.
+- A grant's holder starts as its only spender, and may remove themselves. Staff can't choose spenders.
+- A budget is whole hours, up to a million. A grant's budget and holder can't be changed.
+- One person may book several instruments for the same time.
+- The report and the balance count running sessions up to now.
+- The service's time never runs backward. If the database's clock is set back, time stands still at
+  the latest minute that a change acted on, which is in the table `lab_clock`, until it catches up.
+- Staff are trusted, since they can issue anyone's token.
