@@ -2,7 +2,7 @@ import tasks
 import server/scenarios
 import ./scene {
   Lab, User, admin, balance_of, new_grant, new_instrument, new_mode, new_user, outcome, path_of,
-  set_clock, today, with_lab,
+  set_clock, status_of, today, with_lab,
 }
 
 with scenarios
@@ -200,8 +200,6 @@ test "the holder and staff can cancel too, until the slot ends" {
     expect outcome(admin().post("{bookings[2]}/cancel", "")) == "200"
   })
 }
-
-fn status_of(booking: Str) -> Text { admin().get(booking).text_at("status") }
 
 test "withdrawing a certification cancels just that person's coming bookings in that mode" {
   with_lab(lab => {

@@ -113,6 +113,8 @@ pub fn Lab.book_bo(self, start: Str, end: Str) -> Text {
 
 pub fn path_of(booked: Reply) -> Text { "/bookings/{booked.int_at("id")}" }
 
+pub fn status_of(booking: Str) -> Text { admin().get(booking).text_at("status") }
+
 // These first set the clock to that time of day.
 pub fn User.check_in(self, booking: Str, at: Str) -> Reply {
   set_clock(at)

@@ -137,6 +137,37 @@ def years_of_history(lab):
     assert lab.book(0, grant, later, left) == 201
 
 
+def race_check_ins(lab):
+    # On every instrument at once, one copy gets a check-in while the other gets its cancellation.
+    grant = lab.new_grant(100)
+
+    def book_now(mode):
+        start = datetime.now(timezone.utc).replace(second=0, microsecond=0)
+        outcome = lab.book(mode, grant, start)
+        if outcome == "in_the_past":  # The minute has just turned.
+            outcome = lab.book(mode, grant, start + timedelta(minutes=1))
+        assert outcome == 201, outcome
+
+    def check_in_or_cancel(i):
+        action = "cancel" if i % 2 else "check-in"
+        status, reply = call(lab.token, "POST", f"/bookings/{ids[i // 2]}/{action}", copy=i)
+        return status, reply.get("code", reply.get("status"))
+
+    for _ in range(5):
+        for mode in range(8):
+            book_now(mode)
+        newest = f"/bookings?grant_id={grant}&limit=8"
+        ids = [booking["id"] for booking in ok(lab.token, "GET", newest)["items"]]
+        outcomes = at_once(16, check_in_or_cancel)
+
+        # Each booking ends as its winner was told, and its loser was refused for that reason.
+        saved = collections.Counter(row["status"] for row in ok(lab.token, "GET", newest)["items"])
+        assert outcomes == {(status, end): n for end, n in saved.items() for status in (200, 409)}
+        in_use = ok(lab.token, "GET", "/bookings?in_use=true")["items"]
+        for booking in in_use:
+            ok(lab.token, "POST", f"/bookings/{booking['id']}/check-out")
+
+
 servers = [
     subprocess.Popen(
         [os.environ["PROGRAM"]],
@@ -151,6 +182,7 @@ try:
     lab = Lab()
     race(lab)
     years_of_history(lab)
+    race_check_ins(lab)
 finally:
     for server in servers:
         server.terminate()
