@@ -10,6 +10,8 @@
   they share. The spec only covers an overrun that meets an ordinary session.
 - **In the holder's report, "used" means billed.** Minutes that went to someone else's overrun aren't
   in the next researcher's total, though they were checked in.
+- **Ids count up,** so a researcher can tell from their own how many bookings and grants others have,
+  though nothing else about them. Should even those numbers be private?
 
 ## Rules that must always hold
 1. Nobody books or starts a session in a mode that they aren't certified for.
@@ -39,6 +41,8 @@
 - A certification is for one mode of one instrument, and doesn't expire. Staff may certify themselves.
 - A grant's holder starts as its only spender, and may remove themselves. Staff can't choose spenders.
 - A budget is whole hours, up to a million. A grant's budget and holder can't be changed.
+- Of the bookings that they can't see, a researcher learns when an instrument is taken, the totals of
+  a grant that they may spend, and from their own bill, how long an overrun into their session lasted.
 - One person may book several instruments for the same time.
 - The report and the balance count running sessions up to now.
 - The service's time never runs backward. If the database's clock is set back, time stands still at

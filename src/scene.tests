@@ -90,17 +90,17 @@ pub fn User.book(self, mode: Int, grant: Int, start: Str, end: Str) -> Reply {
 // Ann and Bo are both certified for the one mode, and each holds a grant of four hours.
 pub data Lab { instrument: Int, mode: Int, ann: User, bo: User, anns_grant: Int, bos_grant: Int }
 
-pub fn with_lab(scene: fn(Lab)) {
-  with_server(() => {
-    instrument = new_instrument("Zeiss")
-    mode = new_mode(instrument, "confocal")
-    (ann, bo) = (new_user("Ann"), new_user("Bo"))
-    ann.certify(mode)
-    bo.certify(mode)
-    (anns_grant, bos_grant) = (new_grant(ann, hours: 4), new_grant(bo, hours: 4))
-    scene(Lab { instrument, mode, ann, bo, anns_grant, bos_grant })
-  })
+pub fn new_lab() -> Lab {
+  instrument = new_instrument("Zeiss")
+  mode = new_mode(instrument, "confocal")
+  (ann, bo) = (new_user("Ann"), new_user("Bo"))
+  ann.certify(mode)
+  bo.certify(mode)
+  (anns_grant, bos_grant) = (new_grant(ann, hours: 4), new_grant(bo, hours: 4))
+  Lab { instrument, mode, ann, bo, anns_grant, bos_grant }
 }
+
+pub fn with_lab(scene: fn(Lab)) { with_server(() => scene(new_lab())) }
 
 // These book on the person's own grant, and return the booking's path.
 pub fn Lab.book_ann(self, start: Str, end: Str) -> Text {
