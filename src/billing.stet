@@ -53,7 +53,7 @@ pub fn bill(session: Session, sessions: [Session]) -> Bill {
 
 // ## What's proved of the rule
 
-spec fn is_there(session: Session, at: Minute) -> Bool {
+pub spec fn is_there(session: Session, at: Minute) -> Bool {
   session.checked_in_at <= at < session.until
 }
 
@@ -66,7 +66,7 @@ spec fn is_ahead_of(first: Session, second: Session) -> Bool {
     }
 }
 
-spec fn pays_for(session: Session, sessions: [Session], at: Minute) -> Bool {
+pub spec fn pays_for(session: Session, sessions: [Session], at: Minute) -> Bool {
   is_there(session, at)
     and every other in sessions { not (is_ahead_of(other, session) and is_there(other, at)) }
 }

@@ -13,6 +13,7 @@ import ./bookings
 import ./certifications
 import ./database
 import ./grants
+import ./history
 import ./instruments
 import ./people
 import ./sessions
