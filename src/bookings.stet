@@ -108,9 +108,8 @@ fn cancel(user: MaybeStaff<Text>, edit tx: Tx, id: Int) -> BookingView {
   now = clock.advance(edit tx)
   if not booking.may_cancel(now) { fail wrong_status(booking.status(now)) }
 
-  canceled = Booking { ..booking, canceled_at: now }
-  tx.save(rows, booking, canceled)
-  view(canceled, now)
+  save_canceled(edit tx, rows, [booking], now)
+  view(Booking { ..booking, canceled_at: now }, now)
 }
 
 pub fn wrong_status(status: Status) -> error.Error {
@@ -119,9 +118,34 @@ pub fn wrong_status(status: Status) -> error.Error {
 
 // Cancels those of `rows` that could still be checked in to, once the right to them has ended.
 pub fn cancel_all(edit tx: Tx, rows: sql.Writable<access.Bookings, sql.Everyone>) {
+  claim if succeeds { save_canceled called }
+  claim before save_canceled(_, _, chosen, at) {
+    last coming_bookings returned found
+      and every booking in found { chosen.has(booking) == booking.may_cancel(at) }
+  }
+
   now = clock.advance(edit tx)
-  tx.execute("""
-    update {rows} set canceled_at = {now}
-    where canceled_at is null and checked_in_at is null and ends_at > {now}
-    """)
+  coming = coming_bookings(edit tx, rows, now)
+  save_canceled(edit tx, rows, coming.filter(booking => booking.may_cancel(now)), now)
+}
+
+// This only saves reading years of history. `may_cancel` decides.
+fn coming_bookings(
+  edit tx: Tx,
+  rows: sql.Writable<access.Bookings, sql.Everyone>,
+  now: Minute,
+) -> List<Booking> {
+  tx.all<Booking>("select * from {rows} where canceled_at is null and ends_at > {now}")
+}
+
+fn save_canceled(
+  edit tx: Tx,
+  rows: sql.Writable<access.Bookings, sql.Everyone>,
+  bookings: [Booking],
+  now: Minute,
+) {
+  proved require every booking in bookings { booking.may_cancel(now) }
+
+  ids = bookings.map(booking => booking.id)
+  tx.execute("update {rows} set canceled_at = {now} where id = any({ids})")
 }

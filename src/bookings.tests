@@ -230,6 +230,27 @@ test "removing a spender cancels just their coming bookings on that grant" {
   })
 }
 
+test "the loss of a right cancels a booking up to its last minute, and changes no other kind" {
+  with_lab(lab => {
+    finished = lab.book_ann("09:00", "12:00")
+    _ = lab.ann.check_in(finished, "09:00")
+    _ = lab.ann.check_out(finished, "09:10")
+    canceled = lab.book_ann("13:00", "14:00")
+    _ = lab.ann.client.post("{canceled}/cancel", "")
+    (missed, due) = (lab.book_ann("09:10", "10:00"), lab.book_ann("10:00", "10:01"))
+    sted = new_mode(new_instrument("Leica"), "STED")
+    lab.ann.certify(sted)
+    in_use = path_of(lab.ann.book(sted, lab.anns_grant, "10:00", "11:00"))
+    _ = lab.ann.check_in(in_use, "10:00")
+
+    others = [finished, canceled, missed, in_use]
+    before = others.map(booking => admin().get(booking).body)
+    expect lab.ann.client.delete("/grants/{lab.anns_grant}/spenders/{lab.ann.id}").status() == 204
+    expect admin().get(due).text_at("canceled_at") == today("10:00")
+    expect others.map(booking => admin().get(booking).body) == before
+  })
+}
+
 test "a booking that races the loss of a right doesn't outlive it" {
   with_lab(lab => {
     lab.ann.allow(lab.bo, lab.anns_grant)
