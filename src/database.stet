@@ -153,5 +153,27 @@ pub Migrations is db.Schema {
     ),
     db_rules.on_update("bill_is_final", "booking", "old.checked_out_at is null"),
     db_rules.on_delete("session_is_kept", "booking", "old.checked_in_at is null"),
+
+    // The rules for booking and billing are checked as a booking takes each step. These see that it
+    // can't skip one, undo one, or turn into another booking afterward.
+    db_rules.on_insert(
+      "booking_starts_untouched",
+      "booking",
+      "new.canceled_at is null and new.checked_in_at is null",
+    ),
+    db_rules.on_update(
+      "booking_moves_forward",
+      "booking",
+      """
+        (new.id, new.researcher_id, new.grant_id, new.instrument_id, new.mode_id, new.starts_at, new.ends_at)
+          = (old.id, old.researcher_id, old.grant_id, old.instrument_id, old.mode_id, old.starts_at, old.ends_at)
+        and old.canceled_at is null
+        and (old.checked_in_at is null or new.checked_in_at = old.checked_in_at)
+        """,
+    ),
+    db.step(
+      "constrain_canceling",
+      "alter table booking add constraint canceled_before_end check (canceled_at < ends_at)",
+    ),
   ]
 }

@@ -3,7 +3,7 @@ import sql
 import server/db
 import server/scenarios
 import server/test_db
-import ./scene { admin, today, with_lab }
+import ./scene { admin, new_mode, today, with_lab }
 
 with scenarios
 
@@ -74,5 +74,47 @@ test "the database refuses a bill that repeats a minute, doesn't add up or has b
     expect bill_second("11:10", 55, 5) == "saved"
     expect bill_second("11:20", 45, 5).contains("bill_is_final")
     expect attempt("delete from booking where id = 2").contains("session_is_kept")
+  })
+}
+
+test "the database refuses a booking that's added with a session, or becomes another booking" {
+  with_lab(lab => {
+    expect attempt("""
+      insert into booking (researcher_id, grant_id, instrument_id, mode_id, starts_at, ends_at, checked_in_at)
+      values (2, 1, 1, 1, '2027-03-01 09:00Z', '2027-03-01 10:00Z', '2027-03-01 09:00Z')
+      """)
+      .contains("booking_starts_untouched")
+
+    _ = lab.book_ann("10:00", "11:00")
+    _ = new_mode(lab.instrument, "TIRF")
+    expect attempt(
+      each(
+        "update booking set researcher_id = 3",
+        "update booking set grant_id = 2",
+        "update booking set mode_id = 2",
+        "update booking set starts_at = '2027-03-01 09:59Z'",
+        "update booking set ends_at = '2027-03-01 11:01Z'",
+      )
+    ).contains("booking_moves_forward")
+  })
+}
+
+test "the database refuses to undo a check-in or a cancellation, or to cancel out of turn" {
+  with_lab(lab => {
+    (started, canceled) = (lab.book_ann("10:00", "11:00"), lab.book_ann("11:00", "12:00"))
+    _ = lab.book_ann("12:00", "13:00")
+    _ = lab.ann.check_in(started, "10:00")
+    _ = lab.ann.client.post("{canceled}/cancel", "")
+
+    expect check_in_first("10:01").contains("booking_moves_forward")
+    expect attempt("update booking set checked_in_at = null where id = 1")
+      .contains("booking_moves_forward")
+    expect attempt("update booking set canceled_at = null where id = 2")
+      .contains("booking_moves_forward")
+    expect attempt("update booking set canceled_at = starts_at where id = 1")
+      == "check_in_during_slot"
+    expect attempt("update booking set canceled_at = ends_at where id = 3") == "canceled_before_end"
+    expect attempt("update booking set canceled_at = ends_at - interval '1m' where id = 3")
+      == "saved"
   })
 }

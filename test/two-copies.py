@@ -91,10 +91,12 @@ def race(lab):
 
 def years_of_history(lab):
     # The largest budget has 40,000 finished sessions, 10,000 bookings to come, and a session on
-    # the first instrument that should have ended an hour ago.
+    # the first instrument that should have ended an hour ago. The rules let no session be added
+    # whole, so they're off while the history is loaded.
     grant = lab.new_grant(1_000_000)
     columns = "researcher_id, grant_id, instrument_id, mode_id, starts_at, ends_at"
     sql(f"""
+        alter table booking disable trigger user;
         insert into booking ({columns},
           checked_in_at, checked_out_at, billed_from, billed_minutes, overrun_minutes)
         select {lab.person}, {grant}, instrument_id, id, at, at + '1h', at, at + '65m', at, 65, 5
@@ -108,6 +110,7 @@ def years_of_history(lab):
         select 0, {lab.person}, {grant}, instrument_id, id, at, at + '1h', at
         from mode, (select date_trunc('minute', now()) - interval '2h' as at) slot
         where id = {lab.modes[0]};
+        alter table booking enable trigger user;
         analyze booking""")
 
     def timed(method, path):
