@@ -175,5 +175,24 @@ pub Migrations is db.Schema {
       "constrain_canceling",
       "alter table booking add constraint canceled_before_end check (canceled_at < ends_at)",
     ),
+
+    // A bill starts when the last of the sessions ahead of it left, so no minute goes unbilled.
+    // That's checked of the new bill, and of any that a backdated check-in or check-out would make
+    // wrong.
+    db_rules.on_update(
+      "bill_starts_at_handover",
+      "booking",
+      """
+        new.checked_in_at is null or not exists (
+          select 1 from booking bill
+          where bill.instrument_id = new.instrument_id and bill.checked_in_at is not null
+            and coalesce(bill.checked_out_at, 'infinity') >= coalesce(new.checked_out_at, new.checked_in_at)
+            and bill.billed_from <> least(bill.checked_out_at, greatest(bill.checked_in_at, (
+              select max(coalesce(ahead.checked_out_at, 'infinity')) from booking ahead
+              where ahead.instrument_id = new.instrument_id and ahead.checked_in_at is not null
+                and coalesce(ahead.checked_out_at, 'infinity') > bill.checked_in_at
+                and (ahead.checked_in_at, ahead.id) < (bill.checked_in_at, bill.id)))))
+        """,
+    ),
   ]
 }

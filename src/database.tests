@@ -77,6 +77,54 @@ test "the database refuses a bill that repeats a minute, doesn't add up or has b
   })
 }
 
+test "the database refuses a bill that starts too late, and leaves minutes unbilled" {
+  with_lab(lab => {
+    (first, next) = (lab.book_ann("10:00", "11:00"), lab.book_bo("11:00", "12:00"))
+    _ = lab.ann.check_in(first, "10:00")
+    _ = lab.ann.check_out(first, "11:00")
+    _ = lab.bo.check_in(next, "11:00")
+    expect bill_second("11:01", 64, 5).contains("bill_starts_at_handover")
+    expect bill_second("12:05", 0, 0).contains("bill_starts_at_handover")
+    expect bill_second("11:00", 65, 5) == "saved"
+  })
+}
+
+fn bill_first(checked_out_at: Str, minutes: Int) -> Text {
+  attempt("""
+    update booking set checked_out_at = {today(checked_out_at)}::text::timestamptz,
+      billed_from = checked_in_at, billed_minutes = {minutes}, overrun_minutes = {minutes - 60}
+    where id = 1
+    """)
+}
+
+test "the database gives an overrun to the session that ran over, to the minute" {
+  with_lab(lab => {
+    (late, next) = (lab.book_ann("10:00", "11:00"), lab.book_bo("11:00", "12:00"))
+    _ = lab.ann.check_in(late, "10:00")
+    _ = lab.bo.check_in(next, "11:00")
+
+    if each(true, false) {
+      _ = lab.ann.check_out(late, "11:10")
+      expect bill_second("11:11", 54, 5).contains("bill_starts_at_handover")
+    } else {
+      // While Ann is still there, Bo pays for nothing. She can't then leave before he did.
+      expect bill_second("12:04", 1, 1).contains("bill_starts_at_handover")
+      expect bill_second("12:05", 0, 0) == "saved"
+      expect bill_first("12:04", 124).contains("bill_starts_at_handover")
+      expect bill_first("12:05", 125) == "saved"
+    }
+  })
+}
+
+test "the database refuses a check-in that's backdated to before minutes that have been billed" {
+  with_lab(lab => {
+    (_, next) = (lab.book_ann("10:00", "11:00"), lab.book_bo("11:00", "12:00"))
+    _ = lab.bo.check_in(next, "11:00")
+    _ = lab.bo.check_out(next, "11:30")
+    expect check_in_first("10:59").contains("bill_starts_at_handover")
+  })
+}
+
 test "the database refuses a booking that's added with a session, or becomes another booking" {
   with_lab(lab => {
     expect attempt("""
