@@ -194,5 +194,59 @@ pub Migrations is db.Schema {
                 and (ahead.checked_in_at, ahead.id) < (bill.checked_in_at, bill.id)))))
         """,
     ),
+
+    // A new booking has to fit in its grant's budget, as of the lab's clock. This adds up the saved
+    // bookings for itself, and shares nothing with ledger.stet.
+    //
+    // It's a plain trigger since it reads the clock and other grants' sessions, and so `db_rules`
+    // would have all of the lab's bookings take turns. The lock has just one grant's do that.
+    // Postgres expects far more running sessions than there are, and with `jit` on it would spend
+    // 200 ms of each booking compiling their query.
+    db.step(
+      "booked_within_budget",
+      """
+        create function check_budget() returns trigger language plpgsql set jit = off as $$
+        declare
+          budget interval;
+          lab_time timestamptz;
+          billed interval;
+          reserved interval;
+          running interval;
+        begin
+          select budget_hours * interval '1 hour' into strict budget
+          from research_grant where id = new.grant_id for no key update;
+          select latest into strict lab_time from lab_clock;
+
+          select coalesce(sum(billed_minutes), 0) * interval '1 minute',
+            coalesce(sum(ends_at - greatest(starts_at, lab_time)) filter (
+              where canceled_at is null and checked_out_at is null and ends_at > lab_time), '0')
+          into billed, reserved
+          from booking where grant_id = new.grant_id;
+
+          select coalesce(sum(lab_time - greatest(own.checked_in_at, (
+            select max(coalesce(ahead.checked_out_at, lab_time)) from booking ahead
+            where ahead.instrument_id = own.instrument_id and ahead.checked_in_at is not null
+              and coalesce(ahead.checked_out_at, 'infinity') > own.checked_in_at
+              and (ahead.checked_in_at, ahead.id) < (own.checked_in_at, own.id)))), '0')
+          into running
+          from booking own
+          where own.grant_id = new.grant_id
+            and own.checked_in_at is not null and own.checked_out_at is null;
+
+          if billed + running + reserved > budget then
+            raise check_violation using constraint = 'booked_within_budget',
+              message = 'the booking would break the rule booked_within_budget';
+          end if;
+          return null;
+        end $$;
+        create trigger booked_within_budget after insert on booking
+          for each row execute function check_budget()
+        """,
+    ),
+    db_rules.on_update(
+      "budget_never_falls",
+      "research_grant",
+      "new.budget_hours >= old.budget_hours",
+    ),
   ]
 }

@@ -166,3 +166,47 @@ test "the database refuses to undo a check-in or a cancellation, or to cancel ou
       == "saved"
   })
 }
+
+// Books Ann's grant for that long, from 14:00.
+fn spend(minutes: Int) -> Text {
+  attempt("""
+    insert into booking (researcher_id, grant_id, instrument_id, mode_id, starts_at, ends_at)
+    values (2, 1, 1, 1, '2027-03-01 14:00Z', '2027-03-01 14:00Z'::timestamptz + {1m * minutes})
+    """)
+}
+
+test "the database lets a booking take what's left of a budget, and not a minute more" {
+  with_lab(lab => {
+    // Of Ann's 240 minutes, these use 20 and reserve 30.
+    finished = lab.book_ann("09:00", "10:00")
+    _ = lab.ann.check_in(finished, "09:00")
+    _ = lab.ann.check_out(finished, "09:20")
+    _ = lab.book_ann("09:20", "10:00")  // This one is missed.
+    _ = lab.ann.client.post("{lab.book_ann("12:00", "13:00")}/cancel", "")
+    _ = lab.book_ann("13:00", "13:30")
+
+    // By 11:30 her running session has 30 minutes to come, and has paid for those that Bo's hasn't.
+    (late, running) = (lab.book_bo("10:00", "11:00"), lab.book_ann("11:00", "12:00"))
+    _ = lab.bo.check_in(late, "10:00")
+    (bo_leaves, paid) = each(("11:00", 30), ("11:10", 20), ("11:30", 0), ("never", 0))
+    _ = lab.ann.check_in(running, "11:00")
+    if bo_leaves != "never" { _ = lab.bo.check_out(late, bo_leaves) }
+    lab.advance_clock("11:30")
+
+    left = 240 - 20 - 30 - 30 - paid
+    expect spend(left + 1) == "booked_within_budget"
+    expect spend(left) == "saved"
+  })
+}
+
+test "the database counts an overrun against new bookings, and doesn't let a budget fall" {
+  with_lab(lab => {
+    booking = lab.book_ann("09:00", "10:00")
+    _ = lab.ann.check_in(booking, "09:00")
+    lab.advance_clock("12:59")
+    if each(true, false) { _ = lab.ann.check_out(booking, "12:59") }
+    expect spend(2) == "booked_within_budget"
+    expect spend(1) == "saved"
+    expect attempt("update research_grant set budget_hours = 3").contains("budget_never_falls")
+  })
+}

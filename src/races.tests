@@ -1,21 +1,16 @@
 // These send a check-in or a check-out together with a request that could change its answer. The
 // result has to be that of one order or the other. Where those differ, each has its own `expect`,
-// so that `stet test` says if one is never reached.
+// so that `stet test` says if one is never reached. The clock's row is brought up to date first,
+// so that it isn't what the two requests conflict over.
 import tasks
 import server/db
 import server/scenarios { Reply }
 import server/test_db
 import ./scene {
-  Lab, admin, balance_of, bill_of, new_grant, outcome, path_of, set_clock, status_of, with_lab,
+  admin, balance_of, bill_of, new_grant, outcome, path_of, set_clock, status_of, with_lab,
 }
 
 with scenarios
-
-// Also brings the clock's row up to date, so that it isn't what two requests conflict over.
-fn advance_clock(lab: Lab, time_of_day: Str) {
-  set_clock(time_of_day)
-  _ = lab.book_bo("20:00", "20:01")
-}
 
 fn race(first: fn() -> Reply, second: fn() -> Reply) -> (Reply, Reply) {
   simulate(only: [], () => tasks.all(() => first(), () => second()))
@@ -24,7 +19,7 @@ fn race(first: fn() -> Reply, second: fn() -> Reply) -> (Reply, Reply) {
 test "when a check-in races a cancellation, just one of them succeeds" {
   with_lab(lab => {
     booking = lab.book_ann("10:00", "11:00")
-    advance_clock(lab, "10:00")
+    lab.advance_clock("10:00")
     (checked_in, canceled) = race(
       () => lab.ann.client.post("{booking}/check-in", ""),
       () => lab.ann.client.post("{booking}/cancel", ""),
@@ -51,7 +46,7 @@ test "a check-in that races the loss of a right either starts first, or is cance
     )
 
     booking = path_of(lab.bo.book(lab.mode, lab.anns_grant, "10:00", "11:00"))
-    advance_clock(lab, "10:00")
+    lab.advance_clock("10:00")
     (checked_in, removed) =
       race(() => lab.bo.client.post("{booking}/check-in", ""), () => client.delete(right))
     expect removed.status() == 204
@@ -67,7 +62,7 @@ test "a check-in that races the last check-out pays for none of its overrun" {
   with_lab(lab => {
     (late, next) = (lab.book_ann("10:00", "11:00"), lab.book_bo("11:00", "12:00"))
     _ = lab.ann.check_in(late, "10:00")
-    advance_clock(lab, "11:10")
+    lab.advance_clock("11:10")
     (checked_in, checked_out) = race(
       () => lab.bo.client.post("{next}/check-in", ""),
       () => lab.ann.client.post("{late}/check-out", ""),
@@ -109,7 +104,7 @@ test "a slow check-in doesn't use a minute that has gone back to the grant and b
   with_lab(lab => {
     grant = new_grant(lab.ann, hours: 1)
     booking = path_of(lab.ann.book(lab.mode, grant, "10:00", "11:00"))
-    advance_clock(lab, "10:59")
+    lab.advance_clock("10:59")
     (checked_in, booked) = overtake(
       booking,
       () => lab.ann.client.post("{booking}/check-in", ""),
@@ -128,7 +123,7 @@ test "a slow check-out pays for the minutes that the next session was let off me
   with_lab(lab => {
     (late, next) = (lab.book_ann("10:00", "11:00"), lab.book_bo("11:00", "12:00"))
     _ = lab.ann.check_in(late, "10:00")
-    advance_clock(lab, "11:10")
+    lab.advance_clock("11:10")
     (late_bill, next_bill) = overtake(
       late,
       () => lab.ann.client.post("{late}/check-out", ""),
@@ -146,7 +141,7 @@ test "a slow check-in pays for nothing that the last session was billed for mean
   with_lab(lab => {
     (late, next) = (lab.book_ann("10:00", "11:00"), lab.book_bo("11:00", "12:00"))
     _ = lab.ann.check_in(late, "10:00")
-    advance_clock(lab, "11:10")
+    lab.advance_clock("11:10")
     (checked_in, checked_out) = overtake(
       next,
       () => lab.bo.client.post("{next}/check-in", ""),

@@ -111,6 +111,12 @@ pub fn Lab.book_bo(self, start: Str, end: Str) -> Text {
   path_of(@bo.book(@mode, @bos_grant, start, end))
 }
 
+// Sets the clock, and makes a change so that the table `lab_clock` has that time too.
+pub fn Lab.advance_clock(self, time_of_day: Str) {
+  set_clock(time_of_day)
+  _ = @book_bo("20:00", "20:01")
+}
+
 pub fn path_of(booked: Reply) -> Text { "/bookings/{booked.int_at("id")}" }
 
 pub fn status_of(booking: Str) -> Text { admin().get(booking).text_at("status") }

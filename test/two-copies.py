@@ -30,9 +30,14 @@ def ok(token, method, path, body=None):
     return reply
 
 
-def sql(statements):
+def psql(statements):
     command = ["psql", "-qX", "-v", "ON_ERROR_STOP=1", os.environ["DATABASE_URL"]]
-    subprocess.run(command, input=statements, text=True, check=True)
+    return subprocess.run(command, input=statements, text=True, capture_output=True)
+
+
+def sql(statements):
+    done = psql(statements)
+    assert done.returncode == 0, done.stderr
 
 
 def wait_until_up(copy):
@@ -87,6 +92,32 @@ def race(lab):
     outcomes = at_once(40, lambda i: lab.book(i % 8, grant, TOMORROW + timedelta(days=1 + i), copy=i))
     assert outcomes == {201: 25, "over_budget": 15}, outcomes
     assert ok(lab.token, "GET", f"/grants/{grant}/balance")["available_minutes"] == 0
+
+
+def race_past_the_server(lab):
+    # These aren't serializable, and check nothing first, so only the database keeps the budget.
+    # Each has its own researcher and instrument, so that no other rule has them take turns.
+    grant = lab.new_grant(3)
+    people = []
+    for mode in lab.modes:
+        person = ok(ADMIN, "POST", "/people", {"name": "Bo", "role": "researcher"})["id"]
+        ok(ADMIN, "PUT", f"/people/{person}/certifications/{mode}")
+        ok(lab.token, "PUT", f"/grants/{grant}/spenders/{person}")
+        people.append(person)
+
+    def insert(i):
+        start = TOMORROW + timedelta(days=45)
+        done = psql(f"""
+            begin isolation level read committed;
+            insert into booking (researcher_id, grant_id, instrument_id, mode_id, starts_at, ends_at)
+            select {people[i]}, {grant}, instrument_id, id, '{start}', '{start + timedelta(hours=1)}'
+            from mode where id = {lab.modes[i]};
+            select pg_sleep(0.2);
+            commit""")
+        return "refused" if "booked_within_budget" in done.stderr else done.returncode
+
+    outcomes = at_once(8, insert)
+    assert outcomes == {0: 3, "refused": 5}, outcomes
 
 
 def years_of_history(lab):
@@ -184,6 +215,7 @@ try:
         wait_until_up(copy)
     lab = Lab()
     race(lab)
+    race_past_the_server(lab)
     years_of_history(lab)
     race_check_ins(lab)
 finally:
