@@ -23,6 +23,7 @@ pub fn bill(session: Session, sessions: [Session]) -> Bill {
     (result.billed_from <= at < session.until) == pays_for(session, sessions, at)
   }
 
+  claim Int(result.billed_from) == min(handover_to(session, sessions), Int(session.until))
   claim result.minutes == Int(session.until) - Int(result.billed_from)
 
   // The overrun is those of the billed minutes that are past the booked end.
@@ -69,6 +70,21 @@ spec fn is_ahead_of(first: Session, second: Session) -> Bool {
 pub spec fn pays_for(session: Session, sessions: [Session], at: Minute) -> Bool {
   is_there(session, at)
     and every other in sessions { not (is_ahead_of(other, session) and is_there(other, at)) }
+}
+
+// Returns when the last of those ahead of the session left, or its check-in if that's later.
+pub spec fn handover_to(session: Session, sessions: [Session]) -> Int {
+  claim result >= Int(session.checked_in_at)
+  claim every other in sessions {
+    if is_ahead_of(other, session) { Int(other.until) <= result }
+  }
+
+  claim result == Int(session.checked_in_at)
+    or any other in sessions { is_ahead_of(other, session) and Int(other.until) == result }
+
+  last = sessions.last() else return Int(session.checked_in_at)
+  so_far = handover_to(session, sessions[..sessions.size - 1])
+  if is_ahead_of(last, session) { max(so_far, Int(last.until)) } else { so_far }
 }
 
 pub proof fn no_minute_is_billed_twice(sessions: [Session], a: Session, b: Session, at: Minute) {

@@ -4,7 +4,7 @@ import ./lifecycle { Booking }
 import ./minute { Minute }
 
 // A booking that hasn't been checked in to is there for no minute at all.
-spec fn session_of(booking: Booking, now: Minute) -> Session {
+pub spec fn session_of(booking: Booking, now: Minute) -> Session {
   checked_in_at = booking.checked_in_at else Minute(0)
   until = if booking.checked_in_at is none {
     checked_in_at
@@ -21,7 +21,7 @@ spec fn session_of(booking: Booking, now: Minute) -> Session {
   }
 }
 
-spec fn sessions_of(bookings: [Booking], now: Minute) -> [Session] {
+pub spec fn sessions_of(bookings: [Booking], now: Minute) -> [Session] {
   bookings.map(booking => session_of(booking, now))
 }
 

@@ -31,7 +31,7 @@ pub fn Booking.status(self, now: Minute) -> Status {
   if now >= @ends_at { :missed } else { :booked }
 }
 
-spec fn Booking.is_untouched(self) -> Bool {
+pub spec fn Booking.is_untouched(self) -> Bool {
   @canceled_at is none and @checked_in_at is none and @checked_out_at is none
 }
 
@@ -46,6 +46,22 @@ pub fn Booking.may_check_in(self, now: Minute) -> Bool {
   claim result == (@is_untouched() and @starts_at <= now < @ends_at)
 
   @status(now) is :booked and now >= @starts_at
+}
+
+// The three ways that a booking can change. What its bill may be is left to billing.stet.
+pub spec fn Booking.may_become(self, after: Booking, now: Minute) -> Bool {
+  is_canceled = @may_cancel(now) and after == Booking { ..self, canceled_at: now }
+  is_checked_in = @may_check_in(now) and after == Booking { ..self, checked_in_at: now }
+  is_checked_out = @status(now) is :in_use
+    and after == Booking {
+      ..self,
+      checked_out_at: now,
+      billed_from: after.billed_from,
+      billed_minutes: after.billed_minutes,
+      overrun_minutes: after.overrun_minutes,
+    }
+
+  is_canceled or is_checked_in or is_checked_out
 }
 
 // Returns the session so far, or none unless it's in use. The lab's clock never runs backward, so

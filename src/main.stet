@@ -10,6 +10,7 @@ import server/db { Db }
 import server/http
 import ./access { Role }
 import ./bookings
+import ./budget
 import ./certifications
 import ./database
 import ./grants
