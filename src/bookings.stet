@@ -4,7 +4,7 @@ import format
 import json { Json }
 import sql
 import server/db { Page, Tx }
-import server/http { Created, MaybeStaff }
+import server/http { Created, MaybeStaff, SignedIn }
 import server/verbs { Verbs }
 import ./access { Grant, Mode }
 import ./admission { Refusal }
@@ -52,15 +52,28 @@ fn book(user: MaybeStaff<Text>, edit tx: Tx, new: NewBooking) -> Created<Booking
     fail explain(refusal)
   }
 
-  // The only constraint that a new row can conflict with is `slot_is_free`.
-  added = tx.execute_one<Booking>("""
-    insert into {access.own_bookings(user.caller)}
-      (researcher_id, grant_id, instrument_id, mode_id, starts_at, ends_at)
-    values ({me}, {grant.id}, {mode.instrument_id}, {mode.id}, {new.starts_at}, {new.ends_at})
-    on conflict do nothing returning *
-    """)
+  added = save_new(edit tx, user.caller, grant, mode, new.starts_at, new.ends_at)
     else fail error.conflict("Some of that time is booked.", code: "slot_taken")
   Created(view(added, now))
+}
+
+// Returns none if the slot is taken, since the only constraint that a new row can conflict with is
+// `slot_is_free`.
+fn save_new(
+  edit tx: Tx,
+  caller: SignedIn<Text>,
+  grant: Grant,
+  mode: Mode,
+  starts_at: Minute,
+  ends_at: Minute,
+) -> Booking? {
+  me = access.person_id(caller)
+  tx.execute_one<Booking>("""
+    insert into {access.own_bookings(caller)}
+      (researcher_id, grant_id, instrument_id, mode_id, starts_at, ends_at)
+    values ({me}, {grant.id}, {mode.instrument_id}, {mode.id}, {starts_at}, {ends_at})
+    on conflict do nothing returning *
+    """)
 }
 
 fn explain(refusal: Refusal) -> error.Error {
@@ -120,7 +133,7 @@ pub fn wrong_status(status: Status) -> error.Error {
 pub fn cancel_all(edit tx: Tx, rows: sql.Writable<access.Bookings, sql.Everyone>) {
   claim if succeeds { save_canceled called }
   claim before save_canceled(_, _, chosen, at) {
-    last coming_bookings returned found
+    last coming_bookings(_, _, at) returned found
       and every booking in found { chosen.has(booking) == booking.may_cancel(at) }
   }
 

@@ -67,6 +67,10 @@ pub spec fn Booking.may_become(self, after: Booking, now: Minute) -> Bool {
 // Returns the session so far, or none unless it's in use. The lab's clock never runs backward, so
 // `now` isn't before the check-in.
 pub fn Booking.running_session(self, now: Minute) -> Session? {
+  // A session can always be checked out, and only once.
+  claim (result is not none)
+    == (@checked_in_at is not none and @checked_out_at is none and @canceled_at is none)
+
   if @status(now) is not :in_use { return none }
   Session {
     id: @id,

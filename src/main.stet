@@ -9,16 +9,52 @@ import server/config
 import server/db { Db }
 import server/http
 import ./access { Role }
+import ./admission
 import ./bookings
 import ./budget
 import ./certifications
+import ./clock
 import ./database
 import ./grants
 import ./history
 import ./instruments
+import ./ledger
 import ./people
 import ./sessions
 import ./usage
+
+// These have every route take just the steps that budget.stet's proof allows.
+
+// A booking is saved only once it's been admitted, on its own grant's balance as that stands in the
+// same transaction.
+claim before bookings.save_new(_, _, grant, _, starts_at, ends_at) inside db.change {
+  any admission.refusal(request, balance, now) returned none {
+    (request.starts_at, request.ends_at) == (starts_at, ends_at)
+      and ledger.balance(_, grant, now) returned balance
+      and clock.advance returned now
+  }
+}
+
+// Nothing is backdated. A change is made at the lab's time, and records that for the next one.
+claim before bookings.save_canceled(_, _, _, now) inside db.change { clock.advance returned now }
+claim before sessions.save_session(_, _, _, _, now) inside db.change { clock.advance returned now }
+
+// Only these write. Before you add one, see that it leaves bookings to the first three.
+claim never uses Db.write except [
+  bookings.save_new,
+  bookings.save_canceled,
+  sessions.save_session,
+  clock.advance,
+  people.add_person,
+  people.replace_token,
+  instruments.add_instrument,
+  instruments.add_mode,
+  certifications.certify,
+  certifications.withdraw,
+  grants.add_grant,
+  grants.add_spender,
+  grants.remove_spender,
+]
 
 fn add_routes(edit router: http.Router<Text>) {
   people.add_routes(edit router)

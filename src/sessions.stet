@@ -1,5 +1,6 @@
 // A researcher checks in to a booking and out again, which bills its grant.
 import error
+import sql
 import server/db { Tx }
 import server/http { MaybeStaff }
 import server/verbs { Verbs }
@@ -8,6 +9,7 @@ import ./bookings { BookingView }
 import ./clock
 import ./ledger
 import ./lifecycle { Booking }
+import ./minute { Minute }
 
 pub fn add_routes(edit router: http.Router<Text>) {
   router.change("POST /bookings/:id/check-in", check_in)
@@ -27,7 +29,7 @@ fn check_in(user: MaybeStaff<Text>, edit tx: Tx, id: Int) -> BookingView {
   }
 
   started = Booking { ..booking, checked_in_at: now }
-  tx.save(rows, booking, started)
+  save_session(edit tx, rows, booking, started, now)
   bookings.view(started, now)
 }
 
@@ -47,6 +49,18 @@ fn check_out(user: MaybeStaff<Text>, edit tx: Tx, id: Int) -> BookingView {
     overrun_minutes: bill.overrun_minutes,
   }
 
-  tx.save(rows, booking, finished)
+  save_session(edit tx, rows, booking, finished, now)
   bookings.view(finished, now)
+}
+
+fn save_session(
+  edit tx: Tx,
+  rows: sql.Writable<access.Bookings, sql.Everyone>,
+  before: Booking,
+  after: Booking,
+  now: Minute,
+) {
+  proved require before.may_become(after, now)
+
+  tx.save(rows, before, after)
 }
