@@ -170,6 +170,11 @@ def years_of_history(lab):
     assert lab.book(0, grant, later, left + timedelta(minutes=1)) == "over_budget"
     assert lab.book(0, grant, later, left) == 201
 
+    # Removing the spender cancels all 10,021 bookings that are still to come, and no session.
+    timed("DELETE", f"/grants/{grant}/spenders/{lab.person}")
+    balance = ok(lab.token, "GET", f"/grants/{grant}/balance")
+    assert (balance["used_minutes"], balance["reserved_minutes"]) == (usage["used_minutes"], 0)
+
 
 def race_check_ins(lab):
     # On every instrument at once, one copy gets a check-in while the other gets its cancellation.
