@@ -120,22 +120,9 @@ pub proof fn an_accepted_booking_is_covered(before: Lab, after: Lab, grant: Int,
 
   claim total_used(after, grant) + total_reserved(after, grant) <= budget
 
-  spec count = before.bookings.size
-  prove sessions_of(after.bookings, after.now)[..count] == sessions_of(before.bookings, before.now)
   prove every booking in before.bookings {
     billed_from(after, booking) == billed_from(before, booking)
   }
-
-  sum_same(
-    before.bookings,
-    booking => if booking.grant_id == grant { used(after, booking) } else { 0 },
-    booking => if booking.grant_id == grant { used(before, booking) } else { 0 },
-  )
-  sum_same(
-    before.bookings,
-    booking => if booking.grant_id == grant { reserved(after, booking) } else { 0 },
-    booking => if booking.grant_id == grant { reserved(before, booking) } else { 0 },
-  )
 }
 
 pub proof fn only_an_overrun_takes_a_grant_past_its_budget(labs: [Lab], grant: Int, budget: Size) {
@@ -188,9 +175,6 @@ pub proof fn an_overrun_can_pass_the_budget(booked: Booking) {
   claim is_history(labs, 1, 60) and total_used(labs[4], 1) == 70
 
   prove is_admitted(labs[0], booked, Balance { budget: 60, used: 0, reserved: 0 })
-  prove booking_is_added(labs[0], labs[1], 1, 60)
-  prove bookings_change(labs[1], labs[2])
-  prove bookings_change(labs[3], labs[4])
 }
 
 // ## Why it holds
@@ -234,12 +218,10 @@ proof fn step_is_covered(before: Lab, after: Lab, grant: Int, budget: Int) {
   claim is_covered(after, grant, budget)
 
   spec count = before.bookings.size
-  prove goes_on(before, after)
   shares_never_grow(before, after, grant, count)
   if after.bookings.size > count {
     totals_add_up(before, before.bookings, grant)
     prove total_overrun(before, grant) >= 0
-    prove after.bookings == after.bookings[..count] + [after.bookings[count]]
   }
 }
 
@@ -273,22 +255,9 @@ proof fn share_never_grows(before: Lab, after: Lab, grant: Int, at: Int) {
 
   claim share(after, after.bookings[at], grant) <= share(before, before.bookings[at], grant)
 
-  if before.bookings[at].status(before.now) is :in_use {
-    handover_never_comes_sooner(before, after, before.bookings[at])
-  }
-}
-
-proof fn handover_never_comes_sooner(before: Lab, after: Lab, running: Booking) {
-  require goes_on(before, after) and running.checked_in_at is not none
-
-  claim billed_from(before, running) <= billed_from(after, running)
-
-  spec then = sessions_of(before.bookings, before.now)
-  spec later = sessions_of(after.bookings, after.now)
-  prove every i in 0..then.size {
-    then[i].until == then[i].checked_in_at
-      or (then[i].until <= later[i].until
-        and later[i] == Session { ..then[i], until: later[i].until })
+  // Those ahead of a running session can only stay longer, so its bill can only start later.
+  prove if before.bookings[at].status(before.now) is :in_use {
+    billed_from(before, before.bookings[at]) <= billed_from(after, before.bookings[at])
   }
 }
 

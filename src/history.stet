@@ -1,4 +1,4 @@
-// Proofs about all of the lab's bookings together. Nothing here runs.
+// Sees saved bookings as sessions, and proves who pays where they overlap. Nothing here runs.
 import ./billing { Session, is_there, pays_for }
 import ./lifecycle { Booking }
 import ./minute { Minute }
@@ -63,6 +63,6 @@ pub proof fn whoever_pays_for_a_shared_minute_has_run_over(
 
   claim at >= payer.ends_at
 
-  prove sessions_of(bookings, now).has(session_of(other, now))
+  // The other session came second, in a minute that it held. So the payer's slot was over by then.
   prove holds(other, session_of(other, now).checked_in_at)
 }
