@@ -68,24 +68,51 @@ and `slot_taken` (409). A booking's `status` is `booked`, `canceled`, `missed`, 
 `finished`. An action that doesn't suit it gets 409 with that status as the code, or `too_early`.
 
 ## What's proved, checked and tested
-**Proved,** of the functions that decide. Reading their facts from the database, and saving and
-sending their answers, is only tested.
-- A request gets as far as asking for its slot exactly when the researcher is certified and may
-  spend the grant, the slot has a length and isn't in the past, and it fits in the budget beside
-  what's used and reserved (src/admission.stet). Adding up those totals is only tested.
-- Among the sessions on an instrument, each minute of use is billed to exactly one, and the next
-  person never pays for a minute while the last is still there. A session's overrun is its billed
-  minutes past the booked end. A bill stays right however long the other sessions then go on
-  (src/billing.stet). Finding the sessions that overlap is only tested.
+**Proved.** No proof sees what a SQL statement does, so each stops at the database.
+- A request is admitted exactly when the researcher is certified and may spend the grant, the slot
+  has a length and isn't in the past, and it fits in the budget beside what's used and reserved
+  (src/admission.stet). Looking up those rights and totals is only tested.
+- An accepted booking leaves its grant within its budget. Whatever is then booked, canceled, checked
+  in or checked out, and however long anyone stays, what a grant has used and reserved is never
+  over its budget by more than its own overruns (src/budget.stet). That takes the totals, and each
+  saved bill, to be as that file defines them. That the SQL agrees is only tested.
+- Among the sessions on an instrument, each minute of use is billed to exactly one. A session's
+  overrun is its billed minutes past the booked end. A bill stays right however long the other
+  sessions then go on (src/billing.stet). Finding the sessions that overlap is only tested.
+- Whoever pays for a minute that two sessions share has run over (src/history.stet). That relies on
+  the database's checks that slots don't overlap, and that a check-in is during its slot.
 - A booking can be checked in to only during its slot, and canceled only before that ends, and in
-  both cases only if it hasn't been started or canceled (src/lifecycle.stet).
+  both cases only if it hasn't been started or canceled (src/lifecycle.stet). When a right ends,
+  exactly those of the bookings that were found for it which meet that rule are canceled
+  (src/bookings.stet). Finding them is only tested.
+- A booking is saved only after it's admitted in the same transaction, and is canceled, checked in
+  or checked out only by those rules, at the time that the lab's clock gave (src/main.stet). That
+  covers the three functions that save bookings, whichever route calls them. The compiler refuses a
+  writer that isn't listed there, but that the other listed ones leave bookings to those three is
+  only tested. So is the clock.
 
-**Checked by the database on every write** (src/database.stet): no two bookings hold one slot, no
-two bills share a minute, each bill agrees with its times and never changes, and each booking and
-check-in has its certification and its holder's leave.
+**Checked by the database at run time,** whichever program writes (src/database.stet):
+- No two bookings hold one slot, and each booking and check-in has its certification and its
+  holder's leave.
+- A new booking fits in its grant's budget as of `lab_clock`, by a second sum of the saved bookings,
+  and no budget is lowered. That holds for simultaneous writers if all are serializable, as the
+  server is, or all are at read committed, but not for a mix.
+- No two bills share a minute. Each starts just when the sessions ahead of it had left, agrees with
+  its times, and never changes.
+- A booking's terms never change, and a check-in or a cancellation is never undone. A check-in is
+  during its slot, and a cancellation is before its end. The database doesn't compare those times
+  with the clock.
 
-**Only tested:** that the budget holds when requests arrive together, which rests on serializable
-transactions; the balance and the holder's report; who may see and change what; retries; and a clock
-that's set back. The tests compare the server with a minute-by-minute model over days of random
-requests, and race two real copies of it. On a grant with 50,000 bookings, the routes that add them
-up took 20 to 60 ms.
+**Only tested:**
+- The balance and the holder's report, against a minute-by-minute model over days of random requests.
+- Who may see and change what. Each route is tried as another researcher. Five scenes are also
+  played with and without something that one researcher may not see, and each of their replies and
+  refusals has to be the same in both. That doesn't compare how long a reply takes.
+- Requests that arrive together: two bookings, two check-outs, a booking and the loss of a right,
+  and a check-in against a cancellation, the loss of a right or the last session's check-out. Each
+  is simulated in a sample of orders, and a script races bookings, check-ins and cancellations on
+  two real copies of the server.
+- Retries, and a clock that's set back.
+
+On a grant with 50,000 bookings, the routes that add them up took 20 to 70 ms, and canceling 10,000
+at once took about half a second.
