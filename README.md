@@ -71,7 +71,8 @@ and `slot_taken` (409). A booking's `status` is `booked`, `canceled`, `missed`, 
 **Proved.** No proof sees what a SQL statement does, so each stops at the database.
 - A request is admitted exactly when the researcher is certified and may spend the grant, the slot
   has a length and isn't in the past, and it fits in the budget beside what's used and reserved
-  (src/admission.stet). Looking up those rights and totals is only tested.
+  (src/admission.stet). It then asks the database for its slot. Looking up those rights and totals
+  is only tested.
 - An accepted booking leaves its grant within its budget. Whatever is then booked, canceled, checked
   in or checked out, and however long anyone stays, what a grant has used and reserved is never
   over its budget by more than its own overruns (src/budget.stet). That takes the totals, and each
