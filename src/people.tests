@@ -1,5 +1,6 @@
-import server/scenarios { anonymous }
-import ./scene { new_user, admin, with_server, with_token }
+import tasks
+import server/scenarios { Reply, anonymous }
+import ./scene { User, new_user, admin, with_server, with_token }
 
 with scenarios
 
@@ -38,5 +39,29 @@ test "the list of people comes in pages, and only to those who sign in" {
     first = ann.client.get("/people?limit=1")
     expect first.json_at("items") == `[{"id":1,"name":"admin","role":"staff"}]`
     expect ann.client.get("/people?after={first.text_at("next")}").text_at("items.0.name") == "Ann"
+  })
+}
+
+// Replaces the user's token after their request has signed in, and before its body has all arrived.
+// That takes under the 3 s after which the library would look at the token again by itself. Returns
+// the request's reply, and the user with their new token.
+fn replace_token_during(user: User, method: Str, path: Str) -> (Reply, User) {
+  (reply, token) = tasks.all(
+    () => user.client.with_slow_body(2s).call(method, path, "\{      }"),
+    () => {
+      _ = tasks.sleep(1s)
+      admin().post("/people/{user.id}/token", "").text_at("token")
+    },
+  )
+
+  (reply, User { id: user.id, client: with_token(user.client.name, token) })
+}
+
+test "a stolen token can't get itself a new one, by a request that it began before it was replaced" {
+  with_server(() => {
+    stolen = new_user("Sam", "staff")
+    (reply, sam) = replace_token_during(stolen, "POST", "/people/{stolen.id}/token")
+    expect reply.status() == 401
+    expect sam.client.get("/me").status() == 200
   })
 }
