@@ -1,5 +1,5 @@
 import tasks
-import server/scenarios { Reply, anonymous }
+import server/scenarios { Reply, anonymous, fill_in_path, served_routes }
 import ./scene { User, new_user, admin, with_server, with_token }
 
 with scenarios
@@ -63,5 +63,23 @@ test "a stolen token can't get itself a new one, by a request that it began befo
     (reply, sam) = replace_token_during(stolen, "POST", "/people/{stolen.id}/token")
     expect reply.status() == 401
     expect sam.client.get("/me").status() == 200
+  })
+}
+
+// This finds the routes by itself, including any that's added later.
+test "no route serves a request whose token was replaced while it was arriving" {
+  with_server(() => {
+    var sam = new_user("Sam", "staff"), served = List<Text>()
+    routes = served_routes().filter(((_, pattern)) => pattern != "/healthz")
+    for (method, pattern) in routes {
+      (reply, renewed) = replace_token_during(sam, method, fill_in_path(pattern, ["1"])[0])
+      if reply.status() != 401 { served.push("{method} {pattern}") }
+      sam = renewed
+    }
+
+    expect routes.size >= 24 and served == []
+
+    // It's the replacement that they were refused for, and not their slowness.
+    expect sam.client.with_slow_body(2s).post("/instruments", `{"name":"Zeiss"}`).status() == 201
   })
 }
