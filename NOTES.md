@@ -24,6 +24,7 @@
 6. A holder's report adds up to what the grant was billed, and calls a minute overrun only if it was
    past the booked end.
 7. Only the researcher, the grant's holder and staff can see or change a booking.
+8. A token that has been replaced does nothing more, even in a request that was already arriving.
 
 ## Other rules
 - Time counts in whole minutes of the clock, and seconds are dropped. A session from 10:00:50 to

@@ -10,3 +10,6 @@ limits src/main.stet
   only src/clock may use src/access.clock
   only src/ledger may use src/access.bookings_of_grant, src/access.bookings_on
   nobody may use db.unchecked
+
+  // A route takes one of access.stet's callers, which see that its token hasn't been replaced.
+  nobody may use http.SignedIn.admit, http.Staff.admit, http.MaybeStaff.admit, verbs.HasRole.admit

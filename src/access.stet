@@ -7,9 +7,10 @@ import keys
 import sql { Row }
 import server/auth
 import server/db { Tx }
-import server/http { MaybeStaff, SignedIn, Staff }
+import server/http
 import server/row_ids { Id }
 import server/tables
+import server/verbs
 import ./lifecycle { Booking }
 import ./minute { Minute }
 
@@ -22,29 +23,64 @@ pub Role is Json
 pub Role is Row
 
 // The first migration adds this person, who is staff.
-const admin_id: Str = "1"
+const admin_id = 1
+
+// Whose token a request came with. `token_hash` is none for the admin's, which isn't stored.
+pub type Login { person_id: Int, token_hash: [u8; 32]? }
 
 data TokenOwner is Row { id: Int, role: Role }
 
 // The admin's token is a setting. Every other is stored, as its hash.
-pub fn sign_in(request: http.SignInRequest, admin_token: keys.Key) -> auth.SignIn<Text> {
+pub fn sign_in(request: http.SignInRequest, admin_token: keys.Key) -> auth.SignIn<Login> {
   proof = auth.verify_key("ADMIN_TOKEN", request.bearer(), admin_token) catch e {
     return auth.key_unavailable(e)
   }
 
   if proof is not none {
-    return auth.by_proof_lookup(proof, _ => :found(copy admin_id, Int(Role.staff)))
+    admin = Login { person_id: admin_id, token_hash: none }
+    return auth.by_proof_lookup_with_id(proof, _ => :found(admin, Int(Role.staff)), account_id)
   }
 
-  auth.by_hash(request.bearer(), hash => {
-    owner = People.whole().find_by_token<TokenOwner>("token_hash", hash) else return :unknown
-    :found("{owner.id}", Int(owner.role))
-  })
+  auth.by_hash_with_id(request.bearer(), hash => find_login(hash), account_id)
 }
 
-// Returns the id of the person who signed in.
-pub fn person_id(caller: SignedIn<Text>) -> Int {
-  caller.id.to_int() else panic("sign_in names each caller by their row's id")
+fn find_login(hash: [u8; 32]) -> auth.LookupResult<Login> {
+  owner = People.whole().find_by_token<TokenOwner>("token_hash", hash) else return :unknown
+  :found(Login { person_id: owner.id, token_hash: hash }, Int(owner.role))
+}
+
+fn account_id(login: Login) -> Text { "{login.person_id}" }
+
+// A token can be replaced between `sign_in` and the handler, so it's looked up again in the
+// handler's own transaction. package.stet lets no route take the library's callers, which skip
+// this.
+fn check_token(edit tx: Tx, login: Login) {
+  hash = login.token_hash else return
+  if tx.one<Int>("select id from {People.whole().shared()} where token_hash = {hash}") is none {
+    fail error.new(401, "That token has been replaced.")
+  }
+}
+
+// Anyone whose token still works, whether or not they're staff.
+pub check Caller { pub readonly id: Int, staff: http.Staff<Login>? }
+
+pub Caller is verbs.Caller<Login> {
+  checks = ["current_token"]
+  fn admit(take by: http.MaybeStaff<Login>, _given: (), edit tx: Tx) -> Caller {
+    check_token(edit tx, by.caller.id)
+    Caller { id: by.caller.id.person_id, staff: by.staff }
+  }
+}
+
+// A member of staff whose token still works.
+pub check Staff { pub readonly id: Int, verified: http.Staff<Login> }
+
+pub Staff is verbs.Caller<Login> {
+  checks = ["current_token"]
+  fn admit(take by: http.Staff<Login>, _given: (), edit tx: Tx) -> Staff {
+    check_token(edit tx, by.id)
+    Staff { id: by.id.person_id, verified: by }
+  }
 }
 
 // ## People
@@ -64,8 +100,8 @@ pub People is row_ids.Table {
 
 pub fn people() -> sql.Rows<Person> { People.readable() }
 
-pub fn people_for_staff(staff: Staff<Text>) -> sql.Writable<People, sql.Everyone> {
-  People.whole().for_staff(staff)
+pub fn people_for_staff(staff: Staff) -> sql.Writable<People, sql.Everyone> {
+  People.whole().for_staff(staff.verified)
 }
 
 // ## Instruments and their modes
@@ -85,8 +121,8 @@ pub Instruments is row_ids.Table {
 
 pub fn instruments() -> sql.Rows<Instrument> { Instruments.readable() }
 
-pub fn instruments_for_staff(staff: Staff<Text>) -> sql.Writable<Instruments, sql.Everyone> {
-  Instruments.whole().for_staff(staff)
+pub fn instruments_for_staff(staff: Staff) -> sql.Writable<Instruments, sql.Everyone> {
+  Instruments.whole().for_staff(staff.verified)
 }
 
 pub type Modes {}
@@ -104,8 +140,8 @@ pub Modes is row_ids.Table {
 
 pub fn modes() -> sql.Rows<Mode> { Modes.readable() }
 
-pub fn modes_for_staff(staff: Staff<Text>) -> sql.Writable<Modes, sql.Everyone> {
-  Modes.whole().for_staff(staff)
+pub fn modes_for_staff(staff: Staff) -> sql.Writable<Modes, sql.Everyone> {
+  Modes.whole().for_staff(staff.verified)
 }
 
 // ## Certifications
@@ -113,13 +149,13 @@ pub fn modes_for_staff(staff: Staff<Text>) -> sql.Writable<Modes, sql.Everyone> 
 pub type Certifications {}
 Certifications is tables.Shared { name = "certification" }
 
-pub fn certifications_for_staff(staff: Staff<Text>) -> sql.Writable<Certifications, sql.Everyone> {
-  Certifications.whole().for_staff(staff)
+pub fn certifications_for_staff(staff: Staff) -> sql.Writable<Certifications, sql.Everyone> {
+  Certifications.whole().for_staff(staff.verified)
 }
 
 // Staff may read anyone's, and a researcher only their own.
-pub fn certifications_of(user: MaybeStaff<Text>, person: Int) -> sql.Rows<Certifications> {
-  if user.staff is none and person != person_id(user.caller) { fail error.forbidden() }
+pub fn certifications_of(caller: Caller, person: Int) -> sql.Rows<Certifications> {
+  if caller.staff is none and person != caller.id { fail error.forbidden() }
   Certifications.rows().where("person_id = {person}").read_only()
 }
 
@@ -146,19 +182,18 @@ pub Grants is row_ids.Table {
 pub type Spenders {}
 Spenders is tables.Shared { name = "spender" }
 
-pub fn grants_for_staff(staff: Staff<Text>) -> sql.Writable<Grants, sql.Everyone> {
-  Grants.whole().for_staff(staff)
+pub fn grants_for_staff(staff: Staff) -> sql.Writable<Grants, sql.Everyone> {
+  Grants.whole().for_staff(staff.verified)
 }
 
 // A grant is seen by its holder, its spenders and staff.
-pub fn visible_grants(user: MaybeStaff<Text>) -> sql.Rows<Grants> {
+pub fn visible_grants(caller: Caller) -> sql.Rows<Grants> {
   all = Grants.rows().read_only()
-  if user.staff is not none { return all }
+  if caller.staff is not none { return all }
 
-  me = person_id(user.caller)
   all.where_any([
-    "holder_id = {me}",
-    "id in (select spender.grant_id from {Spenders.rows()} where spender.person_id = {me})",
+    "holder_id = {caller.id}",
+    "id in (select spender.grant_id from {Spenders.rows()} where spender.person_id = {caller.id})",
   ])
 }
 
@@ -166,21 +201,21 @@ pub fn visible_grants(user: MaybeStaff<Text>) -> sql.Rows<Grants> {
 pub check Holder { grant_id: Int }
 
 // Staff aren't let in, since only the holder decides who spends the hours.
-pub fn as_holder(edit tx: Tx, user: MaybeStaff<Text>, grant_id: Int) -> Holder {
-  grant = error.found(tx.find<Grant>(visible_grants(user), grant_id))
-  check_holder(user.caller, grant)
+pub fn as_holder(edit tx: Tx, caller: Caller, grant_id: Int) -> Holder {
+  grant = error.found(tx.find<Grant>(visible_grants(caller), grant_id))
+  check_holder(caller, grant)
   Holder { grant_id }
 }
 
 // Staff may read any grant's report, since they see every booking anyway.
-pub fn grant_to_report_on(edit tx: Tx, user: MaybeStaff<Text>, grant_id: Int) -> Grant {
-  grant = error.found(tx.find<Grant>(visible_grants(user), grant_id))
-  if user.staff is none { check_holder(user.caller, grant) }
+pub fn grant_to_report_on(edit tx: Tx, caller: Caller, grant_id: Int) -> Grant {
+  grant = error.found(tx.find<Grant>(visible_grants(caller), grant_id))
+  if caller.staff is none { check_holder(caller, grant) }
   grant
 }
 
-fn check_holder(caller: SignedIn<Text>, grant: Grant) {
-  if grant.holder_id != person_id(caller) {
+fn check_holder(caller: Caller, grant: Grant) {
+  if grant.holder_id != caller.id {
     fail error.forbidden("Only the grant's holder may do that.", code: "not_the_holder")
   }
 }
@@ -193,8 +228,8 @@ pub fn spenders_for_holder(holder: Holder) -> sql.Writable<Spenders, sql.Everyon
   Spenders.rows().restrict_to("grant_id = {holder.grant_id}")
 }
 
-pub fn add_holder_as_spender(staff: Staff<Text>, grant: Grant) -> sql.Statement {
-  spenders = Spenders.whole().for_staff(staff)
+pub fn add_holder_as_spender(staff: Staff, grant: Grant) -> sql.Statement {
+  spenders = Spenders.whole().for_staff(staff.verified)
   "insert into {spenders} (grant_id, person_id) values ({grant.id}, {grant.holder_id})"
 }
 
@@ -207,35 +242,31 @@ Bookings is tables.Shared {
   fixed = ["researcher_id", "grant_id", "instrument_id", "mode_id", "starts_at", "ends_at"]
 }
 
-pub fn own_bookings(caller: SignedIn<Text>) -> sql.Writable<Bookings, sql.Everyone> {
-  Bookings.rows().restrict_to("researcher_id = {person_id(caller)}")
+pub fn own_bookings(caller: Caller) -> sql.Writable<Bookings, sql.Everyone> {
+  Bookings.rows().restrict_to("researcher_id = {caller.id}")
 }
 
 // A booking is seen by its researcher, its grant's holder and staff, who may all cancel it or check
 // it out.
-pub fn visible_bookings(user: MaybeStaff<Text>) -> sql.Writable<Bookings, sql.Everyone> {
-  if user.staff is not none { return Bookings.rows() }
+pub fn visible_bookings(caller: Caller) -> sql.Writable<Bookings, sql.Everyone> {
+  if caller.staff is not none { return Bookings.rows() }
 
-  me = person_id(user.caller)
-  held = Grants.rows().where("holder_id = {me}")
+  held = Grants.rows().where("holder_id = {caller.id}")
   Bookings.rows()
-    .where_any(["researcher_id = {me}", "grant_id in (select held.id from {held} held)"])
+    .where_any(["researcher_id = {caller.id}", "grant_id in (select held.id from {held} held)"])
 }
 
 // Nobody can start a session in another person's name.
-pub fn for_check_in(
-  caller: SignedIn<Text>,
-  booking: Booking,
-) -> sql.Writable<Bookings, sql.Everyone> {
-  if booking.researcher_id != person_id(caller) {
+pub fn for_check_in(caller: Caller, booking: Booking) -> sql.Writable<Bookings, sql.Everyone> {
+  if booking.researcher_id != caller.id {
     fail error.forbidden("Only the booking's researcher may check in.", code: "not_the_researcher")
   }
 
   own_bookings(caller)
 }
 
-pub fn bookings_for_staff(staff: Staff<Text>) -> sql.Writable<Bookings, sql.Everyone> {
-  Bookings.whole().for_staff(staff)
+pub fn bookings_for_staff(staff: Staff) -> sql.Writable<Bookings, sql.Everyone> {
+  Bookings.whole().for_staff(staff.verified)
 }
 
 pub fn bookings_for_holder(holder: Holder) -> sql.Writable<Bookings, sql.Everyone> {

@@ -4,9 +4,9 @@ import format
 import json { Json }
 import sql
 import server/db { Page, Tx }
-import server/http { Created, MaybeStaff, SignedIn }
+import server/http { Created }
 import server/verbs { Verbs }
-import ./access { Grant, Mode }
+import ./access { Caller, Grant, Login, Mode }
 import ./admission { Refusal }
 import ./api { Paging }
 import ./clock
@@ -14,7 +14,7 @@ import ./ledger
 import ./lifecycle { Booking, Status }
 import ./minute { Minute }
 
-pub fn add_routes(edit router: http.Router<Text>) {
+pub fn add_routes(edit router: http.Router<Login>) {
   router.change("POST /bookings", book)
   router.query("GET /bookings", list_bookings)
   router.query("GET /bookings/:id", show_booking)
@@ -30,20 +30,20 @@ pub fn view(booking: Booking, now: Minute) -> BookingView {
 data NewBooking is Json { mode_id: Int, grant_id: Int, starts_at: Minute, ends_at: Minute }
 
 // The transaction is serializable, so what's read here is still true when the booking is saved.
-fn book(user: MaybeStaff<Text>, edit tx: Tx, new: NewBooking) -> Created<BookingView> {
-  me = access.person_id(user.caller)
+fn book(caller: Caller, edit tx: Tx, new: NewBooking) -> Created<BookingView> {
   found = tx.find<Mode>(access.modes(), new.mode_id)
   mode = error.check_field("mode_id", found, "must be a mode's id")
   grant =
-    tx.find<Grant>(access.visible_grants(user), new.grant_id) else fail explain(:not_a_spender)
+    tx.find<Grant>(access.visible_grants(caller), new.grant_id) else fail explain(:not_a_spender)
 
   request = admission.Request {
     starts_at: new.starts_at,
     ends_at: new.ends_at,
-    is_spender: tx.one<Int>("select 1 from {access.spenders_of(grant)} where person_id = {me}")
-      is not none,
+    is_spender: tx.one<Int>(
+      "select 1 from {access.spenders_of(grant)} where person_id = {caller.id}"
+    ) is not none,
     is_certified: tx.one<Int>(
-      "select 1 from {access.certifications_of(user, me)} where mode_id = {mode.id}"
+      "select 1 from {access.certifications_of(caller, caller.id)} where mode_id = {mode.id}"
     ) is not none,
   }
 
@@ -52,7 +52,7 @@ fn book(user: MaybeStaff<Text>, edit tx: Tx, new: NewBooking) -> Created<Booking
     fail explain(refusal)
   }
 
-  added = save_new(edit tx, user.caller, grant, mode, new.starts_at, new.ends_at)
+  added = save_new(edit tx, caller, grant, mode, new.starts_at, new.ends_at)
     else fail error.conflict("Some of that time is booked.", code: "slot_taken")
   Created(view(added, now))
 }
@@ -61,17 +61,16 @@ fn book(user: MaybeStaff<Text>, edit tx: Tx, new: NewBooking) -> Created<Booking
 // `slot_is_free`.
 fn save_new(
   edit tx: Tx,
-  caller: SignedIn<Text>,
+  caller: Caller,
   grant: Grant,
   mode: Mode,
   starts_at: Minute,
   ends_at: Minute,
 ) -> Booking? {
-  me = access.person_id(caller)
   tx.execute_one<Booking>("""
     insert into {access.own_bookings(caller)}
       (researcher_id, grant_id, instrument_id, mode_id, starts_at, ends_at)
-    values ({me}, {grant.id}, {mode.instrument_id}, {mode.id}, {starts_at}, {ends_at})
+    values ({caller.id}, {grant.id}, {mode.instrument_id}, {mode.id}, {starts_at}, {ends_at})
     on conflict do nothing returning *
     """)
 }
@@ -92,13 +91,8 @@ data Filter is http.Query {
   in_use: Bool? = none,
 }
 
-fn list_bookings(
-  user: MaybeStaff<Text>,
-  edit tx: Tx,
-  filter: Filter,
-  paging: Paging,
-) -> Page<BookingView> {
-  var rows = access.visible_bookings(user)
+fn list_bookings(caller: Caller, edit tx: Tx, filter: Filter, paging: Paging) -> Page<BookingView> {
+  var rows = access.visible_bookings(caller)
   if filter.grant_id is some(id) { rows = rows.where("grant_id = {id}") }
   if filter.instrument_id is some(id) { rows = rows.where("instrument_id = {id}") }
   if filter.in_use is some(wanted) {
@@ -110,13 +104,13 @@ fn list_bookings(
   Page<BookingView> { items: page.items.map(booking => view(booking, now)), next: page.next }
 }
 
-fn show_booking(user: MaybeStaff<Text>, edit tx: Tx, id: Int) -> BookingView {
-  booking = error.found(tx.find<Booking>(access.visible_bookings(user), id))
+fn show_booking(caller: Caller, edit tx: Tx, id: Int) -> BookingView {
+  booking = error.found(tx.find<Booking>(access.visible_bookings(caller), id))
   view(booking, clock.read(edit tx))
 }
 
-fn cancel(user: MaybeStaff<Text>, edit tx: Tx, id: Int) -> BookingView {
-  rows = access.visible_bookings(user)
+fn cancel(caller: Caller, edit tx: Tx, id: Int) -> BookingView {
+  rows = access.visible_bookings(caller)
   booking = error.found(tx.find<Booking>(rows, id))
   now = clock.advance(edit tx)
   if not booking.may_cancel(now) { fail wrong_status(booking.status(now)) }

@@ -3,30 +3,30 @@ import error
 import json { Json }
 import sql { Row }
 import server/db { Page, Tx }
-import server/http { MaybeStaff, Staff }
+import server/http
 import server/verbs { Verbs }
-import ./access { Mode, Person }
+import ./access { Caller, Login, Mode, Person, Staff }
 import ./api { Paging }
 import ./bookings
 
-pub fn add_routes(edit router: http.Router<Text>) {
+pub fn add_routes(edit router: http.Router<Login>) {
   router.change("PUT /people/:id/certifications/:mode_id", certify)
   router.change("DELETE /people/:id/certifications/:mode_id", withdraw)
   router.query("GET /people/:id/certifications", list_certifications)
 }
 
 // Certifying someone again keeps the first record.
-fn certify(staff: Staff<Text>, edit tx: Tx, id: Int, mode_id: Int) {
+fn certify(staff: Staff, edit tx: Tx, id: Int, mode_id: Int) {
   _ = error.found(tx.find<Person>(access.people(), id))
   _ = error.found(tx.find<Mode>(access.modes(), mode_id))
   tx.execute("""
     insert into {access.certifications_for_staff(staff)} (person_id, mode_id, certified_by)
-    values ({id}, {mode_id}, {access.person_id(http.caller_of_staff(staff))})
+    values ({id}, {mode_id}, {staff.id})
     on conflict (person_id, mode_id) do nothing
     """)
 }
 
-fn withdraw(staff: Staff<Text>, edit tx: Tx, id: Int, mode_id: Int) {
+fn withdraw(staff: Staff, edit tx: Tx, id: Int, mode_id: Int) {
   tx.must_change("""
     delete from {access.certifications_for_staff(staff)}
     where person_id = {id} and mode_id = {mode_id}
@@ -38,12 +38,12 @@ fn withdraw(staff: Staff<Text>, edit tx: Tx, id: Int, mode_id: Int) {
 data Certification is Json, Row { mode_id: Int, certified_by: Int, certified_at: Moment }
 
 fn list_certifications(
-  user: MaybeStaff<Text>,
+  caller: Caller,
   edit tx: Tx,
   id: Int,
   paging: Paging,
 ) -> Page<Certification> {
-  rows = access.certifications_of(user, id)
+  rows = access.certifications_of(caller, id)
   _ = error.found(tx.find<Person>(access.people(), id))
   tx.page<Certification>(rows, "mode_id", paging.page())
 }

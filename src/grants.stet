@@ -3,16 +3,16 @@ import error
 import json { Json }
 import sql { Row }
 import server/db { Page, Tx }
-import server/http { Created, MaybeStaff, SignedIn, Staff }
+import server/http { Created }
 import server/row
 import server/verbs { Verbs }
-import ./access { BudgetHours, Grant, Person }
+import ./access { BudgetHours, Caller, Grant, Login, Person, Staff }
 import ./api { Name, Paging }
 import ./bookings
 import ./clock
 import ./ledger
 
-pub fn add_routes(edit router: http.Router<Text>) {
+pub fn add_routes(edit router: http.Router<Login>) {
   router.change("POST /grants", add_grant)
   router.read("GET /grants", list_grants)
   router.query("GET /grants/:id/balance", show_balance)
@@ -24,7 +24,7 @@ pub fn add_routes(edit router: http.Router<Text>) {
 data NewGrant is Json { name: Name, holder_id: Int, budget_hours: BudgetHours }
 
 // The holder starts as the only spender.
-fn add_grant(staff: Staff<Text>, edit tx: Tx, new: NewGrant) -> Created<Grant> {
+fn add_grant(staff: Staff, edit tx: Tx, new: NewGrant) -> Created<Grant> {
   holder = tx.find<Person>(access.people(), new.holder_id)
   _ = error.check_field("holder_id", holder, "must be a person's id")
   grant = row.required(tx.execute_one<Grant>("""
@@ -35,8 +35,8 @@ fn add_grant(staff: Staff<Text>, edit tx: Tx, new: NewGrant) -> Created<Grant> {
   Created(grant)
 }
 
-fn list_grants(user: MaybeStaff<Text>, paging: Paging) -> Page<Grant> {
-  db.page<Grant>(access.visible_grants(user), "id", paging.page())
+fn list_grants(caller: Caller, paging: Paging) -> Page<Grant> {
+  db.page<Grant>(access.visible_grants(caller), "id", paging.page())
 }
 
 data BalanceView is Json {
@@ -46,8 +46,8 @@ data BalanceView is Json {
   available_minutes: Int,
 }
 
-fn show_balance(user: MaybeStaff<Text>, edit tx: Tx, id: Int) -> BalanceView {
-  grant = error.found(tx.find<Grant>(access.visible_grants(user), id))
+fn show_balance(caller: Caller, edit tx: Tx, id: Int) -> BalanceView {
+  grant = error.found(tx.find<Grant>(access.visible_grants(caller), id))
   now = clock.read(edit tx)
   balance = ledger.balance(edit tx, grant, now)
   BalanceView {
@@ -60,13 +60,13 @@ fn show_balance(user: MaybeStaff<Text>, edit tx: Tx, id: Int) -> BalanceView {
 
 data Spender is Json, Row { person_id: Int }
 
-fn list_spenders(user: MaybeStaff<Text>, edit tx: Tx, id: Int, paging: Paging) -> Page<Spender> {
-  grant = error.found(tx.find<Grant>(access.visible_grants(user), id))
+fn list_spenders(caller: Caller, edit tx: Tx, id: Int, paging: Paging) -> Page<Spender> {
+  grant = error.found(tx.find<Grant>(access.visible_grants(caller), id))
   tx.page<Spender>(access.spenders_of(grant), "person_id", paging.page())
 }
 
-fn add_spender(user: MaybeStaff<Text>, edit tx: Tx, id: Int, person_id: Int) {
-  spenders = access.spenders_for_holder(access.as_holder(edit tx, user, id))
+fn add_spender(caller: Caller, edit tx: Tx, id: Int, person_id: Int) {
+  spenders = access.spenders_for_holder(access.as_holder(edit tx, caller, id))
   _ = error.found(tx.find<Person>(access.people(), person_id))
   tx.execute("""
     insert into {spenders} (grant_id, person_id) values ({id}, {person_id})
@@ -74,8 +74,8 @@ fn add_spender(user: MaybeStaff<Text>, edit tx: Tx, id: Int, person_id: Int) {
     """)
 }
 
-fn remove_spender(user: MaybeStaff<Text>, edit tx: Tx, id: Int, person_id: Int) {
-  holder = access.as_holder(edit tx, user, id)
+fn remove_spender(caller: Caller, edit tx: Tx, id: Int, person_id: Int) {
+  holder = access.as_holder(edit tx, caller, id)
   tx.must_change("delete from {access.spenders_for_holder(holder)} where person_id = {person_id}")
   theirs = access.bookings_for_holder(holder).where("researcher_id = {person_id}")
   bookings.cancel_all(edit tx, theirs)

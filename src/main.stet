@@ -8,7 +8,7 @@ import system
 import server/config
 import server/db { Db }
 import server/http
-import ./access { Role }
+import ./access { Login, Role }
 import ./admission
 import ./bookings
 import ./budget
@@ -56,7 +56,7 @@ claim never uses Db.write except [
   grants.remove_spender,
 ]
 
-fn add_routes(edit router: http.Router<Text>) {
+fn add_routes(edit router: http.Router<Login>) {
   people.add_routes(edit router)
   instruments.add_routes(edit router)
   certifications.add_routes(edit router)

@@ -3,13 +3,13 @@ import error
 import json { Json }
 import server/auth
 import server/db { Page, Tx }
-import server/http { Created, SignedIn, Staff }
+import server/http { Created }
 import server/row
 import server/verbs { Verbs }
-import ./access { Person, Role }
+import ./access { Caller, Login, Person, Role, Staff }
 import ./api { Name, Paging }
 
-pub fn add_routes(edit router: http.Router<Text>) {
+pub fn add_routes(edit router: http.Router<Login>) {
   router.change("POST /people", add_person)
   router.read("GET /people", list_people)
   router.read("GET /me", show_caller)
@@ -20,23 +20,23 @@ pub fn add_routes(edit router: http.Router<Text>) {
 
 data NewPerson is Json { name: Name, role: Role }
 
-fn add_person(staff: Staff<Text>, edit tx: Tx, new: NewPerson) -> Created<Person> {
+fn add_person(staff: Staff, edit tx: Tx, new: NewPerson) -> Created<Person> {
   Created(row.required(tx.execute_one<Person>("""
     insert into {access.people_for_staff(staff)} (name, role) values ({new.name}, {new.role})
     returning id, name, role
     """)))
 }
 
-fn list_people(_: SignedIn<Text>, paging: Paging) -> Page<Person> {
+fn list_people(_: Caller, paging: Paging) -> Page<Person> {
   db.page<Person>(access.people(), "id", paging.page())
 }
 
-fn show_caller(caller: SignedIn<Text>) -> Person {
-  error.found(db.find<Person>(access.people(), access.person_id(caller)))
+fn show_caller(caller: Caller) -> Person {
+  error.found(db.find<Person>(access.people(), caller.id))
 }
 
 // The person's last token stops working.
-fn replace_token(staff: Staff<Text>, edit tx: Tx, id: Int) -> http.Response {
+fn replace_token(staff: Staff, edit tx: Tx, id: Int) -> http.Response {
   token = auth.new_token()
   tx.must_change(
     "update {access.people_for_staff(staff)} set token_hash = {token.hash} where id = {id}"

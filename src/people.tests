@@ -83,3 +83,19 @@ test "no route serves a request whose token was replaced while it was arriving" 
     expect sam.client.with_slow_body(2s).post("/instruments", `{"name":"Zeiss"}`).status() == 201
   })
 }
+
+test "a stolen token that races its replacement never ends up as the one that works" {
+  with_server(() => {
+    stolen = new_user("Sam", "staff")
+    path = "/people/{stolen.id}/token"
+    (thiefs, admins) = simulate(
+      only: [],
+      () => tasks.all(() => stolen.client.post(path, ""), () => admin().post(path, "")),
+    )
+
+    expect with_token("Sam", admins.text_at("token")).get("/me").status() == 200
+    if thiefs.status() != 401 {
+      expect with_token("thief", thiefs.text_at("token")).get("/me").status() == 401
+    }
+  })
+}

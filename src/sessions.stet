@@ -2,25 +2,25 @@
 import error
 import sql
 import server/db { Tx }
-import server/http { MaybeStaff }
+import server/http
 import server/verbs { Verbs }
-import ./access
+import ./access { Caller, Login }
 import ./bookings { BookingView }
 import ./clock
 import ./ledger
 import ./lifecycle { Booking }
 import ./minute { Minute }
 
-pub fn add_routes(edit router: http.Router<Text>) {
+pub fn add_routes(edit router: http.Router<Login>) {
   router.change("POST /bookings/:id/check-in", check_in)
   router.change("POST /bookings/:id/check-out", check_out)
 }
 
 // This doesn't wait for the last session to check out. Nor does it look at the researcher's rights
 // again, because losing one cancels the booking.
-fn check_in(user: MaybeStaff<Text>, edit tx: Tx, id: Int) -> BookingView {
-  booking = error.found(tx.find<Booking>(access.visible_bookings(user), id))
-  rows = access.for_check_in(user.caller, booking)
+fn check_in(caller: Caller, edit tx: Tx, id: Int) -> BookingView {
+  booking = error.found(tx.find<Booking>(access.visible_bookings(caller), id))
+  rows = access.for_check_in(caller, booking)
   now = clock.advance(edit tx)
   if not booking.may_check_in(now) {
     status = booking.status(now)
@@ -34,8 +34,8 @@ fn check_in(user: MaybeStaff<Text>, edit tx: Tx, id: Int) -> BookingView {
 }
 
 // The budget isn't consulted, since an overrun is charged even past it.
-fn check_out(user: MaybeStaff<Text>, edit tx: Tx, id: Int) -> BookingView {
-  rows = access.visible_bookings(user)
+fn check_out(caller: Caller, edit tx: Tx, id: Int) -> BookingView {
+  rows = access.visible_bookings(caller)
   booking = error.found(tx.find<Booking>(rows, id))
   now = clock.advance(edit tx)
   session = booking.running_session(now) else fail bookings.wrong_status(booking.status(now))
