@@ -1,35 +1,94 @@
 #!/usr/bin/env python3
-"""Checks that the server still works after a researcher has piled up bookings."""
+"""Has a researcher pile up each kind of booking, and then uses every route that deals in them.
+
+Work that grows with the square of a pile doesn't finish within a request's limits.
+"""
+import time
 from datetime import datetime, timedelta, timezone
 from harness import ADMIN, Lab, ok, serving, sql
+
+SIZE = 50_000
+
+# Each pile has a booking for every minute `at` of the last five weeks. These are its ends_at,
+# canceled_at, checked_in_at and checked_out_at.
+PILES = {
+    "left open": "at + '1m', null, at, null",
+    "finished": "at + '1m', null, at, at + '1m'",
+    "missed": "at + '1m', null, null, null",
+    "canceled": "at + '1m', at, null, null",
+}
 
 
 def this_minute():
     return datetime.now(timezone.utc).replace(second=0, microsecond=0)
 
 
-with serving(copies=1):
-    lab = Lab()
-    anns_grant = lab.new_grant(1_000)
-
-    # For two weeks Ann has booked each minute and checked in to it, and has never checked out.
+def pile_up(lab, mode, grant, pile, began):
+    """Returns the id of a session that was there before the pile, and so pays for all of it."""
+    columns = "researcher_id, grant_id, instrument_id, mode_id, starts_at, ends_at"
+    booked = f"{lab.person}, {grant}, instrument_id, id"
     sql(f"""
         alter table booking disable trigger user;
-        insert into booking (researcher_id, grant_id, instrument_id, mode_id, starts_at, ends_at, checked_in_at)
-        select {lab.person}, {anns_grant}, instrument_id, id, at, at + '1m', at
-        from mode, generate_series(20000, 1, -1) n,
-          lateral (select date_trunc('minute', now()) - n * interval '1m' as at) slot
-        where id = {lab.modes[0]};
+        insert into booking (id, {columns}, checked_in_at)
+        select -id, {booked}, '{began}', '{began + timedelta(minutes=1)}', '{began}'
+        from mode where id = {mode};
+        insert into booking ({columns}, canceled_at, checked_in_at, checked_out_at,
+          billed_from, billed_minutes, overrun_minutes)
+        select {booked}, at, ends_at, canceled::timestamptz, came::timestamptz, went::timestamptz,
+          went::timestamptz, nothing, nothing
+        from mode, generate_series(1, {SIZE}) n,
+          lateral (select timestamptz '{began}' + n * interval '1m' as at) slot,
+          lateral (select {pile}) times (ends_at, canceled, came, went),
+          lateral (select case when went is not null then 0 end as nothing) bill
+        where id = {mode};
         alter table booking enable trigger user;
         analyze booking""")
+    return -mode
 
-    # Bo can still use the instrument, and Ann's grant can still be booked.
-    bo = ok(ADMIN, "POST", "/people", {"name": "Bo", "role": "researcher"})["id"]
-    token = ok(ADMIN, "POST", f"/people/{bo}/token")["token"]
-    ok(ADMIN, "PUT", f"/people/{bo}/certifications/{lab.modes[0]}")
-    grant = ok(ADMIN, "POST", "/grants", {"name": "R21", "holder_id": bo, "budget_hours": 1})["id"]
-    slot = {"starts_at": this_minute().isoformat(), "ends_at": (this_minute() + timedelta(minutes=30)).isoformat()}
-    booking = ok(token, "POST", "/bookings", {"mode_id": lab.modes[0], "grant_id": grant, **slot})
-    ok(token, "POST", f"/bookings/{booking['id']}/check-in")
-    ok(token, "POST", f"/bookings/{booking['id']}/check-out")
-    assert lab.book(0, anns_grant, this_minute() + timedelta(days=1)) == 201
+
+def use_every_route(lab, mode, grant, first, began):
+    def send(method, path, body=None, token=lab.token):
+        started = time.monotonic()
+        reply = ok(token, method, path, body)
+        print(f"  {method} {path}: {1000 * (time.monotonic() - started):.0f} ms", flush=True)
+        return reply
+
+    def book(start):
+        slot = {"starts_at": start.isoformat(), "ends_at": (start + timedelta(hours=1)).isoformat()}
+        return send("POST", "/bookings", {"mode_id": mode, "grant_id": grant, **slot})
+
+    # The first session pays for every minute, so that's all that the grant has used.
+    def check_used(path, method="GET", field="used_minutes"):
+        before = this_minute()
+        used = timedelta(minutes=send(method, path)[field])
+        assert before <= began + used <= this_minute(), (path, used)
+
+    # A booking for this minute has to get there before the next.
+    if datetime.now().second >= 55:
+        time.sleep(5)
+    due, unwanted, coming = [book(this_minute() + timedelta(days=days)) for days in range(3)]
+    send("POST", f"/bookings/{due['id']}/check-in")
+    send("POST", f"/bookings/{unwanted['id']}/cancel")
+
+    check_used(f"/grants/{grant}/balance")
+    check_used(f"/grants/{grant}/usage")
+    assert len(send("GET", f"/bookings?grant_id={grant}")["items"]) == 100
+    assert send("GET", f"/bookings?grant_id={grant}&in_use=true")["items"][0]["id"] == due["id"]
+    assert len(send("GET", f"/instruments/{due['instrument_id']}/schedule")["items"]) == 2
+
+    assert send("POST", f"/bookings/{due['id']}/check-out")["billed_minutes"] == 0
+    check_used(f"/bookings/{first}/check-out", "POST", "billed_minutes")
+
+    send("DELETE", f"/grants/{grant}/spenders/{lab.person}")
+    send("DELETE", f"/people/{lab.person}/certifications/{mode}", token=ADMIN)
+    assert send("GET", f"/bookings/{coming['id']}")["status"] == "canceled"
+
+
+with serving(copies=1):
+    lab = Lab()
+    for mode, (name, pile) in zip(lab.modes, PILES.items()):
+        print(name, flush=True)
+        grant = lab.new_grant(10_000)
+        began = this_minute() - timedelta(minutes=SIZE + 1)
+        first = pile_up(lab, mode, grant, pile, began)
+        use_every_route(lab, mode, grant, first, began)
