@@ -289,8 +289,8 @@ pub fn bookings_of_grant(grant: Grant) -> sql.Rows<Bookings> {
 }
 
 // Everyone's, to find who was there first. package.stet lets only ledger.stet call this.
-pub fn bookings_on(instrument_ids: [Int]) -> sql.Rows<Bookings> {
-  Bookings.rows().where("instrument_id = any({instrument_ids})").read_only()
+pub fn bookings_on(instrument_id: Int) -> sql.Rows<Bookings> {
+  Bookings.rows().where("instrument_id = {instrument_id}").read_only()
 }
 
 // ## The clock

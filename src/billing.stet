@@ -128,6 +128,17 @@ pub proof fn the_next_person_never_pays_for_an_overrun(
   claim not pays_for(next, sessions, at)
 }
 
+// So of the sessions that are running on an instrument, only the first has a bill to add up.
+pub proof fn nothing_is_billed_behind_one_that_stays(
+  sessions: [Session],
+  first: Session,
+  behind: Session,
+) {
+  require sessions.has(first) and is_ahead_of(first, behind) and behind.until <= first.until
+
+  claim bill(behind, sessions).minutes == 0 and bill(behind, sessions).overrun_minutes == 0
+}
+
 // A bill is saved at check-out, while other sessions may still be running. It's still right once
 // they've gone on for longer.
 pub proof fn a_bill_is_final(session: Session, then: [Session], later: [Session], at: Minute) {

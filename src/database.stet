@@ -248,5 +248,69 @@ pub Migrations is db.Schema {
       "research_grant",
       "new.budget_hours >= old.budget_hours",
     ),
+
+    // The next two replace the checks above that looked behind every running session, which took
+    // the square of their number. This one is of the new bill, and of those that end after a
+    // backdated check-in or check-out, since no other can have changed.
+    db_rules.on_update(
+      "bill_begins_at_handover",
+      "booking",
+      """
+        new.checked_in_at is null or not exists (
+          select 1 from booking bill
+          where bill.instrument_id = new.instrument_id and bill.checked_in_at is not null
+            and coalesce(bill.checked_out_at, 'infinity') >= coalesce(new.checked_out_at, new.checked_in_at)
+            and bill.checked_out_at is not null
+            and (bill.id = new.id or bill.checked_out_at > coalesce(new.checked_out_at, new.checked_in_at))
+            and bill.billed_from <> least(bill.checked_out_at, greatest(bill.checked_in_at, (
+              select max(coalesce(ahead.checked_out_at, 'infinity')) from booking ahead
+              where ahead.instrument_id = new.instrument_id and ahead.checked_in_at is not null
+                and coalesce(ahead.checked_out_at, 'infinity') > bill.checked_in_at
+                and (ahead.checked_in_at, ahead.id) < (bill.checked_in_at, bill.id)))))
+        """,
+    ),
+    db_rules.drop("bill_starts_at_handover"),
+
+    // Only a grant's first running session on each instrument can have used anything.
+    db.step(
+      "budget_counts_first_sessions",
+      """
+        create or replace function check_budget() returns trigger language plpgsql set jit = off as $$
+        declare
+          budget interval;
+          lab_time timestamptz;
+          billed interval;
+          reserved interval;
+          running interval;
+        begin
+          select budget_hours * interval '1 hour' into strict budget
+          from research_grant where id = new.grant_id for no key update;
+          select latest into strict lab_time from lab_clock;
+
+          select coalesce(sum(billed_minutes), 0) * interval '1 minute',
+            coalesce(sum(ends_at - greatest(starts_at, lab_time)) filter (
+              where canceled_at is null and checked_out_at is null and ends_at > lab_time), '0')
+          into billed, reserved
+          from booking where grant_id = new.grant_id;
+
+          select coalesce(sum(lab_time - greatest(own.checked_in_at, (
+            select max(coalesce(ahead.checked_out_at, lab_time)) from booking ahead
+            where ahead.instrument_id = own.instrument_id and ahead.checked_in_at is not null
+              and coalesce(ahead.checked_out_at, 'infinity') > own.checked_in_at
+              and (ahead.checked_in_at, ahead.id) < (own.checked_in_at, own.id)))), '0')
+          into running
+          from (
+            select distinct on (instrument_id) id, instrument_id, checked_in_at from booking
+            where grant_id = new.grant_id and checked_in_at is not null and checked_out_at is null
+            order by instrument_id, checked_in_at, id) own;
+
+          if billed + running + reserved > budget then
+            raise check_violation using constraint = 'booked_within_budget',
+              message = 'the booking would break the rule booked_within_budget';
+          end if;
+          return null;
+        end $$
+        """,
+    ),
   ]
 }

@@ -3,7 +3,7 @@ import sql
 import server/db
 import server/scenarios
 import server/test_db
-import ./scene { admin, new_mode, today, with_lab }
+import ./scene { admin, balance_of, new_instrument, new_mode, path_of, today, with_lab }
 
 with scenarios
 
@@ -83,8 +83,8 @@ test "the database refuses a bill that starts too late, and leaves minutes unbil
     _ = lab.ann.check_in(first, "10:00")
     _ = lab.ann.check_out(first, "11:00")
     _ = lab.bo.check_in(next, "11:00")
-    expect bill_second("11:01", 64, 5).contains("bill_starts_at_handover")
-    expect bill_second("12:05", 0, 0).contains("bill_starts_at_handover")
+    expect bill_second("11:01", 64, 5).contains("bill_begins_at_handover")
+    expect bill_second("12:05", 0, 0).contains("bill_begins_at_handover")
     expect bill_second("11:00", 65, 5) == "saved"
   })
 }
@@ -105,12 +105,12 @@ test "the database gives an overrun to the session that ran over, to the minute"
 
     if each(true, false) {
       _ = lab.ann.check_out(late, "11:10")
-      expect bill_second("11:11", 54, 5).contains("bill_starts_at_handover")
+      expect bill_second("11:11", 54, 5).contains("bill_begins_at_handover")
     } else {
       // While Ann is still there, Bo pays for nothing. She can't then leave before he did.
-      expect bill_second("12:04", 1, 1).contains("bill_starts_at_handover")
+      expect bill_second("12:04", 1, 1).contains("bill_begins_at_handover")
       expect bill_second("12:05", 0, 0) == "saved"
-      expect bill_first("12:04", 124).contains("bill_starts_at_handover")
+      expect bill_first("12:04", 124).contains("bill_begins_at_handover")
       expect bill_first("12:05", 125) == "saved"
     }
   })
@@ -121,7 +121,7 @@ test "the database refuses a check-in that's backdated to before minutes that ha
     (_, next) = (lab.book_ann("10:00", "11:00"), lab.book_bo("11:00", "12:00"))
     _ = lab.bo.check_in(next, "11:00")
     _ = lab.bo.check_out(next, "11:30")
-    expect check_in_first("10:59").contains("bill_starts_at_handover")
+    expect check_in_first("10:59").contains("bill_begins_at_handover")
   })
 }
 
@@ -196,6 +196,25 @@ test "the database lets a booking take what's left of a budget, and not a minute
     left = 240 - 20 - 30 - 30 - paid
     expect spend(left + 1) == "booked_within_budget"
     expect spend(left) == "saved"
+  })
+}
+
+test "the database counts a grant's running sessions on every instrument, and no minute twice" {
+  with_lab(lab => {
+    sted = new_mode(new_instrument("Leica"), "STED")
+    lab.ann.certify(sted)
+
+    // The one that checks in first was booked last.
+    (second, first) = (lab.book_ann("10:30", "11:00"), lab.book_ann("10:00", "10:30"))
+    elsewhere = path_of(lab.ann.book(sted, lab.anns_grant, "10:40", "11:00"))
+    for (booking, at) in [(first, "10:00"), (second, "10:30"), (elsewhere, "10:40")] {
+      expect lab.ann.check_in(booking, at).status() == 200
+    }
+
+    lab.advance_clock("11:00")
+    expect balance_of(lab.anns_grant) == (80, 0, 160)
+    expect spend(161) == "booked_within_budget"
+    expect spend(160) == "saved"
   })
 }
 

@@ -52,7 +52,7 @@ pub fn usage(edit tx: Tx, grant: Grant, now: Minute) -> List<Usage> {
       coalesce(sum(overrun_minutes), 0)::bigint as overrun_minutes
     from (
       select researcher_id, instrument_id, billed_minutes, overrun_minutes
-      from {access.bookings_of_grant(grant)} where checked_out_at is not null
+      from {access.bookings_of_grant(grant)} where checked_in_at is not null
       union all
       select * from unnest(
         {so_far.map(((booking, _)) => booking.researcher_id)}::bigint[],
@@ -67,29 +67,29 @@ pub fn usage(edit tx: Tx, grant: Grant, now: Minute) -> List<Usage> {
     """)
 }
 
-// Returns the grant's bookings that are in use, each with its bill so far.
+// Returns the grant's first running session on each instrument, with its bill so far. However many
+// others it has there, they've paid nothing yet, as billing.stet proves.
 fn running(edit tx: Tx, grant: Grant, now: Minute) -> List<(Booking, Bill)> {
   in_use = tx.all<Booking>("""
-    select * from {access.bookings_of_grant(grant)}
+    select distinct on (instrument_id) * from {access.bookings_of_grant(grant)}
     where checked_in_at is not null and checked_out_at is null
+    order by instrument_id, checked_in_at, id
     """)
-  sessions = in_use.map(booking => booking.running_session(now) else panic("it's in use"))
-  so_far = bills(edit tx, sessions, now)
-  List.filled_by(in_use.size, i => (in_use[i], so_far[i]))
+  in_use.map(booking => {
+    session = booking.running_session(now) else panic("it's in use")
+    (booking, bill_so_far(edit tx, session))
+  })
 }
 
-// Returns the bill that each of these sessions would get if it checked out now.
-pub fn bills(edit tx: Tx, sessions: [Session], now: Minute) -> List<Bill> {
-  check_ins = sessions.map(session => session.checked_in_at)
-  first = check_ins.min() else return []
-  last = check_ins.max() else return []
-
-  // An earlier session only matters if it was still there when one of these checked in.
+// Returns the bill that a running session would get if it checked out at its `until`, which is now.
+pub fn bill_so_far(edit tx: Tx, session: Session) -> Bill {
+  // An earlier session only matters if it was still there when this one checked in.
   earlier = tx.all<Session>("""
-    select id, instrument_id, checked_in_at, coalesce(checked_out_at, {now}) as until,
+    select id, instrument_id, checked_in_at, coalesce(checked_out_at, {session.until}) as until,
       ends_at as booked_end
-    from {access.bookings_on(sessions.map(session => session.instrument_id))}
-    where checked_in_at <= {last} and coalesce(checked_out_at, 'infinity') > {first}
+    from {access.bookings_on(session.instrument_id)}
+    where checked_in_at <= {session.checked_in_at}
+      and coalesce(checked_out_at, 'infinity') > {session.checked_in_at}
     """)
-  sessions.map(session => billing.bill(session, earlier))
+  billing.bill(session, earlier)
 }

@@ -40,7 +40,7 @@ fn check_out(caller: Caller, edit tx: Tx, id: Int) -> BookingView {
   now = clock.advance(edit tx)
   session = booking.running_session(now) else fail bookings.wrong_status(booking.status(now))
 
-  bill = ledger.bills(edit tx, [session], now)[0]
+  bill = ledger.bill_so_far(edit tx, session)
   finished = Booking {
     ..booking,
     checked_out_at: now,
