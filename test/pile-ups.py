@@ -16,6 +16,7 @@ PILES = {
     "finished": "at + '1m', null, at, at + '1m'",
     "missed": "at + '1m', null, null, null",
     "canceled": "at + '1m', at, null, null",
+    "left at once, with days still booked": "at + '1000h', null, at, at",
 }
 
 
@@ -86,8 +87,13 @@ def use_every_route(lab, mode, grant, first, began):
 
 with serving(copies=1):
     lab = Lab()
-    for mode, (name, pile) in zip(lab.modes, PILES.items()):
-        print(name, flush=True)
+
+for mode, (name, pile) in zip(lab.modes, PILES.items()):
+    print(name, flush=True)
+
+    # A small server stands in for a larger pile.
+    settings = {"STET_MEMORY": "24M"} if name.startswith("left at once") else {}
+    with serving(copies=1, **settings):
         grant = lab.new_grant(10_000)
         began = this_minute() - timedelta(minutes=SIZE + 1)
         first = pile_up(lab, mode, grant, pile, began)
