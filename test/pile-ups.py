@@ -1,7 +1,8 @@
 #!/usr/bin/env python3
 """Has a researcher pile up each kind of booking, and then uses every route that deals in them.
 
-Work that grows with the square of a pile doesn't finish within a request's limits.
+Work that grows with the square of a pile doesn't finish within a request's limits, and nor does
+reading one into memory.
 """
 import time
 from datetime import datetime, timedelta, timezone
@@ -15,7 +16,7 @@ PILES = {
     "left open": "at + '1m', null, at, null",
     "finished": "at + '1m', null, at, at + '1m'",
     "missed": "at + '1m', null, null, null",
-    "canceled": "at + '1m', at, null, null",
+    "canceled, with days still booked": "at + '1000h', at, null, null",
     "left at once, with days still booked": "at + '1000h', null, at, at",
 }
 
@@ -91,8 +92,9 @@ with serving(copies=1):
 for mode, (name, pile) in zip(lab.modes, PILES.items()):
     print(name, flush=True)
 
-    # A small server stands in for a larger pile.
-    settings = {"STET_MEMORY": "24M"} if name.startswith("left at once") else {}
+    # Only sessions that are still running may be read into memory, and there's at most one more of
+    # those each minute. A small server stands in for a much larger pile of any other kind.
+    settings = {} if name == "left open" else {"STET_MEMORY": "24M"}
     with serving(copies=1, **settings):
         grant = lab.new_grant(10_000)
         began = this_minute() - timedelta(minutes=SIZE + 1)
