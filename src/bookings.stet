@@ -136,13 +136,16 @@ pub fn cancel_all(edit tx: Tx, rows: sql.Writable<access.Bookings, sql.Everyone>
   save_canceled(edit tx, rows, coming.filter(booking => booking.may_cancel(now)), now)
 }
 
-// This only saves reading years of history. `may_cancel` decides.
+// `may_cancel` decides. This keeps out of memory the bookings that reserve nothing, since no budget
+// limits how many of those there are.
 fn coming_bookings(
   edit tx: Tx,
   rows: sql.Writable<access.Bookings, sql.Everyone>,
   now: Minute,
 ) -> List<Booking> {
-  tx.all<Booking>("select * from {rows} where canceled_at is null and ends_at > {now}")
+  tx.all<Booking>(
+    "select * from {rows} where canceled_at is null and checked_in_at is null and ends_at > {now}"
+  )
 }
 
 fn save_canceled(
