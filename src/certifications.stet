@@ -27,6 +27,8 @@ fn certify(staff: Staff, edit tx: Tx, id: Int, mode_id: Int) {
 }
 
 fn withdraw(staff: Staff, edit tx: Tx, id: Int, mode_id: Int) {
+  claim if succeeds { bookings.cancel_all returned _ }
+
   tx.must_change("""
     delete from {access.certifications_for_staff(staff)}
     where person_id = {id} and mode_id = {mode_id}

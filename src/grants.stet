@@ -75,6 +75,8 @@ fn add_spender(caller: Caller, edit tx: Tx, id: Int, person_id: Int) {
 }
 
 fn remove_spender(caller: Caller, edit tx: Tx, id: Int, person_id: Int) {
+  claim if succeeds { bookings.cancel_all returned _ }
+
   holder = access.as_holder(edit tx, caller, id)
   tx.must_change("delete from {access.spenders_for_holder(holder)} where person_id = {person_id}")
   theirs = access.bookings_for_holder(holder).where("researcher_id = {person_id}")

@@ -10,6 +10,7 @@ import server/db { Db }
 import server/http
 import ./access { Login, Role }
 import ./admission
+import ./billing
 import ./bookings
 import ./budget
 import ./certifications
@@ -38,6 +39,16 @@ claim before bookings.save_new(_, _, grant, _, starts_at, ends_at) inside db.cha
 // Nothing is backdated. A change is made at the lab's time, and records that for the next one.
 claim before bookings.save_canceled(_, _, _, now) inside db.change { clock.advance returned now }
 claim before sessions.save_session(_, _, _, _, now) inside db.change { clock.advance returned now }
+
+// A check-out saves the bill that billing.stet gave for that session, up to now.
+claim before sessions.save_session(_, _, was, saved, now) inside db.change {
+  saved.checked_out_at is none or any billing.bill(session, _) returned bill {
+    was.running_session(now) == session
+      and saved.billed_from == bill.billed_from
+      and saved.billed_minutes == Int(bill.minutes)
+      and saved.overrun_minutes == Int(bill.overrun_minutes)
+  }
+}
 
 // Only these write. Before you add one, see that it leaves bookings to the first three.
 claim never uses Db.write except [
