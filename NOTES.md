@@ -4,12 +4,24 @@
 - **A forgotten check-out is billed in full.** The service can't tell it from a real overrun, so the
   grant pays until someone checks the session out, and those who use the instrument meanwhile pay
   nothing. Staff and the grant's holder can end the session, but can't backdate that. Should they?
+  As it is, a spender can book one minute on a grant, stay checked in, and have it pay for everyone.
 - **A no-show costs nothing,** and nor does a late cancellation, since the spec bills only usage.
-  Should the lab charge for a slot that was kept and not used?
+  So a small grant can keep an instrument booked for ever. Should the lab charge for a slot that was
+  kept and not used?
 - **When two sessions have both run over,** the one that checked in first pays for the minutes that
   they share. The spec only covers an overrun that meets an ordinary session.
 - **In the holder's report, "used" means billed.** Minutes that went to someone else's overrun aren't
-  in the next researcher's total, though they were checked in.
+  in the next researcher's total, though they were checked in. Someone who stays 90 minutes on an
+  hour's booking, all inside another's overrun, is reported as 0 used and 0 overrun. Should the
+  report show time present as well?
+- **Nothing limits how many bookings one person makes.** Canceling, or leaving in the minute of the
+  check-in, is free, and each such row slows its grant a little for good. Taking a right away fails
+  if it has to cancel more than about 300,000 coming bookings, which takes 5,000 hours of budget in
+  single minutes. Should there be a quota, or a shortest booking?
+- **A clock that's wrongly set forward is believed for good,** once any change is made by it. Running
+  sessions are billed up to that time, and bookings before it are missed. When the clock is put
+  right, the service's time stands still and so bills nothing, until it catches up or `lab_clock` is
+  mended by hand. A jump looks just like a quiet spell. Should a long one have to be confirmed?
 - **Ids count up,** so a researcher can tell from their own how many bookings and grants others have,
   though nothing else about them. Should even those numbers be private?
 
@@ -25,6 +37,7 @@
    past the booked end.
 7. Only the researcher, the grant's holder and staff can see or change a booking.
 8. A token that has been replaced does nothing more, even in a request that was already arriving.
+   A request that was already being handled counts as having come just before.
 
 ## Other rules
 - Time counts in whole minutes of the clock, and seconds are dropped. A session from 10:00:50 to
@@ -48,4 +61,6 @@
 - The report and the balance count running sessions up to now.
 - The service's time never runs backward. If the database's clock is set back, time stands still at
   the latest minute that a change acted on, which is in the table `lab_clock`, until it catches up.
-- Staff are trusted, since they can issue anyone's token.
+- Staff are trusted, since they can issue anyone's token. Nobody can be removed or demoted, so to
+  lock someone out, replace their token and keep the new one.
+- `GET /healthz` says that the server is up, even if the database isn't.

@@ -14,7 +14,8 @@ Postgres 14 or later has to be installed. This serves on 127.0.0.1:8080, with a 
 
 To deploy, build it with `stet release`, and set `ADMIN_TOKEN` and `DATABASE_URL`, and if you need
 them `HOST`, `PORT` and `HOSTS` (the names that it answers to). It creates its own tables, and any
-number of copies can share them. `ADMIN_TOKEN` signs in the first member of staff.
+number of copies can share them. `ADMIN_TOKEN` signs in the first member of staff, and only changing
+that setting ends it. A token that's issued to that person works beside it, and outlasts such a change.
 
 Once it's listening, set up a lab, and have Ann use an hour that starts now:
 
@@ -41,7 +42,7 @@ on a whole minute.
 | Route | Who | Sends or returns |
 |-|-|-|
 | `POST /people` | staff | `name`, and `role`: `researcher` or `staff` |
-| `POST /people/:id/token` | staff | Returns a new `token`, once, and ends the last |
+| `POST /people/:id/token` | staff | Returns a new `token`, once, and ends the last one issued |
 | `GET /people`, `GET /me` | anyone | |
 | `POST /instruments`, `POST /instruments/:id/modes` | staff | `name` |
 | `GET /instruments`, `GET /instruments/:id/modes` | anyone | |
@@ -79,12 +80,13 @@ and `slot_taken` (409). A booking's `status` is `booked`, `canceled`, `missed`, 
   saved bill, to be as that file defines them. That the SQL agrees is only tested.
 - Among the sessions on an instrument, each minute of use is billed to exactly one. A session's
   overrun is its billed minutes past the booked end. A bill stays right however long the other
-  sessions then go on (src/billing.stet). Finding the sessions that overlap is only tested.
+  sessions then go on (src/billing.stet), and a check-out saves just that bill (src/main.stet).
+  Finding the sessions that overlap is only tested.
 - Whoever pays for a minute that two sessions share has run over (src/history.stet). That relies on
   the database's checks that slots don't overlap, and that a check-in is during its slot.
 - A booking can be checked in to only during its slot, and canceled only before that ends, and in
-  both cases only if it hasn't been started or canceled (src/lifecycle.stet). When a right ends,
-  exactly those of the bookings that were found for it which meet that rule are canceled
+  both cases only if it hasn't been started or canceled (src/lifecycle.stet). When either route ends
+  a right, exactly those of the bookings that were found for it which meet that rule are canceled
   (src/bookings.stet). Finding them is only tested.
 - A booking is saved only after it's admitted in the same transaction, and is canceled, checked in
   or checked out only by those rules, at the time that the lab's clock gave (src/main.stet). That
@@ -113,7 +115,11 @@ and `slot_taken` (409). A booking's `status` is `booked`, `canceled`, `missed`, 
   and a check-in against a cancellation, the loss of a right or the last session's check-out. Each
   is simulated in a sample of orders, and a script races bookings, check-ins and cancellations on
   two real copies of the server.
+- That every route refuses a token that was replaced while the request was arriving, and that a
+  token can't renew itself in a race with its replacement.
 - Retries, and a clock that's set back.
+- That the routes on bookings still work after 50,000 have piled up, whether they were left open,
+  finished, left early, missed or canceled.
 
-On a grant with 50,000 bookings, the routes that add them up took 20 to 70 ms, and canceling 10,000
+On a grant with 50,000 bookings, the routes that add them up took 10 to 130 ms, and canceling 10,000
 at once took about half a second.
