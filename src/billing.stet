@@ -52,6 +52,29 @@ pub fn bill(session: Session, sessions: [Session]) -> Bill {
   }
 }
 
+// Bills one instrument's sessions in a single pass, since a correction may have thousands to do.
+// They have to be in the order that they checked in.
+pub fn bill_each(sessions: [Session]) -> List<Bill> {
+  require every i in 1..sessions.size {
+    sessions[i - 1].instrument_id == sessions[i].instrument_id
+      and (sessions[i - 1].checked_in_at, sessions[i - 1].id)
+        < (sessions[i].checked_in_at, sessions[i].id)
+  }
+
+  claim result.size == sessions.size
+  claim every i in 0..sessions.size { result[i] == bill(sessions[i], sessions) }
+
+  // Of the sessions ahead, only the last to leave makes a difference.
+  var last_to_leave = sessions.first() else return []
+  var bills = List<Bill>()
+  for session in sessions {
+    bills.push(bill(session, [last_to_leave]))
+    if session.until > last_to_leave.until { last_to_leave = session }
+  }
+
+  bills
+}
+
 // ## What's proved of the rule
 
 pub spec fn is_there(session: Session, at: Minute) -> Bool {

@@ -37,3 +37,13 @@ test "a session on another instrument makes no difference" {
 test "a session that ends in the minute that it began is free, and hides nobody's time" {
   expect bills([stay(2, 5, 5, 60), stay(1, 5, 60, 60)]) == [(0, 0), (55, 0)]
 }
+
+test "one pass gives each session the bill that it gets by itself" (stays: List<(u8, u8, u8)>) {
+  var sessions = List<Session>(), arrival = 0
+  for id, (gap, length, booked) in stays {
+    arrival += gap % 8
+    sessions.push(stay(id, arrival, arrival + length % 32, arrival + 1 + booked % 8))
+  }
+
+  expect bill_each(sessions) == sessions.map(session => bill(session, sessions))
+}
