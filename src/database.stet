@@ -312,5 +312,165 @@ pub Migrations is db.Schema {
         end $$
         """,
     ),
+
+    // A session's first correction saves when it was really closed. It holds its slot until then,
+    // whatever its check-out is moved to, so that the check-out can always be moved back.
+    db.step(
+      "hold_slot_until_closed",
+      """
+        alter table booking
+          add column closed_at timestamptz,
+          add constraint checked_out_by_close check (
+            closed_at is null or (checked_out_at is not null and checked_out_at <= closed_at)),
+          drop constraint slot_is_free,
+          add constraint slot_is_free exclude using gist (
+            int8range(instrument_id, instrument_id, '[]') with &&,
+            tstzrange(starts_at, least(ends_at, coalesce(closed_at, checked_out_at))) with &&)
+            where (canceled_at is null)
+        """,
+    ),
+    db.step(
+      "create_correction",
+      """
+        create table correction (
+          id bigserial primary key,
+          booking_id bigint not null references booking,
+          made_at timestamptz not null,
+          staff_id bigint not null references person,
+          reason text not null,
+          previous_checked_out_at timestamptz,
+          checked_out_at timestamptz not null,
+          made_in xid8 not null default pg_current_xact_id(),
+          constraint correction_changes_time check (
+            checked_out_at is distinct from previous_checked_out_at));
+        create index correction_by_booking on correction (booking_id, id);
+        create index correction_by_transaction on correction (made_in, id);
+        create table adjustment (
+          id bigserial primary key,
+          correction_id bigint not null references correction,
+          booking_id bigint not null references booking,
+          grant_id bigint not null references research_grant,
+          made_at timestamptz not null,
+          billed_minutes_change bigint not null,
+          overrun_minutes_change bigint not null);
+        create index adjustment_by_grant on adjustment (grant_id, made_at, id)
+        """,
+    ),
+    db_rules.on_update("correction_is_final", "correction", "false"),
+    db_rules.on_delete("correction_is_kept", "correction", "false"),
+    db_rules.on_update("adjustment_is_final", "adjustment", "false"),
+    db_rules.on_delete("adjustment_is_kept", "adjustment", "false"),
+
+    // A correction's previous time is the booking's as it's added, and its new time is the
+    // booking's at the commit. With `db_rules`, every write of a booking would pay for this.
+    db.step(
+      "correction_is_true",
+      """
+        create function check_correction() returns trigger language plpgsql as $$
+        begin
+          if not exists (
+            select 1 from booking where id = new.booking_id and checked_out_at is not distinct from
+              case tg_when when 'BEFORE' then new.previous_checked_out_at else new.checked_out_at end
+            for no key update)
+          then
+            raise check_violation using constraint = 'correction_is_true',
+              message = 'the correction would break the rule correction_is_true';
+          end if;
+          return new;
+        end $$;
+        create trigger correction_begins before insert on correction
+          for each row execute function check_correction();
+        create constraint trigger correction_ends after insert on correction
+          deferrable initially deferred for each row execute function check_correction()
+        """,
+    ),
+
+    // This replaces `bill_is_final`. A bill changes only after its transaction has added a
+    // correction, of that session or of one that had checked in to the instrument by then. The
+    // database writes the adjustment itself, and lets nobody else, so none can be missing or wrong.
+    db.step(
+      "bill_changes_by_correction",
+      """
+        create function record_adjustment() returns trigger language plpgsql as $$
+        declare
+          cause correction;
+          corrected booking;
+        begin
+          select * into cause from correction
+          where made_in = pg_current_xact_id() order by id desc limit 1;
+          select * into corrected from booking where id = cause.booking_id;
+
+          if (case when new.id = corrected.id then
+              new.checked_out_at = cause.checked_out_at
+              and new.closed_at = coalesce(old.closed_at, old.checked_out_at, cause.made_at)
+            else
+              new.instrument_id = corrected.instrument_id
+              and new.checked_in_at >= corrected.checked_in_at
+              and (new.checked_out_at, new.closed_at) is not distinct from (old.checked_out_at, old.closed_at)
+            end) is not true
+          then
+            raise check_violation using constraint = 'bill_changes_by_correction',
+              message = 'the update would break the rule bill_changes_by_correction';
+          end if;
+
+          if old.checked_out_at is not null
+            and (new.billed_minutes, new.overrun_minutes) <> (old.billed_minutes, old.overrun_minutes)
+          then
+            insert into adjustment
+              (correction_id, booking_id, grant_id, made_at, billed_minutes_change, overrun_minutes_change)
+            values (cause.id, new.id, new.grant_id, cause.made_at,
+              new.billed_minutes - old.billed_minutes, new.overrun_minutes - old.overrun_minutes);
+          end if;
+          return null;
+        end $$;
+        create trigger bill_changes_by_correction after update on booking
+          for each row when (old.checked_out_at is not null or new.closed_at is not null)
+          execute function record_adjustment();
+
+        create function refuse_adjustment() returns trigger language plpgsql as $$
+        begin
+          raise check_violation using constraint = 'adjustment_is_automatic',
+            message = 'the insert would break the rule adjustment_is_automatic';
+        end $$;
+        create trigger adjustment_is_automatic before insert on adjustment
+          for each row when (pg_trigger_depth() = 0) execute function refuse_adjustment()
+        """,
+    ),
+    db_rules.drop("bill_is_final"),
+
+    // This replaces `bill_begins_at_handover`, which is its last case. A correction may change
+    // thousands of bills, so they aren't checked one by one. The corrected session's own update
+    // checks every bill from its check-in on, in one pass, and those are all that may change.
+    db_rules.on_update(
+      "bills_begin_at_handover",
+      "booking",
+      """
+        case when new.closed_at is not null and new.checked_out_at is distinct from old.checked_out_at
+        then not exists (
+          select 1 from (
+            select stay.checked_in_at, stay.checked_out_at, stay.billed_from,
+              max(coalesce(stay.checked_out_at, 'infinity')) over (order by stay.checked_in_at, stay.id
+                rows between unbounded preceding and 1 preceding) as handover
+            from booking stay
+            where stay.instrument_id = new.instrument_id and stay.checked_in_at is not null
+              and coalesce(stay.checked_out_at, 'infinity') >= new.checked_in_at) bill
+          where bill.checked_in_at >= new.checked_in_at
+            and bill.billed_from <> least(bill.checked_out_at, greatest(bill.checked_in_at, bill.handover)))
+        when old.checked_out_at is not null then true
+        else new.checked_in_at is null or not exists (
+          select 1 from booking bill
+          where bill.instrument_id = new.instrument_id and bill.checked_in_at is not null
+            and coalesce(bill.checked_out_at, 'infinity') >= coalesce(new.checked_out_at, new.checked_in_at)
+            and bill.checked_out_at is not null
+            and (bill.id = new.id or bill.checked_out_at > coalesce(new.checked_out_at, new.checked_in_at))
+            and bill.billed_from <> least(bill.checked_out_at, greatest(bill.checked_in_at, (
+              select max(coalesce(ahead.checked_out_at, 'infinity')) from booking ahead
+              where ahead.instrument_id = new.instrument_id and ahead.checked_in_at is not null
+                and coalesce(ahead.checked_out_at, 'infinity') > bill.checked_in_at
+                and (ahead.checked_in_at, ahead.id) < (bill.checked_in_at, bill.id)))))
+        end
+        """,
+    ),
+    db_rules.drop("bill_begins_at_handover"),
   ]
 }

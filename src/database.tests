@@ -3,14 +3,16 @@ import sql
 import server/db
 import server/scenarios
 import server/test_db
-import ./scene { admin, balance_of, new_instrument, new_mode, path_of, today, with_lab }
+import ./scene { Lab, admin, balance_of, new_instrument, new_mode, path_of, today, with_lab }
 
 with scenarios
 
 // Returns "saved", or why the database refused.
-fn attempt(statement: sql.Statement) -> Text {
+fn attempt(statement: sql.Statement) -> Text { attempt_all([statement]) }
+
+fn attempt_all(statements: [sql.Statement]) -> Text {
   with db.Pool = db.new_pool(), db.Db = test_db.of_scene() {
-    db.transaction(tx => tx.must_change(statement)) catch e {
+    db.transaction(tx => for statement in statements { tx.must_change(statement) }) catch e {
       return match e.cause {
         :duplicate(name) | :constraint(name) => name
         else => "{e}"
@@ -72,7 +74,7 @@ test "the database refuses a bill that repeats a minute, doesn't add up or has b
     expect bill_second("11:10", 56, 5) == "bill_adds_up"
     expect bill_second("11:10", 55, 0) == "bill_adds_up"
     expect bill_second("11:10", 55, 5) == "saved"
-    expect bill_second("11:20", 45, 5).contains("bill_is_final")
+    expect bill_second("11:20", 45, 5) == "bill_changes_by_correction"
     expect attempt("delete from booking where id = 2").contains("session_is_kept")
   })
 }
@@ -83,8 +85,8 @@ test "the database refuses a bill that starts too late, and leaves minutes unbil
     _ = lab.ann.check_in(first, "10:00")
     _ = lab.ann.check_out(first, "11:00")
     _ = lab.bo.check_in(next, "11:00")
-    expect bill_second("11:01", 64, 5).contains("bill_begins_at_handover")
-    expect bill_second("12:05", 0, 0).contains("bill_begins_at_handover")
+    expect bill_second("11:01", 64, 5).contains("bills_begin_at_handover")
+    expect bill_second("12:05", 0, 0).contains("bills_begin_at_handover")
     expect bill_second("11:00", 65, 5) == "saved"
   })
 }
@@ -105,12 +107,12 @@ test "the database gives an overrun to the session that ran over, to the minute"
 
     if each(true, false) {
       _ = lab.ann.check_out(late, "11:10")
-      expect bill_second("11:11", 54, 5).contains("bill_begins_at_handover")
+      expect bill_second("11:11", 54, 5).contains("bills_begin_at_handover")
     } else {
       // While Ann is still there, Bo pays for nothing. She can't then leave before he did.
-      expect bill_second("12:04", 1, 1).contains("bill_begins_at_handover")
+      expect bill_second("12:04", 1, 1).contains("bills_begin_at_handover")
       expect bill_second("12:05", 0, 0) == "saved"
-      expect bill_first("12:04", 124).contains("bill_begins_at_handover")
+      expect bill_first("12:04", 124).contains("bills_begin_at_handover")
       expect bill_first("12:05", 125) == "saved"
     }
   })
@@ -121,7 +123,7 @@ test "the database refuses a check-in that's backdated to before minutes that ha
     (_, next) = (lab.book_ann("10:00", "11:00"), lab.book_bo("11:00", "12:00"))
     _ = lab.bo.check_in(next, "11:00")
     _ = lab.bo.check_out(next, "11:30")
-    expect check_in_first("10:59").contains("bill_begins_at_handover")
+    expect check_in_first("10:59").contains("bills_begin_at_handover")
   })
 }
 
@@ -227,5 +229,133 @@ test "the database counts an overrun against new bookings, and doesn't let a bud
     expect spend(2) == "booked_within_budget"
     expect spend(1) == "saved"
     expect attempt("update research_grant set budget_hours = 3").contains("budget_never_falls")
+  })
+}
+
+// ## Corrections
+
+// Ann's session is the first, and runs from 10:00 to 12:30. Bo's is inside it, from 11:00 to 12:00.
+fn forget_to_check_out(lab: Lab) {
+  (late, next) = (lab.book_ann("10:00", "11:00"), lab.book_bo("11:00", "12:00"))
+  _ = lab.ann.check_in(late, "10:00")
+  _ = lab.bo.check_in(next, "11:00")
+  _ = lab.bo.check_out(next, "12:00")
+  _ = lab.ann.check_out(late, "12:30")
+}
+
+fn record(previous: Str, corrected: Str, id: Int = 1) -> sql.Statement {
+  """
+    insert into correction
+      (booking_id, made_at, staff_id, reason, previous_checked_out_at, checked_out_at)
+    values ({id}, '2027-03-01 13:00Z', 1, 'She forgot.',
+      {today(previous)}::text::timestamptz, {today(corrected)}::text::timestamptz)
+    """
+}
+
+fn move_first(to: Str, minutes: Int, closed_at: Str = "12:30") -> sql.Statement {
+  """
+    update booking set checked_out_at = {today(to)}::text::timestamptz,
+      closed_at = {today(closed_at)}::text::timestamptz,
+      billed_minutes = {minutes}, overrun_minutes = {max(minutes - 60, 0)}
+    where id = 1
+    """
+}
+
+fn rebill_second(minutes: Int) -> sql.Statement {
+  """
+    update booking set billed_from = checked_out_at - {1m * minutes}::interval, billed_minutes = {minutes}
+    where id = 2
+    """
+}
+
+fn correct_to_a_quarter_past() -> Text {
+  attempt_all([record("12:30", "11:15"), move_first("11:15", 75), rebill_second(45)])
+}
+
+test "the database lets a bill change only with a true correction, and within its bounds" {
+  with_lab(lab => {
+    forget_to_check_out(lab)
+    (moved, recorded) = (move_first("12:10", 130), record("12:30", "12:10"))
+    expect attempt(moved) == "bill_changes_by_correction"
+    expect attempt(recorded) == "correction_is_true"
+    expect attempt_all([record("12:20", "12:10"), moved]) == "correction_is_true"
+    expect attempt_all([record("12:30", "12:11"), moved]) == "bill_changes_by_correction"
+    expect attempt(record("12:30", "12:30")) == "correction_changes_time"
+
+    later = record("12:30", "12:31")
+    expect attempt_all([later, move_first("12:31", 151)]) == "checked_out_by_close"
+    expect attempt_all([later, move_first("12:31", 151, closed_at: "12:31")])
+      == "bill_changes_by_correction"
+
+    // Correcting Bo's session is no reason to change the bill of one that was there before him.
+    expect attempt_all([
+      record("12:00", "11:30", id: 2),
+      "update booking set billed_from = checked_out_at, billed_minutes = 0, overrun_minutes = 0 where id = 1",
+    ]) == "bill_changes_by_correction"
+
+    // A correction is good for its own transaction alone.
+    expect attempt_all([recorded, moved]) == "saved"
+    expect attempt(rebill_second(0)) == "bill_changes_by_correction"
+  })
+}
+
+test "the database refuses a correction that leaves a minute unbilled, or bills one twice" {
+  with_lab(lab => {
+    forget_to_check_out(lab)
+    (recorded, moved) = (record("12:30", "11:15"), move_first("11:15", 75))
+    expect attempt_all([recorded, moved]).contains("bills_begin_at_handover")
+    expect attempt_all([recorded, moved, rebill_second(44)]).contains("bills_begin_at_handover")
+    expect attempt_all([recorded, moved, rebill_second(46)]) == "billed_once"
+    expect correct_to_a_quarter_past() == "saved"
+
+    (undone, moved_back) = (record("11:15", "11:30"), move_first("11:30", 90))
+    expect attempt_all([undone, moved_back]) == "billed_once"
+    expect attempt_all([undone, rebill_second(29), moved_back]).contains("bills_begin_at_handover")
+    expect attempt_all([undone, rebill_second(30), moved_back]) == "saved"
+  })
+}
+
+test "the database writes each adjustment itself, and lets no record be added, altered or removed" {
+  with_lab(lab => {
+    forget_to_check_out(lab)
+    expect correct_to_a_quarter_past() == "saved"
+    expect test_db.rows("""
+      select booking_id, grant_id, billed_minutes_change, overrun_minutes_change
+      from adjustment order by id
+      """)
+      == [["1", "1", "-75", "-75"], ["2", "2", "45", "0"]]
+
+    expect attempt("update correction set reason = 'Nothing.'").contains("correction_is_final")
+    expect attempt("update adjustment set grant_id = 1").contains("adjustment_is_final")
+    expect attempt("delete from adjustment").contains("adjustment_is_kept")
+    expect attempt("""
+      insert into adjustment
+        (correction_id, booking_id, grant_id, made_at, billed_minutes_change, overrun_minutes_change)
+      values (1, 2, 2, now(), 1, 0)
+      """)
+      == "adjustment_is_automatic"
+
+    expect attempt_all([record("11:15", "12:30"), rebill_second(0), move_first("12:30", 150)])
+      == "saved"
+
+    // Bo's bill is now for nothing either way, so no adjustment refers to this correction.
+    expect attempt_all([
+      record("12:00", "11:30", id: 2),
+      """
+        update booking set closed_at = checked_out_at,
+          checked_out_at = '2027-03-01 11:30Z', billed_from = '2027-03-01 11:30Z'
+        where id = 2
+        """,
+    ]) == "saved"
+    expect attempt("delete from correction where booking_id = 2").contains("correction_is_kept")
+  })
+}
+
+test "the database keeps a corrected session's slot until it was really closed" {
+  with_lab(lab => {
+    forget_to_check_out(lab)
+    expect attempt_all([record("12:30", "10:00"), move_first("10:00", 0), rebill_second(60)])
+      == "saved"
+    expect insert_booking(lab.bo.id, lab.bos_grant) == "slot_is_free"
   })
 }
