@@ -293,6 +293,15 @@ pub fn bookings_on(instrument_id: Int) -> sql.Rows<Bookings> {
   Bookings.rows().where("instrument_id = {instrument_id}").read_only()
 }
 
+// ## Corrections
+
+pub type Corrections {}
+Corrections is tables.Shared { name = "correction" }
+
+pub fn corrections_for_staff(staff: Staff) -> sql.Writable<Corrections, sql.Everyone> {
+  Corrections.whole().for_staff(staff.verified)
+}
+
 // ## The clock
 
 pub type LabClock {}

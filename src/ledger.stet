@@ -93,3 +93,16 @@ pub fn bill_so_far(edit tx: Tx, session: Session) -> Bill {
     """)
   billing.bill(session, earlier)
 }
+
+// Returns the booking, those whose bills could change if it had checked out at `to`, and any others
+// that those bills depend on, in the order that they checked in. A session that lasted no time has
+// no part in any bill, and nothing limits how many of those there are, so they're left out.
+pub fn sessions_to_rebill(edit tx: Tx, booking: Booking, to: Minute, now: Minute) -> List<Booking> {
+  tx.all<Booking>("""
+    select * from {access.bookings_on(booking.instrument_id)}
+    where checked_in_at <= greatest({to}, {booking.checked_out_at else now}::timestamptz)
+      and coalesce(checked_out_at, 'infinity') >= {booking.checked_in_at}
+      and (id = {booking.id} or checked_out_at is distinct from checked_in_at)
+    order by checked_in_at, id
+    """)
+}

@@ -1,10 +1,10 @@
 // A booking, where it stands at a given time, and what may be done with it then.
 import json { Json }
 import sql { Row }
-import ./billing { Session }
+import ./billing { Bill, Session }
 import ./minute { Minute }
 
-pub data Booking is Json, Row {
+pub data Booking is Row {
   id: Int,
   researcher_id: Int,
   grant_id: Int,
@@ -18,7 +18,10 @@ pub data Booking is Json, Row {
   billed_from: Minute?,  // These three are set at check-out.
   billed_minutes: Int?,
   overrun_minutes: Int?,
+  closed_at: Minute? = none,  // When it was really closed. The first correction sets this.
 }
+
+pub Booking is Json { skip closed_at }
 
 pub type Status = booked | canceled | missed | in_use | finished
 pub Status is Json
@@ -51,7 +54,8 @@ pub fn Booking.may_check_in(self, now: Minute) -> Bool {
   @status(now) is :booked and now >= @starts_at
 }
 
-// The three ways that a booking can change. What its bill may be is left to billing.stet.
+// The three ways that a booking can change without a correction. What its bill may be is left to
+// billing.stet.
 pub spec fn Booking.may_become(self, after: Booking, now: Minute) -> Bool {
   is_canceled = @may_cancel(now) and after == Booking { ..self, canceled_at: now }
   is_checked_in = @may_check_in(now) and after == Booking { ..self, checked_in_at: now }
@@ -82,4 +86,41 @@ pub fn Booking.running_session(self, now: Minute) -> Session? {
     until: now,
     booked_end: @ends_at,
   }
+}
+
+pub fn Booking.with_bill(self, bill: Bill) -> Booking {
+  Booking {
+    ..self,
+    billed_from: bill.billed_from,
+    billed_minutes: bill.minutes,
+    overrun_minutes: bill.overrun_minutes,
+  }
+}
+
+// ## Correcting a check-out
+
+// Returns the latest time that the session's check-out can be corrected to.
+pub fn Booking.really_closed_at(self, now: Minute) -> Minute {
+  @closed_at else @checked_out_at else now
+}
+
+pub type CorrectionRefusal = never_started | out_of_range | unchanged
+
+pub fn Booking.correction_refusal(self, to: Minute, now: Minute) -> CorrectionRefusal? {
+  claim (result is none)
+    == (@checked_in_at is some(at)
+      and at <= to <= (@closed_at else @checked_out_at else now)
+      and @checked_out_at != to)
+
+  checked_in_at = @checked_in_at else return :never_started
+  if not checked_in_at <= to <= @really_closed_at(now) { return :out_of_range }
+  if @checked_out_at == to { :unchanged } else { none }
+}
+
+// Its bill is left to rebilling.stet.
+pub fn Booking.corrected(self, to: Minute, now: Minute) -> Booking {
+  // The bounds stay as they were, however much later it's corrected again.
+  claim every later: Minute { result.really_closed_at(later) == @really_closed_at(now) }
+
+  Booking { ..self, checked_out_at: to, closed_at: @really_closed_at(now) }
 }

@@ -15,6 +15,7 @@ import ./bookings
 import ./budget
 import ./certifications
 import ./clock
+import ./corrections
 import ./database
 import ./grants
 import ./history
@@ -36,9 +37,10 @@ claim before bookings.save_new(_, _, grant, _, starts_at, ends_at) inside db.cha
   }
 }
 
-// Nothing is backdated. A change is made at the lab's time, and records that for the next one.
+// A change is made at the lab's time, and records that for the next one.
 claim before bookings.save_canceled(_, _, _, now) inside db.change { clock.advance returned now }
 claim before sessions.save_session(_, _, _, _, now) inside db.change { clock.advance returned now }
+claim before corrections.save_correction(now: at) inside db.change { clock.advance returned at }
 
 // A check-out saves the bill that billing.stet gave for that session, up to now.
 claim before sessions.save_session(_, _, was, saved, now) inside db.change {
@@ -50,11 +52,12 @@ claim before sessions.save_session(_, _, was, saved, now) inside db.change {
   }
 }
 
-// Only these write. Before you add one, see that it leaves bookings to the first three.
+// Only these write. Before you add one, see that it leaves bookings to the first four.
 claim never uses Db.write except [
   bookings.save_new,
   bookings.save_canceled,
   sessions.save_session,
+  corrections.save_correction,
   clock.advance,
   people.add_person,
   people.replace_token,
@@ -74,6 +77,7 @@ fn add_routes(edit router: http.Router<Login>) {
   grants.add_routes(edit router)
   bookings.add_routes(edit router)
   sessions.add_routes(edit router)
+  corrections.add_routes(edit router)
   usage.add_routes(edit router)
   router.health("/healthz", () => true)
 }

@@ -35,6 +35,7 @@ fn set_up_researcher(name: Str) -> Customer {
       "POST /instruments",
       "POST /instruments/:id/modes",
       "POST /grants",
+      "POST /bookings/:id/corrections",
     ],
   }
 }

@@ -59,8 +59,18 @@ pub fn User.allow(self, spender: User, grant: Int) {
   expect @client.put("/grants/{grant}/spenders/{spender.id}", "").status() == 204
 }
 
-// Returns a time such as "10:30" on the scene's first day.
-pub fn today(time_of_day: Str) -> Text { "2027-03-01T{time_of_day}:00.000Z" }
+// Returns a time such as "10:30" on the scene's first day, which is a Monday, or "Tue 10:30".
+pub fn today(time_of_day: Str) -> Text {
+  day = if time_of_day.starts_with("Tue") {
+    2
+  } else if time_of_day.starts_with("Wed") {
+    3
+  } else {
+    1
+  }
+
+  "2027-03-0{day}T{time_of_day.last_bytes(5)}:00.000Z"
+}
 
 // Sets the wall clock, forward or back, to ten seconds into that minute.
 pub fn set_clock(time_of_day: Str) {
@@ -135,4 +145,13 @@ pub fn User.check_out(self, booking: Str, at: Str) -> Reply {
 // Returns a finished booking's (billed minutes, overrun minutes).
 pub fn bill_of(booking: Reply) -> (Int, Int) {
   (booking.int_at("billed_minutes"), booking.int_at("overrun_minutes"))
+}
+
+pub fn correction_to(time_of_day: Str, reason: Str = "Forgot to check out.") -> Text {
+  json.object().text("checked_out_at", today(time_of_day)).text("reason", reason).finish()
+}
+
+// The admin corrects the booking's check-out.
+pub fn correct(booking: Str, to: Str) -> Reply {
+  admin().post("{booking}/corrections", correction_to(to))
 }

@@ -41,14 +41,7 @@ fn check_out(caller: Caller, edit tx: Tx, id: Int) -> BookingView {
   session = booking.running_session(now) else fail bookings.wrong_status(booking.status(now))
 
   bill = ledger.bill_so_far(edit tx, session)
-  finished = Booking {
-    ..booking,
-    checked_out_at: now,
-    billed_from: bill.billed_from,
-    billed_minutes: bill.minutes,
-    overrun_minutes: bill.overrun_minutes,
-  }
-
+  finished = Booking { ..booking, checked_out_at: now }.with_bill(bill)
   save_session(edit tx, rows, booking, finished, now)
   bookings.view(finished, now)
 }

@@ -1,0 +1,184 @@
+import server/scenarios
+import server/test_db
+import ./scene {
+  Lab, admin, balance_of, bill_of, correct, correction_to, new_grant, new_lab, new_user, outcome,
+  path_of, set_clock, today, with_server,
+}
+
+with scenarios
+
+// Ann's grant has ten hours, and so has Bo's unless this says otherwise.
+fn with_grants(scene: fn(Lab), bos_hours: Int = 10) {
+  with_server(() => {
+    lab = new_lab()
+    (anns_grant, bos_grant) = (new_grant(lab.ann, hours: 10), new_grant(lab.bo, bos_hours))
+    scene(Lab { ..lab, anns_grant, bos_grant })
+  })
+}
+
+fn bill(booking: Str) -> (Int, Int) { bill_of(admin().get(booking)) }
+
+// Returns a report's (used minutes, overrun minutes).
+fn report(grant: Int) -> (Int, Int) {
+  reply = admin().get("/grants/{grant}/usage")
+  (reply.int_at("used_minutes"), reply.int_at("overrun_minutes"))
+}
+
+// Ann stays checked in from Monday afternoon, through all of Bo's session on Tuesday morning.
+// Returns her booking and his.
+fn forget_overnight(lab: Lab) -> (Text, Text) {
+  (anns, bos) = (lab.book_ann("15:00", "17:00"), lab.book_bo("Tue 09:00", "Tue 11:00"))
+  _ = lab.ann.check_in(anns, "15:00")
+  _ = lab.bo.check_in(bos, "Tue 09:00")
+  expect bill_of(lab.bo.check_out(bos, "Tue 11:00")) == (0, 0)
+  (anns, bos)
+}
+
+// On Tuesday at noon Ann checks out, and staff correct that to 17:10 on Monday.
+fn put_right(lab: Lab, anns: Str) {
+  expect bill_of(lab.ann.check_out(anns, "Tue 12:00")) == (1260, 1140)
+  corrected = correct(anns, "17:10")
+  expect corrected.status() == 200 and corrected.body == admin().get(anns).body
+  expect corrected.text_at("checked_out_at") == today("17:10")
+    and not corrected.contains("closed_at")
+}
+
+test "correcting a forgotten check-out bills that session and the next as they really were" {
+  with_grants(lab => {
+    (anns, bos) = forget_overnight(lab)
+    put_right(lab, anns)
+    expect (bill(anns), bill(bos)) == ((130, 10), (120, 0))
+    expect (report(lab.anns_grant), report(lab.bos_grant)) == ((130, 10), (120, 0))
+    expect balance_of(lab.anns_grant) == (130, 0, 470)
+  })
+}
+
+test "a session can be corrected again, up to when it was really closed" {
+  with_grants(lab => {
+    (anns, bos) = forget_overnight(lab)
+    put_right(lab, anns)
+    set_clock("Wed 09:00")
+    expect (bill_of(correct(anns, "Tue 09:30")), bill(bos)) == ((1110, 990), (90, 0))
+
+    expect outcome(correct(anns, "Tue 09:30")) == "409 unchanged"
+    expect outcome(correct(anns, "Tue 12:01")) == "409 out_of_range"
+    expect outcome(correct(anns, "14:59")) == "409 out_of_range"
+    expect (bill_of(correct(anns, "Tue 12:00")), bill(bos)) == ((1260, 1140), (0, 0))
+  })
+}
+
+test "a correction ends a session in use, and its minutes go to whoever was there next" {
+  with_grants(lab => {
+    cy = new_user("Cy")
+    cy.certify(lab.mode)
+    cys_grant = new_grant(cy, hours: 10)
+    (anns, bos) = (lab.book_ann("09:00", "10:00"), lab.book_bo("10:00", "11:00"))
+    cys = path_of(cy.book(lab.mode, cys_grant, "11:00", "12:00"))
+    _ = lab.ann.check_in(anns, "09:00")
+    _ = lab.bo.check_in(bos, "10:00")
+    _ = cy.check_in(cys, "11:00")
+    expect bill_of(cy.check_out(cys, "12:00")) == (0, 0)
+
+    set_clock("13:00")
+    ended = correct(anns, "10:15")
+    expect ended.text_at("status") == "finished" and bill_of(ended) == (75, 15)
+    expect (report(lab.bos_grant), bill(cys)) == ((165, 120), (0, 0))
+
+    expect (bill_of(correct(bos, "11:20")), bill(cys)) == ((65, 20), (40, 0))
+  })
+}
+
+test "a correction may take a grant past its budget, and its bookings stand" {
+  with_grants(bos_hours: 2, scene: lab => {
+    (anns, _) = forget_overnight(lab)
+    set_clock("Tue 11:30")
+    accepted = lab.book_bo("Wed 09:00", "Wed 11:00")
+    put_right(lab, anns)
+
+    expect balance_of(lab.bos_grant) == (120, 120, -120)
+    expect outcome(lab.bo.book(lab.mode, lab.bos_grant, "Wed 12:00", "Wed 12:01"))
+      == "409 over_budget"
+    expect outcome(lab.bo.check_in(accepted, "Wed 09:00")) == "200"
+  })
+}
+
+test "ending a session frees the rest of its slot, which no later correction takes back" {
+  with_grants(lab => {
+    anns = lab.book_ann("09:00", "17:00")
+    _ = lab.ann.check_in(anns, "09:00")
+    set_clock("12:00")
+    expect outcome(correct(anns, "12:01")) == "409 out_of_range"
+    expect bill_of(correct(anns, "10:00")) == (60, 0)
+    expect balance_of(lab.anns_grant) == (60, 0, 540)
+    expect outcome(lab.ann.check_out(anns, "12:00")) == "409 finished"
+    _ = lab.bo.check_in(lab.book_bo("12:00", "13:00"), "12:00")
+
+    set_clock("12:30")
+    expect outcome(correct(anns, "12:01")) == "409 out_of_range"
+      and report(lab.bos_grant) == (30, 0)
+    expect bill_of(correct(anns, "12:00")) == (180, 0) and report(lab.bos_grant) == (30, 0)
+    expect bill_of(correct(anns, "09:00")) == (0, 0) and report(lab.bos_grant) == (30, 0)
+    expect bill_of(correct(anns, "11:00")) == (120, 0)
+  })
+}
+
+test "a session in use can be ended at the present minute, even the one that it began in" {
+  with_grants(lab => {
+    anns = lab.book_ann("09:00", "10:00")
+    _ = lab.ann.check_in(anns, "09:00")
+    (now, minutes) = each(("09:00", 0), ("09:30", 30))
+    set_clock(now)
+    expect bill_of(correct(anns, now)) == (minutes, 0)
+    expect outcome(correct(anns, now)) == "409 unchanged"
+  })
+}
+
+fn corrections_saved() -> Int { test_db.rows("select id from correction").size }
+
+test "a correction is refused for its caller, then its body, then its booking, and leaves no record" {
+  with_grants(lab => {
+    (missed, running) = (lab.book_ann("09:00", "10:00"), lab.book_ann("10:00", "11:00"))
+    (canceled, booked) = (lab.book_ann("11:00", "12:00"), lab.book_ann("12:00", "13:00"))
+    _ = lab.ann.client.post("{canceled}/cancel", "")
+    _ = lab.ann.check_in(running, "10:00")
+    set_clock("10:30")
+
+    for booking in [running, booked, "/bookings/99"] {
+      path = "{booking}/corrections"
+      expect lab.ann.client.post(path, correction_to("10:15")).status() == 403
+      for body in [
+        correction_to("10:15", reason: ""),
+        correction_to("10:15", reason: "   "),
+        correction_to("10:15", reason: "\t\n\u{a0}\u{3000}"),
+        correction_to("10:15", reason: "x".repeat(501)),
+        correction_to("10:15", reason: "a\u{0}b"),
+        `{"checked_out_at":"2027-03-01T10:15:30Z","reason":"Forgot."}`,
+        `{"checked_out_at":"2027-03-01T10:15:00Z"}`,
+        `{"reason":"Forgot."}`,
+      ] {
+        expect lab.ann.client.post(path, body).status() == 403
+        expect admin().post(path, body).status() == 400
+      }
+    }
+
+    expect correct("/bookings/99", "10:15").status() == 404
+    expect [missed, canceled, booked].map(booking => outcome(correct(booking, "10:15")))
+      == ["409 missed", "409 canceled", "409 booked"]
+    expect corrections_saved() == 0 and scene.status_of(running) == "in_use"
+
+    // The limit is in characters, and not bytes.
+    longest = correction_to("10:15", reason: "🔬".repeat(500))
+    expect admin().post("{running}/corrections", longest).status() == 200
+  })
+}
+
+test "a correction that's sent twice with one key gets the same reply, and is recorded once" {
+  with_grants(lab => {
+    (anns, _) = forget_overnight(lab)
+    client = admin().with_header("idempotency-key", "correction-1")
+    first = client.post("{anns}/corrections", correction_to("17:10"))
+    again = client.post("{anns}/corrections", correction_to("17:10"))
+    expect (first.status(), again.status(), again.body) == (200, 200, first.body)
+    expect corrections_saved() == 1
+  })
+}
