@@ -293,13 +293,29 @@ pub fn bookings_on(instrument_id: Int) -> sql.Rows<Bookings> {
   Bookings.rows().where("instrument_id = {instrument_id}").read_only()
 }
 
-// ## Corrections
+// ## Corrections and adjustments
 
 pub type Corrections {}
 Corrections is tables.Shared { name = "correction" }
 
 pub fn corrections_for_staff(staff: Staff) -> sql.Writable<Corrections, sql.Everyone> {
   Corrections.whole().for_staff(staff.verified)
+}
+
+// A booking's corrections are seen by those who see the booking.
+pub fn corrections_of(edit tx: Tx, caller: Caller, booking_id: Int) -> sql.Rows<Corrections> {
+  _ = error.found(tx.find<Booking>(visible_bookings(caller), booking_id))
+  Corrections.rows().where("booking_id = {booking_id}").read_only()
+}
+
+// Only the database writes these.
+pub type Adjustments {}
+Adjustments is tables.Shared { name = "adjustment" }
+
+// A grant's adjustments are seen by those who may read its report.
+pub fn adjustments_of(edit tx: Tx, caller: Caller, grant_id: Int) -> sql.Rows<Adjustments> {
+  grant = grant_to_report_on(edit tx, caller, grant_id)
+  Adjustments.rows().where("grant_id = {grant.id}").read_only()
 }
 
 // ## The clock

@@ -1,10 +1,13 @@
-// Staff correct a session's check-out, which bills the sessions on its instrument again.
+// Staff correct a session's check-out, which bills the sessions on its instrument again. Those who
+// are affected can read what changed.
 import error
 import json { Json }
-import server/db { Tx }
+import sql { Row }
+import server/db { Page, Tx }
 import server/http
 import server/verbs { Verbs }
-import ./access { Login, Staff }
+import ./access { Caller, Login, Staff }
+import ./api { Paging }
 import ./bookings { BookingView }
 import ./clock
 import ./ledger
@@ -14,6 +17,8 @@ import ./rebilling
 
 pub fn add_routes(edit router: http.Router<Login>) {
   router.change("POST /bookings/:id/corrections", add_correction)
+  router.query("GET /bookings/:id/corrections", list_corrections)
+  router.query("GET /grants/:id/adjustments", list_adjustments)
 }
 
 // Postgres can't store a NUL. Refusing it here keeps that 400 ahead of the other refusals.
@@ -74,4 +79,39 @@ fn save_correction(
   } else {
     for i in reverse 0..before.size { tx.save(rows, before[i], after[i]) }
   }
+}
+
+// ## The record
+
+data Correction is Row {
+  id: Int = 0,  // It only orders the list.
+  made_at: Minute,
+  staff_id: Int,
+  reason: Text,
+  previous_checked_out_at: Minute?,  // It's none if the session was in use.
+  checked_out_at: Minute,
+}
+
+Correction is Json { skip id }
+
+fn list_corrections(caller: Caller, edit tx: Tx, id: Int, paging: Paging) -> Page<Correction> {
+  rows = access.corrections_of(edit tx, caller, id)
+  tx.page<Correction>(rows, "id desc", paging.page())
+}
+
+// The correction behind it may be of a booking that the reader can't see, so it isn't named.
+data Adjustment is Row {
+  id: Int = 0,  // It only orders the list.
+  booking_id: Int,
+  made_at: Minute,
+  billed_minutes_change: Int,
+  overrun_minutes_change: Int,
+}
+
+Adjustment is Json { skip id }
+
+// Corrections on two instruments may get their ids out of order, so the time comes first.
+fn list_adjustments(caller: Caller, edit tx: Tx, id: Int, paging: Paging) -> Page<Adjustment> {
+  rows = access.adjustments_of(edit tx, caller, id)
+  tx.page<Adjustment>(rows, "made_at desc, id desc", paging.page())
 }

@@ -1,8 +1,8 @@
 import server/scenarios
 import server/test_db
 import ./scene {
-  Lab, admin, balance_of, bill_of, correct, correction_to, new_grant, new_lab, new_user, outcome,
-  path_of, set_clock, today, with_server,
+  Lab, adjustments_of, admin, balance_of, bill_of, correct, correction_to, new_grant, new_lab,
+  new_user, outcome, path_of, set_clock, today, with_server,
 }
 
 with scenarios
@@ -50,6 +50,16 @@ test "correcting a forgotten check-out bills that session and the next as they r
     expect (bill(anns), bill(bos)) == ((130, 10), (120, 0))
     expect (report(lab.anns_grant), report(lab.bos_grant)) == ((130, 10), (120, 0))
     expect balance_of(lab.anns_grant) == (130, 0, 470)
+
+    expect adjustments_of(lab.anns_grant) == [(-1130, -1130)]
+    expect adjustments_of(lab.bos_grant) == [(120, 0)]
+    record = json.object()
+      .text("made_at", today("Tue 12:00"))
+      .int("staff_id", 1)
+      .text("reason", "Forgot to check out.")
+      .text("previous_checked_out_at", today("Tue 12:00"))
+      .text("checked_out_at", today("17:10"))
+    expect admin().get("{anns}/corrections").json_at("items") == "[{record.finish()}]"
   })
 }
 
@@ -64,6 +74,9 @@ test "a session can be corrected again, up to when it was really closed" {
     expect outcome(correct(anns, "Tue 12:01")) == "409 out_of_range"
     expect outcome(correct(anns, "14:59")) == "409 out_of_range"
     expect (bill_of(correct(anns, "Tue 12:00")), bill(bos)) == ((1260, 1140), (0, 0))
+
+    expect adjustments_of(lab.anns_grant) == [(150, 150), (980, 980), (-1130, -1130)]
+    expect adjustments_of(lab.bos_grant) == [(-90, 0), (-30, 0), (120, 0)]
   })
 }
 
@@ -83,8 +96,13 @@ test "a correction ends a session in use, and its minutes go to whoever was ther
     ended = correct(anns, "10:15")
     expect ended.text_at("status") == "finished" and bill_of(ended) == (75, 15)
     expect (report(lab.bos_grant), bill(cys)) == ((165, 120), (0, 0))
+    grants = [lab.anns_grant, lab.bos_grant, cys_grant]
+    expect grants.all(grant => adjustments_of(grant).is_empty())
+    record = admin().get("{anns}/corrections")
+    expect record.int_at("items.size") == 1 and not record.contains("previous_checked_out_at")
 
     expect (bill_of(correct(bos, "11:20")), bill(cys)) == ((65, 20), (40, 0))
+    expect grants.map(grant => adjustments_of(grant)) == [[], [], [(40, 0)]]
   })
 }
 
@@ -179,6 +197,90 @@ test "a correction that's sent twice with one key gets the same reply, and is re
     first = client.post("{anns}/corrections", correction_to("17:10"))
     again = client.post("{anns}/corrections", correction_to("17:10"))
     expect (first.status(), again.status(), again.body) == (200, 200, first.body)
-    expect corrections_saved() == 1
+    expect corrections_saved() == 1 and adjustments_of(lab.bos_grant) == [(120, 0)]
+  })
+}
+
+test "a correction is read by those who see its booking, and an adjustment by the grant's holder" {
+  with_grants(lab => {
+    (anns_holder, bos_holder, stranger) = (new_user("Hal"), new_user("Ida"), new_user("Cy"))
+    (anns_grant, bos_grant) = (new_grant(anns_holder, hours: 10), new_grant(bos_holder, hours: 10))
+    anns_holder.allow(lab.ann, anns_grant)
+    bos_holder.allow(lab.bo, bos_grant)
+    (anns, bos) = forget_overnight(Lab { ..lab, anns_grant, bos_grant })
+    put_right(lab, anns)
+
+    for user in [lab.ann, anns_holder] {
+      expect user.client.get("{anns}/corrections").text_at("items.0.reason")
+        == "Forgot to check out."
+      expect user.client.post("{anns}/corrections", correction_to("17:00")).status() == 403
+    }
+
+    for user in [lab.bo, bos_holder] {
+      expect user.client.get("{anns}/corrections").status() == 404
+      expect user.client.get(anns).status() == 404
+      expect user.client.get("{bos}/corrections").json_at("items") == "[]"
+    }
+
+    path = "/grants/{bos_grant}/adjustments"
+    adjustment = json.object()
+      .int("booking_id", admin().get(bos).int_at("id"))
+      .text("made_at", today("Tue 12:00"))
+      .int("billed_minutes_change", 120)
+      .int("overrun_minutes_change", 0)
+    expect bos_holder.client.get(path).json_at("items") == "[{adjustment.finish()}]"
+    expect outcome(lab.bo.client.get(path)) == "403 not_the_holder"
+    expect stranger.client.get(path).status() == 404
+  })
+}
+
+// Returns that field of every item, read one page at a time.
+fn read_one_by_one(list: Str, field: Str) -> List<Text> {
+  var page = admin().get("{list}?limit=1"), values = List<Text>()
+  loop {
+    expect page.int_at("items.size") == 1
+    values.push(page.json_at("items.0.{field}"))
+    if not page.body.contains(`"next":"`) { return values }
+    page = admin().get("{list}?limit=1&after={page.text_at("next")}")
+  }
+}
+
+test "both lists are newest first and come in pages, even within one minute" {
+  with_grants(lab => {
+    (anns, _) = forget_overnight(lab)
+    put_right(lab, anns)
+    set_clock("Wed 09:00")
+    for to in ["17:30", "17:00", "17:01"] { _ = correct(anns, to) }
+
+    expect read_one_by_one("{anns}/corrections", "checked_out_at")
+      == ["17:01", "17:00", "17:30", "17:10"].map(to => json.quote(today(to)))
+    expect read_one_by_one("/grants/{lab.anns_grant}/adjustments", "billed_minutes_change")
+      == ["1", "-30", "20", "-1130"]
+  })
+}
+
+// Ann's two sessions, as the build before corrections saved them. The second is inside the first.
+const old_sessions: Sql = """
+  insert into person (name, role) values ('Ann', 'researcher');
+  insert into instrument (name) values ('Zeiss');
+  insert into mode (instrument_id, name) values (1, 'confocal');
+  insert into research_grant (name, holder_id, budget_hours) values ('R01', 2, 10);
+  alter table booking disable trigger user;
+  insert into booking (researcher_id, grant_id, instrument_id, mode_id, starts_at, ends_at,
+    checked_in_at, checked_out_at, billed_from, billed_minutes, overrun_minutes)
+  values
+    (2, 1, 1, 1, '2027-03-01 06:00Z', '2027-03-01 07:00Z',
+      '2027-03-01 06:00Z', '2027-03-01 08:30Z', '2027-03-01 06:00Z', 150, 90),
+    (2, 1, 1, 1, '2027-03-01 07:00Z', '2027-03-01 08:00Z',
+      '2027-03-01 07:00Z', '2027-03-01 08:00Z', '2027-03-01 08:00Z', 0, 0);
+  alter table booking enable trigger user
+  """
+
+test "a session from before the upgrade can be corrected, up to its check-out" {
+  scene.with_upgrade(steps: 23, inserts: [old_sessions], scene: () => {
+    expect outcome(correct("/bookings/1", "08:31")) == "409 out_of_range"
+    expect bill_of(correct("/bookings/1", "07:15")) == (75, 15)
+    expect adjustments_of(1) == [(45, 0), (-75, -75)]
+    expect bill_of(correct("/bookings/1", "08:30")) == (150, 90)
   })
 }

@@ -2,11 +2,13 @@
 import server/access_test { Customer }
 import server/request_search
 import server/scenarios
-import ./scene { admin, new_grant, new_instrument, new_mode, new_user, path_of, with_server }
+import ./scene {
+  admin, correction_to, new_grant, new_instrument, new_mode, new_user, path_of, with_server,
+}
 
 with scenarios
 
-// A holder with a grant, and bookings that are finished, in use, due and still to come.
+// A holder with a grant, and bookings that are finished, corrected, in use, due and still to come.
 fn set_up_researcher(name: Str) -> Customer {
   user = new_user(name)
   grant = new_grant(user, hours: 8)
@@ -20,6 +22,14 @@ fn set_up_researcher(name: Str) -> Customer {
   _ = user.client.post("{path_of(user.book(mode, grant, "09:00", "10:00"))}/check-in", "")
   _ = user.book(other, grant, "09:00", "10:00")
   _ = user.book(mode, grant, "11:00", "12:00")
+
+  // This has an instrument to itself, so that no other request depends on what staff did.
+  third = new_mode(new_instrument("old {user.id}"), "TIRF")
+  user.certify(third)
+  corrected = path_of(user.book(third, grant, "09:00", "10:00"))
+  _ = user.client.post("{corrected}/check-in", "")
+  _ = admin().post("{corrected}/corrections", correction_to("09:00", reason: "{name} left."))
+  _ = user.client.get("{corrected}/corrections")
 
   // This slot is left free, so that its booking works again when it's replayed.
   _ = user.client.post("{path_of(user.book(mode, grant, "13:00", "14:00"))}/cancel", "")

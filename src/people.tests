@@ -77,7 +77,7 @@ test "no route serves a request whose token was replaced while it was arriving" 
       sam = renewed
     }
 
-    expect routes.size >= 24 and served == []
+    expect routes.size >= 27 and served == []
 
     // It's the replacement that they were refused for, and not their slowness.
     expect sam.client.with_slow_body(2s).post("/instruments", `{"name":"Zeiss"}`).status() == 201

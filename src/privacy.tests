@@ -3,7 +3,8 @@
 import server/scenarios { Reply, anonymous }
 import server/two_worlds
 import ./scene {
-  Lab, User, admin, new_grant, new_lab, new_mode, new_user, path_of, set_clock, with_server,
+  Lab, User, admin, correct, correction_to, new_grant, new_lab, new_mode, new_user, path_of,
+  set_clock, with_server,
 }
 
 with scenarios
@@ -31,6 +32,8 @@ fn try_to_change(lab: Lab, booking: Str) {
   for action in ["check-in", "check-out", "cancel"] {
     _ = lab.bo.client.post("{booking}/{action}", "")
   }
+
+  _ = lab.bo.client.post("{booking}/corrections", correction_to("10:00"))
 }
 
 // A booking's fields have to agree, so `two_worlds` can't make these up. They ask for a slot that's
@@ -132,4 +135,44 @@ test "a booking that holds no slot shows only in the next booking's id" {
     },
     except: ["POST /bookings"],
   )
+}
+
+test "a correction that changes none of someone's bills doesn't show to them at all" {
+  set_time_limit(5m)
+  two_worlds.run(with_server, worlds => {
+    (lab, _) = set_up(edit worlds)
+    anns = path_of(use_instrument(lab.ann, lab.mode, lab.anns_grant, until: "11:30"))
+    _ = worlds.secretly(
+      owner: lab.ann.client,
+      outsiders: [lab.bo.client, anonymous()],
+      () => correct(anns, "10:30"),
+    )
+    try_to_change(lab, anns)
+  })
+}
+
+// The user stays through Bo's session, and a member of staff then corrects that.
+fn overstay(lab: Lab, user: User, staff: User, to: Str, reason: Str) -> Reply {
+  late = path_of(user.book(lab.mode, lab.anns_grant, "10:00", "11:00"))
+  next = lab.book_bo("11:00", "12:00")
+  _ = user.check_in(late, "10:00")
+  _ = lab.bo.check_in(next, "11:00")
+  _ = lab.bo.check_out(next, "12:00")
+  staff.client.post("{late}/corrections", correction_to(to, reason))
+}
+
+test "an adjustment doesn't tell whose session was corrected, by whom or why" {
+  set_time_limit(5m)
+  two_worlds.run(with_server, worlds => {
+    (lab, cy) = set_up(edit worlds)
+    (sam, tess) = (new_user("Sam", "staff"), new_user("Tess", "staff"))
+    corrected = worlds.secretly_either(
+      owner: lab.ann.client,
+      outsiders: [lab.bo.client, anonymous()],
+      () => overstay(lab, lab.ann, sam, to: "10:30", reason: "Ann forgot."),
+      () => overstay(lab, cy, tess, to: "11:00", reason: "Cy was taken ill."),
+    )
+    expect lab.bo.client.get("/grants/{lab.bos_grant}/adjustments").int_at("items.size") == 1
+    try_to_change(lab, path_of(corrected))
+  })
 }

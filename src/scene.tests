@@ -1,6 +1,7 @@
 // Helpers for the tests that run the real server beside an empty database, on a simulated network
 // and clock. Each scene starts on 2027-03-01, just after 09:00 UTC.
 import json
+import sql
 import time
 import server/db { Schema }
 import server/scenarios { Reply, TestClient, as_user, checkpoint, move_clock }
@@ -12,6 +13,18 @@ const admin_token: Str = "the admin's token for tests"
 
 pub fn with_server(scene: fn()) {
   test_db.run(main.main, database.Migrations.steps, settings: ["ADMIN_TOKEN={admin_token}"], scene)
+}
+
+// The database starts with just that many migrations and these rows, and the server runs the rest.
+pub fn with_upgrade(steps: Int, inserts: [Sql], scene: fn()) {
+  old_steps = database.Migrations.steps[..steps]
+  test_db.run(
+    main.main,
+    old_steps,
+    settings: ["ADMIN_TOKEN={admin_token}"],
+    inserts: inserts,
+    scene,
+  )
 }
 
 pub fn with_token(name: Str, token: Str) -> TestClient {
@@ -154,4 +167,12 @@ pub fn correction_to(time_of_day: Str, reason: Str = "Forgot to check out.") -> 
 // The admin corrects the booking's check-out.
 pub fn correct(booking: Str, to: Str) -> Reply {
   admin().post("{booking}/corrections", correction_to(to))
+}
+
+// Returns a grant's adjustments, newest first, as changes to (billed minutes, overrun minutes).
+pub fn adjustments_of(grant: Int) -> List<(Int, Int)> {
+  page = json.parse(admin().get("/grants/{grant}/adjustments").body)
+  page.at("items").items().map(item => {
+    (item.at("billed_minutes_change").int(), item.at("overrun_minutes_change").int())
+  })
 }
