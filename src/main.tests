@@ -11,7 +11,7 @@ with scenarios
 // A holder with a grant, and bookings that are finished, corrected, in use, due and still to come.
 fn set_up_researcher(name: Str) -> Customer {
   user = new_user(name)
-  grant = new_grant(user, hours: 8)
+  grant = new_grant(user, hours: 8 + user.id)
   instrument = new_instrument("microscope {user.id}")
   (mode, other) =
     (new_mode(instrument, "confocal"), new_mode(new_instrument("spare {user.id}"), "STED"))

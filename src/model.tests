@@ -1,8 +1,10 @@
 // Runs days of random requests against both the server and a plain model of the spec, which bills
-// one minute at a time as the clock ticks. The model calls none of the server's code.
+// one minute at a time as the clock ticks, and after a correction bills the whole day again. The
+// model calls none of the server's code.
 import json
 import random
 import server/scenarios
+import server/test_db
 import ./scene {
   Lab, User, admin, balance_of, new_grant, new_instrument, new_mode, outcome, set_clock, with_lab,
 }
@@ -20,8 +22,12 @@ data Entry {
   end: Int,
   path: Text = "",
   state: State = :booked,
+  came: Int = 0,
+  left: Int = 0,    // As it's been corrected.
+  closed: Int = 0,  // As it really was.
   billed: Int = 0,
   overrun: Int = 0,
+  adjustments: List<(Int, Int)> = [],  // Newest first.
 }
 
 const budget_hours = [5, 9]
@@ -29,15 +35,23 @@ const budget_hours = [5, 9]
 data Model {
   now: Int = 9 * 60,
   entries: List<Entry> = [],
-  present: List<Int> = [],                // The entries that are in use, in order of arrival.
+  arrivals: List<Int> = [],               // The entries that have checked in, in that order.
   uncertified: Set<(Int, Int)> = Set(),   // (person, instrument)
   not_spending: Set<(Int, Int)> = Set(),  // (person, grant)
   shared_minutes: Int = 0,
+  added: [Int; 2] = [0, 0],  // What corrections have added to each grant.
+}
+
+fn Entry.is_there(self, minute: Int) -> Bool {
+  @came <= minute and (@state is :in_use or minute < @left)
 }
 
 fn Model.tick(edit self) {
   for instrument in 0..2 {
-    there = @present.filter(at => @entries[at].instrument == instrument)
+    there = @arrivals.filter(at => {
+      @entries[at].instrument == instrument and @entries[at].is_there(@now)
+    })
+
     payer = there.first() else continue
     @entries[payer].billed += 1
     if @now >= @entries[payer].end { @entries[payer].overrun += 1 }
@@ -48,6 +62,34 @@ fn Model.tick(edit self) {
   }
 
   @now += 1
+}
+
+fn Model.answer_to_correction(self, at: Int, to: Int) -> Str {
+  entry = @entries[at]
+  match entry.state {
+    :canceled => "409 canceled"
+    :booked => if @now < entry.end { "409 booked" } else { "409 missed" }
+    :in_use => if entry.came <= to <= @now { "200" } else { "409 out_of_range" }
+    :finished if not entry.came <= to <= entry.closed => "409 out_of_range"
+    :finished => if to == entry.left { "409 unchanged" } else { "200" }
+  }
+}
+
+// Plays the day again, as if the check-out had happened at that time.
+fn Model.correct(edit self, at: Int, to: Int) {
+  before = copy self
+  if @entries[at].state is :in_use { @entries[at].closed = @now }
+  @entries[at].state = :finished
+  @entries[at].left = to
+  for edit entry in @entries { (entry.billed, entry.overrun) = (0, 0) }
+  (@now, @shared_minutes) = (9 * 60, 0)
+  while @now < before.now { @tick() }
+
+  for i, was in before.entries {
+    change = (@entries[i].billed - was.billed, @entries[i].overrun - was.overrun)
+    @added[was.grant] += max(change.0, 0)
+    if was.state is :finished and change != (0, 0) { @entries[i].adjustments.insert(0, change) }
+  }
 }
 
 fn Entry.holds(self, minute: Int) -> Bool {
@@ -148,14 +190,59 @@ fn act(cast: Cast, edit model: Model, at: Int, action: Action) {
   match action {
     :check_in => {
       model.entries[at].state = :in_use
-      model.present.push(at)
+      model.entries[at].came = model.now
+      model.arrivals.push(at)
     }
     :check_out => {
       expect scene.bill_of(reply) == (entry.billed, entry.overrun)
       model.entries[at].state = :finished
-      model.present.retain(other => other != at)
+      model.entries[at].left = model.now
+      model.entries[at].closed = model.now
     }
     :cancel => model.entries[at].state = :canceled
+  }
+}
+
+// Mostly picks a session that's recent or ran well over, and a time near or between its bounds.
+fn correct(cast: Cast, edit model: Model, edit rng: random.Rng) -> Text {
+  recent = rng.choice(model.arrivals.last_items(8)) else panic("someone has checked in")
+  overran = rng.choice(model.arrivals.filter(at => model.entries[at].overrun > 20)) else recent
+  at = [recent, recent, overran, overran, rng.below(model.entries.size)][rng.below(5)]
+  entry = copy model.entries[at]
+  first = max(entry.came, entry.start)
+  last = max(first, if entry.state is :finished { entry.closed } else { model.now })
+  between = first + rng.below(last - first + 1)
+  to = [first - 1, first, between, between, between, last, last, last + 1][rng.below(8)]
+
+  reply = scene.correct(entry.path, time_of_day(to))
+  expect outcome(reply) == model.answer_to_correction(at, to)
+  if reply.status() == 200 {
+    model.correct(at, to)
+    expect scene.bill_of(reply) == (model.entries[at].billed, model.entries[at].overrun)
+    compare_grant(cast, model, rng.below(2))
+  }
+
+  outcome(reply)
+}
+
+// Compares every saved bill, and its adjustments.
+fn compare_bills(cast: Cast, model: Model, grant: Int) {
+  id = cast.grants[grant]
+  adjustments = json.parse(admin().get("/grants/{id}/adjustments").body)
+  for entry in model.entries.filter(entry => entry.grant == grant) {
+    if entry.state is :finished {
+      expect scene.bill_of(admin().get(entry.path)) == (entry.billed, entry.overrun)
+    }
+
+    var changes = List<(Int, Int)>()
+    for item in adjustments.at("items").items() {
+      if "/bookings/{item.at("booking_id").int()}" != entry.path { continue }
+      changes.push(
+        (item.at("billed_minutes_change").int(), item.at("overrun_minutes_change").int())
+      )
+    }
+
+    expect changes == entry.adjustments
   }
 }
 
@@ -192,7 +279,7 @@ fn compare_grant(cast: Cast, model: Model, grant: Int) {
 
   report = json.parse(admin().get("/grants/{cast.grants[grant]}/usage").body)
   expect report.at("used_minutes").int() == used
-  expect used + reserved - report.at("overrun_minutes").int() <= budget
+  expect used + reserved - report.at("overrun_minutes").int() <= budget + model.added[grant]
 
   var expected = List<(Int, Int, Int, Int)>(), lines = List<(Int, Int, Int, Int)>()
   for person, user in cast.people {
@@ -217,38 +304,71 @@ fn compare_grant(cast: Cast, model: Model, grant: Int) {
   expect lines == expected
 }
 
+// Plays one day, adds each answer to a booking or a correction to `answers`, and returns the model.
+fn play(lab: Lab, seed: Int, corrects: Bool, edit answers: Set<Text>) -> Model {
+  cast = Cast(lab)
+  var model = Model {}, rng = random.new(u64(seed))
+  while model.now < 19 * 60 {
+    for _ in 0..rng.below(3) { answers.add(book(cast, edit model, edit rng)) }
+    if rng.below(8) == 0 { change_rights(cast, edit model, edit rng) }
+
+    // Mostly people arrive and leave, but each also tries what may be refused.
+    for at in 0..model.entries.size {
+      entry = copy model.entries[at]
+      is_forgetful = corrects and at % 3 == 0
+      if entry.state is :booked and entry.holds(model.now) and rng.below(3) > 0 {
+        act(cast, edit model, at, :check_in)
+      } else if entry.state is :in_use and rng.below(if is_forgetful { 30 } else { 4 }) == 0 {
+        act(cast, edit model, at, :check_out)
+      } else if model.now < entry.end + 20 and rng.below(8) == 0 {
+        act(cast, edit model, at, Action.all[rng.below(3)])
+      }
+    }
+
+    if corrects and not model.arrivals.is_empty() and rng.below(2) == 0 {
+      answers.add(correct(cast, edit model, edit rng))
+    }
+
+    for _ in 0..[0, 1, 9, 10, 20][rng.below(5)] { model.tick() }
+    set_clock(time_of_day(model.now))
+    compare_grant(cast, model, rng.below(2))
+  }
+
+  for grant in 0..2 { compare_bills(cast, model, grant) }
+  model
+}
+
 test "the server agrees with a model that bills minute by minute" {
   set_time_limit(5m)
   var answers = Set<Text>(), shared_minutes = 0
   for seed in 0..8 {
-    with_lab(lab => {
-      cast = Cast(lab)
-      var model = Model {}, rng = random.new(u64(seed))
-      while model.now < 19 * 60 {
-        for _ in 0..rng.below(3) { answers.add(book(cast, edit model, edit rng)) }
-        if rng.below(8) == 0 { change_rights(cast, edit model, edit rng) }
-
-        // Mostly people arrive and leave, but each also tries what may be refused.
-        for at in 0..model.entries.size {
-          entry = copy model.entries[at]
-          if entry.state is :booked and entry.holds(model.now) and rng.below(3) > 0 {
-            act(cast, edit model, at, :check_in)
-          } else if entry.state is :in_use and rng.below(4) == 0 {
-            act(cast, edit model, at, :check_out)
-          } else if model.now < entry.end + 20 and rng.below(8) == 0 {
-            act(cast, edit model, at, Action.all[rng.below(3)])
-          }
-        }
-
-        for _ in 0..[0, 1, 9, 10, 20][rng.below(5)] { model.tick() }
-        set_clock(time_of_day(model.now))
-        compare_grant(cast, model, rng.below(2))
-      }
-
-      shared_minutes += model.shared_minutes
-    })
+    with_lab(
+      lab => shared_minutes += play(
+        lab,
+        seed,
+        corrects: false,
+        answers: edit answers,
+      ).shared_minutes
+    )
   }
 
   // The runs met every answer to a booking, and plenty of handovers.
   expect answers.size == 6 and shared_minutes > 300
+}
+
+test "the server agrees with the model while staff correct check-outs" {
+  set_time_limit(5m)
+  var answers = Set<Text>(), adjusted_by_another = 0
+  for seed in 0..12 {
+    with_lab(lab => {
+      _ = play(lab, seed, corrects: true, answers: edit answers)
+      adjusted_by_another += test_db.rows("""
+        select 1 from adjustment join correction on correction.id = correction_id
+        where adjustment.booking_id <> correction.booking_id
+        """).size
+    })
+  }
+
+  // The runs met every answer to a correction too, and plenty that changed someone else's bill.
+  expect answers.size == 12 and adjusted_by_another > 30
 }

@@ -1,13 +1,14 @@
-// These send a check-in or a check-out together with a request that could change its answer. The
-// result has to be that of one order or the other. Where those differ, each has its own `expect`,
-// so that `stet test` says if one is never reached. The clock's row is brought up to date first,
-// so that it isn't what the two requests conflict over.
+// These send a check-in, a check-out or a correction together with a request that could change its
+// answer. The result has to be that of one order or the other. Where those differ, each has its own
+// `expect`, so that `stet test` says if one is never reached. The clock's row is brought up to date
+// first, so that it isn't what the two requests conflict over.
 import tasks
 import server/db
 import server/scenarios { Reply }
 import server/test_db
 import ./scene {
-  admin, balance_of, bill_of, new_grant, outcome, path_of, set_clock, status_of, with_lab,
+  Lab, adjustments_of, admin, balance_of, bill_of, correct, new_grant, outcome, path_of, set_clock,
+  status_of, with_lab,
 }
 
 with scenarios
@@ -150,5 +151,97 @@ test "a slow check-in pays for nothing that the last session was billed for mean
 
     expect checked_in.status() == 200 and bill_of(checked_out) == (71, 11)
     expect bill_of(lab.bo.check_out(next, "11:30")) == (19, 0)
+  })
+}
+
+// ## Corrections
+
+// Ann has been in from 09:00 and Bo from 10:00, and it's now 11:00. Returns her booking and his.
+fn both_in(lab: Lab) -> (Text, Text) {
+  (anns, bos) = (lab.book_ann("09:00", "10:00"), lab.book_bo("10:00", "11:00"))
+  _ = lab.ann.check_in(anns, "09:00")
+  _ = lab.bo.check_in(bos, "10:00")
+  lab.advance_clock("11:00")
+  (anns, bos)
+}
+
+fn bills(bookings: [Str]) -> List<(Int, Int)> { bookings.map(path => bill_of(admin().get(path))) }
+
+test "a check-out that races a correction ahead of it is either billed by it, or adjusted" {
+  with_lab(lab => {
+    (anns, bos) = both_in(lab)
+    (checked_out, corrected) =
+      race(() => lab.bo.client.post("{bos}/check-out", ""), () => correct(anns, "10:15"))
+
+    expect corrected.status() == 200 and bills([anns, bos]) == [(75, 15), (45, 0)]
+    if bill_of(checked_out) == (45, 0) {
+      expect adjustments_of(lab.bos_grant) == []
+    } else {
+      expect bill_of(checked_out) == (0, 0) and adjustments_of(lab.bos_grant) == [(45, 0)]
+    }
+  })
+}
+
+test "a check-out that races its own correction is either refused, or adjusted" {
+  with_lab(lab => {
+    (anns, _) = both_in(lab)
+    (checked_out, corrected) =
+      race(() => lab.ann.client.post("{anns}/check-out", ""), () => correct(anns, "10:15"))
+
+    expect bill_of(corrected) == (75, 15) and bills([anns]) == [(75, 15)]
+    if checked_out.status() == 200 {
+      expect bill_of(checked_out) == (120, 60) and adjustments_of(lab.anns_grant) == [(-45, -45)]
+    } else {
+      expect outcome(checked_out) == "409 finished" and adjustments_of(lab.anns_grant) == []
+    }
+  })
+}
+
+test "corrections of two sessions that arrive together leave the bills that both times call for" {
+  with_lab(lab => {
+    (anns, bos) = both_in(lab)
+    for booking in [anns, bos] { _ = admin().post("{booking}/check-out", "") }
+    (first, second) = race(() => correct(anns, "10:15"), () => correct(bos, "10:40"))
+
+    expect first.status() == 200 and bills([anns, bos]) == [(75, 15), (25, 0)]
+    if bill_of(second) == (25, 0) {
+      expect adjustments_of(lab.bos_grant) == [(-20, 0), (45, 0)]
+    } else {
+      expect bill_of(second) == (0, 0) and adjustments_of(lab.bos_grant) == [(25, 0)]
+    }
+  })
+}
+
+test "when one correction is sent by two people at once, just one is recorded" {
+  with_lab(lab => {
+    (anns, _) = both_in(lab)
+    (first, second) = race(() => correct(anns, "10:15"), () => correct(anns, "10:15"))
+    expect [outcome(first), outcome(second)].sorted() == ["200", "409 unchanged"]
+    expect admin().get("{anns}/corrections").int_at("items.size") == 1
+  })
+}
+
+test "a check-in that races a correction pays from its own arrival" {
+  with_lab(lab => {
+    (late, next) = (lab.book_ann("10:00", "11:00"), lab.book_bo("11:00", "12:00"))
+    _ = lab.ann.check_in(late, "10:00")
+    lab.advance_clock("11:10")
+    (checked_in, corrected) =
+      race(() => lab.bo.client.post("{next}/check-in", ""), () => correct(late, "10:50"))
+
+    expect checked_in.status() == 200 and bill_of(corrected) == (50, 0)
+    expect bill_of(lab.bo.check_out(next, "11:30")) == (20, 0)
+  })
+}
+
+test "a slow correction adjusts a bill that was saved meanwhile, and closes its session no sooner" {
+  with_lab(lab => {
+    (anns, bos) = both_in(lab)
+    (corrected, checked_out) =
+      overtake(anns, () => correct(anns, "10:15"), () => lab.bo.check_out(bos, "11:01"))
+
+    expect (bill_of(corrected), bill_of(checked_out)) == ((75, 15), (0, 0))
+    expect bills([bos]) == [(46, 1)] and adjustments_of(lab.bos_grant) == [(46, 1)]
+    expect bill_of(correct(anns, "11:01")) == (121, 61)
   })
 }
