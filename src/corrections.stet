@@ -38,8 +38,7 @@ fn add_correction(staff: Staff, edit tx: Tx, id: Int, new: NewCorrection) -> Boo
 
   found = ledger.sessions_to_rebill(edit tx, booking, new.checked_out_at, now)
   rebilled = rebilling.rebill(found, booking, new.checked_out_at, now)
-  save_correction(edit tx, staff, booking, new, found, rebilled, now)
-  corrected = rebilled.first_where(other => other.id == id) else panic("it's among those found")
+  corrected = save_correction(edit tx, staff, booking, new, found, rebilled, now)
   bookings.view(corrected, now)
 }
 
@@ -54,7 +53,8 @@ fn explain(refusal: CorrectionRefusal, status: Status) -> error.Error {
   }
 }
 
-// The database lets the bills change once it has the correction, and adds their adjustments.
+// Returns the target as it's saved. The database lets the bills change once it has the correction,
+// and adds their adjustments.
 fn save_correction(
   edit tx: Tx,
   staff: Staff,
@@ -63,7 +63,7 @@ fn save_correction(
   before: [Booking],
   after: [Booking],
   now: Minute,
-) {
+) -> Booking {
   tx.execute("""
     insert into {access.corrections_for_staff(staff)}
       (booking_id, made_at, staff_id, reason, previous_checked_out_at, checked_out_at)
@@ -71,13 +71,35 @@ fn save_correction(
       ({target.id}, {now}, {staff.id}, {new.reason}, {target.checked_out_at}, {new.checked_out_at})
     """)
 
-  // Whoever gives up minutes is saved first, since `billed_once` is checked at each write. That's
-  // the target if it now leaves sooner, and otherwise those behind it.
+  corrected = after.first_where(booking => booking.id == target.id) else panic("it was found")
+  var others = List<Booking>()
+  for i, booking in after {
+    if booking.id != target.id and booking != before[i] { others.push(booking) }
+  }
+
+  // Whoever gives up minutes is saved first, since `billed_once` is checked at each write.
   rows = access.bookings_for_staff(staff)
-  if new.checked_out_at < (target.checked_out_at else now) {
-    for i in 0..before.size { tx.save(rows, before[i], after[i]) }
-  } else {
-    for i in reverse 0..before.size { tx.save(rows, before[i], after[i]) }
+  leaves_sooner = new.checked_out_at < (target.checked_out_at else now)
+  if not leaves_sooner { save_bills(edit tx, rows, others) }
+  tx.save(rows, target, corrected)
+  if leaves_sooner { save_bills(edit tx, rows, others) }
+  corrected
+}
+
+// A statement for each bill would be slow, and so would looking each up in one long array.
+fn save_bills(edit tx: Tx, rows: sql.Writable<access.Bookings, sql.Everyone>, billed: [Booking]) {
+  for batch in billed.chunks(200) {
+    ids = batch.map(booking => booking.id)
+    starts = batch.map(booking => booking.billed_from)
+    minutes = batch.map(booking => booking.billed_minutes)
+    overruns = batch.map(booking => booking.overrun_minutes)
+    tx.execute("""
+      update {rows} set
+        billed_from = ({starts}::timestamptz[])[array_position({ids}::bigint[], id)],
+        billed_minutes = ({minutes}::bigint[])[array_position({ids}::bigint[], id)],
+        overrun_minutes = ({overruns}::bigint[])[array_position({ids}::bigint[], id)]
+      where id = any({ids})
+      """)
   }
 }
 

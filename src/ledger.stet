@@ -94,14 +94,17 @@ pub fn bill_so_far(edit tx: Tx, session: Session) -> Bill {
   billing.bill(session, earlier)
 }
 
-// Returns the booking, those whose bills could change if it had checked out at `to`, and any others
-// that those bills depend on, in the order that they checked in. A session that lasted no time has
-// no part in any bill, and nothing limits how many of those there are, so they're left out.
+// Returns what's needed to bill again as if the booking had checked out at `to`, in the order that
+// they checked in. That's the booking, the sessions that were there when it came, and those that
+// were there between its two times, since only those minutes change hands. A session that lasted no
+// time has no part in any bill, and nothing limits how many there are, so they're left out.
 pub fn sessions_to_rebill(edit tx: Tx, booking: Booking, to: Minute, now: Minute) -> List<Booking> {
+  until = booking.checked_out_at else now
+  (earlier, later) = if to < until { (to, until) } else { (until, to) }
   tx.all<Booking>("""
     select * from {access.bookings_on(booking.instrument_id)}
-    where checked_in_at <= greatest({to}, {booking.checked_out_at else now}::timestamptz)
-      and coalesce(checked_out_at, 'infinity') >= {booking.checked_in_at}
+    where checked_in_at <= {later} and coalesce(checked_out_at, 'infinity') >= {booking.checked_in_at}
+      and (checked_in_at <= {booking.checked_in_at} or coalesce(checked_out_at, 'infinity') > {earlier})
       and (id = {booking.id} or checked_out_at is distinct from checked_in_at)
     order by checked_in_at, id
     """)
