@@ -9,6 +9,7 @@ from datetime import datetime, timedelta, timezone
 from harness import ADMIN, Lab, ok, serving, sql
 
 SIZE = 50_000
+STEP = 4_000
 
 # Each pile has a booking for every minute `at` of the last five weeks. These are its ends_at,
 # canceled_at, checked_in_at and checked_out_at.
@@ -48,12 +49,16 @@ def pile_up(lab, mode, grant, pile, began):
     return -mode
 
 
+def timed(token, method, path, body=None):
+    started = time.monotonic()
+    reply = ok(token, method, path, body)
+    print(f"  {method} {path}: {1000 * (time.monotonic() - started):.0f} ms", flush=True)
+    return reply
+
+
 def use_every_route(lab, mode, grant, first, began):
     def send(method, path, body=None, token=lab.token):
-        started = time.monotonic()
-        reply = ok(token, method, path, body)
-        print(f"  {method} {path}: {1000 * (time.monotonic() - started):.0f} ms", flush=True)
-        return reply
+        return timed(token, method, path, body)
 
     def book(start):
         slot = {"starts_at": start.isoformat(), "ends_at": (start + timedelta(hours=1)).isoformat()}
@@ -86,6 +91,38 @@ def use_every_route(lab, mode, grant, first, began):
     assert send("GET", f"/bookings/{coming['id']}")["status"] == "canceled"
 
 
+def correct_and_undo(lab, grant, first, began, name):
+    def correct(to):
+        body = {"checked_out_at": to, "reason": "Forgot to check out."}
+        return timed(ADMIN, "POST", f"/bookings/{first}/corrections", body)
+
+    def used():
+        return ok(lab.token, "GET", f"/grants/{grant}/usage")["used_minutes"]
+
+    def newest_adjustments():
+        items = timed(lab.token, "GET", f"/grants/{grant}/adjustments")["items"]
+        return [item["billed_minutes_change"] for item in items if item["booking_id"] != first]
+
+    # A correction has to read the sessions whose bills it changes, so a small server takes a pile
+    # of finished ones a step at a time.
+    steps = [SIZE - n * STEP for n in (1, 2, 3)] if name == "finished" else [0]
+    was = ok(ADMIN, "GET", f"/bookings/{first}")
+    for minutes in steps:
+        assert correct((began + timedelta(minutes=minutes)).isoformat())["billed_minutes"] == minutes
+
+    # The pile's sessions now pay for the minutes that they were there.
+    if name == "finished":
+        assert newest_adjustments() == [1] * 100
+        assert SIZE + 1 <= used() <= was["billed_minutes"]
+
+    for minutes in reversed(steps[:-1]):
+        correct((began + timedelta(minutes=minutes)).isoformat())
+    assert correct(was["checked_out_at"]) == was
+    if name != "left open":  # That pile goes on using the instrument.
+        assert used() == was["billed_minutes"]
+    assert len(timed(lab.token, "GET", f"/bookings/{first}/corrections")["items"]) == 2 * len(steps)
+
+
 with serving(copies=1):
     lab = Lab()
 
@@ -100,3 +137,4 @@ for mode, (name, pile) in zip(lab.modes, PILES.items()):
         began = this_minute() - timedelta(minutes=SIZE + 1)
         first = pile_up(lab, mode, grant, pile, began)
         use_every_route(lab, mode, grant, first, began)
+        correct_and_undo(lab, grant, first, began, name)

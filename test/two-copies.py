@@ -140,9 +140,61 @@ def race_check_ins(lab):
             ok(lab.token, "POST", f"/bookings/{booking['id']}/check-out")
 
 
+def race_corrections(lab):
+    # Twenty sessions have each been left open since a minute after the last. Both copies then get
+    # check-outs and corrections of all of them at once.
+    instrument = ok(ADMIN, "POST", "/instruments", {"name": "forgotten"})["id"]
+    mode = ok(ADMIN, "POST", f"/instruments/{instrument}/modes", {"name": "confocal"})["id"]
+    grant = lab.new_grant(1)
+    began = TOMORROW - timedelta(days=1, hours=1)
+    sql(f"""
+        alter table booking disable trigger user;
+        insert into booking (id, researcher_id, grant_id, instrument_id, mode_id, starts_at, ends_at,
+          checked_in_at)
+        select -1 - n, {lab.person}, {grant}, {instrument}, {mode}, at, at + '1m', at
+        from generate_series(0, 19) n, lateral (select timestamptz '{began}' + n * interval '1m' as at) slot;
+        alter table booking enable trigger user""")
+    first_bills, replies = {}, {}
+
+    def check_out_or_correct(i):
+        n, turn = i % 20, i // 20
+        path = f"/bookings/{-1 - n}"
+        if turn == 1:
+            status, reply = call(ADMIN, "POST", f"{path}/check-out", copy=n)
+            if status == 200:
+                first_bills[-1 - n] = reply["billed_minutes"]
+            return reply.get("code") == "finished" or status == 200
+        to = began + timedelta(minutes=n + (n * 7) % 11 + turn)
+        body = {"checked_out_at": to.isoformat(), "reason": "Forgot."}
+        status, reply = call(ADMIN, "POST", f"{path}/corrections", body, copy=n + turn // 2)
+        replies[-1 - n, reply.get("checked_out_at")] = reply.get("billed_minutes")
+        return status == 200 or status
+
+    assert at_once(60, check_out_or_correct) == {True: 60}
+
+    # Each minute goes to the first who was there, and each bill is its first plus its adjustments.
+    adjustments, after = [], ""
+    while after is not None:
+        page = ok(ADMIN, "GET", f"/grants/{grant}/adjustments?after={after}")
+        adjustments, after = adjustments + page["items"], page.get("next")
+    paid_until = began
+    for n in range(20):
+        booking = ok(ADMIN, "GET", f"/bookings/{-1 - n}")
+        left = datetime.fromisoformat(booking["checked_out_at"].replace("Z", "+00:00"))
+        paid_until = max(paid_until, began + timedelta(minutes=n))
+        assert timedelta(minutes=booking["billed_minutes"]) == max(left - paid_until, timedelta())
+        paid_until = max(paid_until, left)
+
+        oldest = ok(ADMIN, "GET", f"/bookings/{-1 - n}/corrections")["items"][-1]
+        first = first_bills.get(booking["id"], replies[booking["id"], oldest["checked_out_at"]])
+        changes = [item["billed_minutes_change"] for item in adjustments if item["booking_id"] == booking["id"]]
+        assert first + sum(changes) == booking["billed_minutes"], (first, changes, booking)
+
+
 with serving(copies=2):
     lab = Lab()
     race(lab)
     race_past_the_server(lab)
     years_of_history(lab)
     race_check_ins(lab)
+    race_corrections(lab)
