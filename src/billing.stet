@@ -67,7 +67,13 @@ pub fn bill_each(sessions: [Session]) -> List<Bill> {
   // Of the sessions ahead, only the last to leave makes a difference.
   var last_to_leave = sessions.first() else return []
   var bills = List<Bill>()
-  for session in sessions {
+  for at, session in sessions {
+    invariant bills.size == at and every i in 0..at { bills[i] == bill(sessions[i], sessions) }
+    invariant any i in 0..max(at, 1) { sessions[i] == last_to_leave }
+    invariant every i in 0..at { sessions[i].until <= last_to_leave.until }
+
+    proof stands_in_line(sessions, at)
+    prove handover_to(session, [last_to_leave]) == handover_to(session, sessions)
     bills.push(bill(session, [last_to_leave]))
     if session.until > last_to_leave.until { last_to_leave = session }
   }
@@ -108,6 +114,31 @@ pub spec fn handover_to(session: Session, sessions: [Session]) -> Int {
   last = sessions.last() else return Int(session.checked_in_at)
   so_far = handover_to(session, sessions[..sessions.size - 1])
   if is_ahead_of(last, session) { max(so_far, Int(last.until)) } else { so_far }
+}
+
+proof fn stands_in_line(sessions: [Session], at: Int) {
+  require 0 <= at < sessions.size
+  require every i in 1..sessions.size { is_ahead_of(sessions[i - 1], sessions[i]) }
+
+  claim every i in 0..at { is_ahead_of(sessions[i], sessions[at]) }
+  claim every i in at + 1..sessions.size { is_ahead_of(sessions[at], sessions[i]) }
+
+  prove every i in 0..at { is_ahead_of(sessions[i], sessions[at]) } by {
+    comes_first(sessions, i, at)
+  }
+
+  prove every i in at + 1..sessions.size { is_ahead_of(sessions[at], sessions[i]) } by {
+    comes_first(sessions, at, i)
+  }
+}
+
+proof fn comes_first(sessions: [Session], first: Int, second: Int) {
+  require 0 <= first < second < sessions.size
+  require every i in 1..sessions.size { is_ahead_of(sessions[i - 1], sessions[i]) }
+
+  claim is_ahead_of(sessions[first], sessions[second])
+
+  if first + 1 < second { comes_first(sessions, first, second - 1) }
 }
 
 pub proof fn no_minute_is_billed_twice(sessions: [Session], a: Session, b: Session, at: Minute) {

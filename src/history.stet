@@ -1,4 +1,5 @@
-// Sees saved bookings as sessions, and proves who pays where they overlap. Nothing here runs.
+// Sees saved bookings as sessions, says what a correction does to them, and proves who pays where
+// they overlap. Nothing here runs.
 import ./billing { Session, is_there, pays_for }
 import ./lifecycle { Booking }
 import ./minute { Minute }
@@ -23,6 +24,66 @@ pub spec fn session_of(booking: Booking, now: Minute) -> Session {
 
 pub spec fn sessions_of(bookings: [Booking], now: Minute) -> [Session] {
   bookings.map(booking => session_of(booking, now))
+}
+
+// ## Bills and corrections
+
+pub spec fn billed_from(booking: Booking, bookings: [Booking], now: Minute) -> Int {
+  session = session_of(booking, now)
+  min(billing.handover_to(session, sessions_of(bookings, now)), Int(session.until))
+}
+
+// Its saved bill is the one that all the sessions' times call for, as those now stand.
+pub spec fn has_right_bill(booking: Booking, bookings: [Booking], now: Minute) -> Bool {
+  left = booking.checked_out_at else return true
+  start = billed_from(booking, bookings, now)
+  booking.billed_minutes is some(minutes)
+    and minutes == Int(left) - start
+    and booking.overrun_minutes is some(over)
+    and over == max(0, Int(left) - max(start, Int(booking.ends_at)))
+}
+
+// It's the target, or it came no sooner and was there for a minute between the target's two times.
+spec fn is_affected(booking: Booking, target: Booking, to: Minute, now: Minute) -> Bool {
+  (session, was) = (session_of(booking, now), session_of(target, now))
+  booking == target
+    or (session.instrument_id == was.instrument_id
+      and session.checked_in_at >= was.checked_in_at
+      and max(session.checked_in_at, min(to, was.until)) < min(session.until, max(to, was.until)))
+}
+
+// The target's check-out moves, and nothing else changes but saved bills. Each one that changes or
+// is affected comes out right.
+pub spec fn is_corrected(
+  before: [Booking],
+  after: [Booking],
+  target: Booking,
+  to: Minute,
+  now: Minute,
+) -> Bool {
+  after.size == before.size and every i in 0..before.size {
+    is_moved(before[i], after[i], target, to, now)
+      and if after[i] != before[i] or is_affected(before[i], target, to, now) {
+        has_right_bill(after[i], after, now)
+      }
+  }
+}
+
+pub spec fn is_moved(
+  was: Booking,
+  booking: Booking,
+  target: Booking,
+  to: Minute,
+  now: Minute,
+) -> Bool {
+  moved = if was == target { was.corrected(to, now) } else { was }
+  if moved.checked_out_at is none { return booking == was }
+  booking == Booking {
+    ..moved,
+    billed_from: booking.billed_from,
+    billed_minutes: booking.billed_minutes,
+    overrun_minutes: booking.overrun_minutes,
+  }
 }
 
 // ## Who pays for a shared minute

@@ -52,6 +52,12 @@ claim before sessions.save_session(_, _, was, saved, now) inside db.change {
   }
 }
 
+// A correction is saved only within its bounds, and with the bills that rebilling.stet gave for it.
+claim before corrections.save_correction(_, _, target, new, found, saved, now) inside db.change {
+  target.correction_refusal(new.checked_out_at, now) is none
+    and history.is_corrected(found, saved, target, new.checked_out_at, now)
+}
+
 // Only these write. Before you add one, see that it leaves bookings to the first four.
 claim never uses Db.write except [
   bookings.save_new,

@@ -1,19 +1,26 @@
 // Works out what a correction makes of the sessions on its instrument.
 import ./billing { Session }
+import ./history { sessions_of }
 import ./lifecycle { Booking }
 import ./minute { Minute }
 
 // Returns each of `found` as it stands once `target` has checked out at `to`. They have to be one
 // instrument's sessions, in the order that they checked in.
 pub fn rebill(found: [Booking], target: Booking, to: Minute, now: Minute) -> List<Booking> {
+  claim history.is_corrected(found, result, target, to, now)
+
   moved = found.map(booking => if booking == target { booking.corrected(to, now) } else { booking })
-  bills = billing.bill_each(moved.map(booking => session(booking, now)))
+  sessions = moved.map(booking => session(booking, now))
+  bills = billing.bill_each(sessions)
 
   // Those that came before the target only help to bill the rest, and one in use has no bill yet.
-  List.filled_by(moved.size, i => {
+  rebilled = List.filled_by(moved.size, i => {
     is_billed = moved[i].checked_out_at is not none and arrival(moved[i]) >= arrival(target)
     if is_billed { moved[i].with_bill(bills[i]) } else { moved[i] }
   })
+
+  prove sessions_of(rebilled, now) == sessions
+  rebilled
 }
 
 fn arrival(booking: Booking) -> Minute { booking.checked_in_at else panic("it's a session") }
