@@ -1,19 +1,20 @@
-// Proves that only an overrun takes a grant past its budget, whatever happens in the lab. Nothing
-// here runs. The totals are those that ledger.stet asks the database for.
+// Proves that only an overrun or a correction takes a grant past its budget, and that every saved
+// bill is right, whatever happens in the lab. Nothing here runs. The totals are those that
+// ledger.stet asks the database for.
 import ./admission { Balance, Request }
 import ./billing { Session }
-import ./history { session_of, sessions_of }
+import ./history { has_right_bill, session_of, sessions_of }
 import ./lifecycle { Booking }
 import ./minute { Minute }
 
-// Every saved booking, of every grant, at one time.
-pub spec data Lab { bookings: [Booking], now: Minute }
+// Every saved booking, of every grant, at one time, and the correction if that's just been made.
+pub spec data Lab { bookings: [Booking], now: Minute, correction: Correction? = none }
+pub spec data Correction { target: Booking, to: Minute }
 
 // ## A grant's totals
 
-spec fn billed_from(lab: Lab, running: Booking) -> Int {
-  handover = billing.handover_to(session_of(running, lab.now), sessions_of(lab.bookings, lab.now))
-  min(handover, Int(lab.now))
+spec fn billed_from(lab: Lab, booking: Booking) -> Int {
+  history.billed_from(booking, lab.bookings, lab.now)
 }
 
 spec fn used(lab: Lab, booking: Booking) -> Int {
@@ -51,6 +52,30 @@ spec fn total_reserved(lab: Lab, grant: Int) -> Int {
   lab.bookings.sum(booking => if booking.grant_id == grant { reserved(lab, booking) } else { 0 })
 }
 
+// What corrections have added to a grant. Each session counts by itself, so minutes that one gives
+// up aren't set against those that another gains.
+spec fn total_added(labs: [Lab], grant: Int) -> Int {
+  claim result >= 0
+  claim if every lab in labs { lab.correction is none } { result == 0 }
+
+  if labs.size < 2 { return 0 }
+  total_added(labs[..labs.size - 1], grant) + added(labs[labs.size - 2], labs[labs.size - 1], grant)
+}
+
+spec fn added(before: Lab, after: Lab, grant: Int) -> Int {
+  if after.correction is none { return 0 }
+  added_to_first(before, after, grant, min(before.bookings.size, after.bookings.size))
+}
+
+spec fn added_to_first(before: Lab, after: Lab, grant: Int, count: Int) -> Int {
+  claim result >= 0
+
+  was = before.bookings.get(count - 1) else return 0
+  booking = after.bookings.get(count - 1) else return 0
+  gain = if was.grant_id == grant { max(0, used(after, booking) - used(before, was)) } else { 0 }
+  added_to_first(before, after, grant, count - 1) + gain
+}
+
 // ## What can happen
 
 spec fn time_passes(before: Lab, after: Lab) -> Bool {
@@ -82,6 +107,7 @@ spec fn booking_is_added(before: Lab, after: Lab, grant: Int, budget: Int) -> Bo
   after.now == before.now
     and after.bookings == before.bookings + [new]
     and new.is_untouched()
+    and new.closed_at is none
     and (new.grant_id != grant or any balance: Balance {
       balance.budget == budget and is_admitted(before, new, balance)
     })
@@ -100,7 +126,16 @@ spec fn is_admitted(lab: Lab, new: Booking, balance: Balance) -> Bool {
     and admission.refusal(request, balance, lab.now) is none
 }
 
+spec fn check_out_is_corrected(before: Lab, after: Lab) -> Bool {
+  Correction { target, to } = after.correction else return false
+  after.now == before.now
+    and before.bookings.has(target)
+    and target.correction_refusal(to, before.now) is none
+    and history.is_corrected(before.bookings, after.bookings, target, to, before.now)
+}
+
 spec fn is_step(before: Lab, after: Lab, grant: Int, budget: Int) -> Bool {
+  if after.correction is not none { return check_out_is_corrected(before, after) }
   time_passes(before, after)
     or bookings_change(before, after)
     or booking_is_added(before, after, grant, budget)
@@ -125,21 +160,43 @@ pub proof fn an_accepted_booking_is_covered(before: Lab, after: Lab, grant: Int,
   }
 }
 
-pub proof fn only_an_overrun_takes_a_grant_past_its_budget(labs: [Lab], grant: Int, budget: Size) {
+pub proof fn only_overruns_and_corrections_pass_a_budget(labs: [Lab], grant: Int, budget: Size) {
   require is_history(labs, grant, budget)
 
   spec lab = labs[labs.size - 1]
-  claim total_used(lab, grant) + total_reserved(lab, grant) <= budget + total_overrun(lab, grant)
+  spec allowed = budget + total_added(labs, grant)
+  claim total_used(lab, grant) + total_reserved(lab, grant) <= allowed + total_overrun(lab, grant)
 
-  // A holder whose researchers all leave on time never goes over, however late others are.
+  // A holder whose researchers all leave on time goes over only by corrections, however late others
+  // are.
   claim if every booking in lab.bookings {
     booking.grant_id != grant or session_of(booking, lab.now).until <= booking.ends_at
   } {
-    total_used(lab, grant) + total_reserved(lab, grant) <= budget
+    total_used(lab, grant) + total_reserved(lab, grant) <= allowed
   }
 
   history_is_covered(labs, grant, budget)
   totals_add_up(lab, lab.bookings, grant)
+}
+
+// A bill depends only on the times as they now stand, and not on how they got there. So what
+// billing.stet proves, that each minute is billed once, holds after any corrections.
+pub proof fn bills_are_as_if_corrected_times_were_real(
+  labs: [Lab],
+  grant: Int,
+  budget: Size,
+  booking: Booking,
+  all: [Session],
+) {
+  require is_history(labs, grant, budget)
+  require labs[labs.size - 1].bookings.has(booking) and booking.checked_out_at is not none
+  require all == sessions_of(labs[labs.size - 1].bookings, labs[labs.size - 1].now)
+
+  spec session = session_of(booking, labs[labs.size - 1].now)
+  claim booking.billed_minutes == Int(billing.bill(session, all).minutes)
+  claim booking.overrun_minutes == Int(billing.bill(session, all).overrun_minutes)
+
+  history_is_covered(labs, grant, budget)
 }
 
 // So the steps above bill a session as the code does.
@@ -154,7 +211,7 @@ pub proof fn a_bill_is_what_was_used(lab: Lab, booking: Booking, session: Sessio
 // The rules aren't true just because no history fits them. In this one, a grant of 60 minutes is
 // booked in full, and then runs over by 10.
 pub proof fn an_overrun_can_pass_the_budget(booked: Booking) {
-  require booked.is_untouched() and booked.grant_id == 1
+  require booked.is_untouched() and booked.closed_at is none and booked.grant_id == 1
   require booked.starts_at == Minute(0) and booked.ends_at == Minute(60)
 
   spec started = Booking { ..booked, checked_in_at: Minute(0) }
@@ -177,9 +234,31 @@ pub proof fn an_overrun_can_pass_the_budget(booked: Booking) {
   prove is_admitted(labs[0], booked, Balance { budget: 60, used: 0, reserved: 0 })
 }
 
+// Nor is the step for a correction one that can't be taken. Here a session that's been left open is
+// ended ten minutes past its slot.
+pub proof fn a_correction_can_end_a_session(started: Booking) {
+  require started.checked_in_at == Minute(0) and started.ends_at == Minute(60)
+  require started.checked_out_at is none and started.closed_at is none
+
+  spec ended = Booking {
+    ..started,
+    checked_out_at: Minute(70),
+    closed_at: Minute(900),
+    billed_minutes: 70,
+    overrun_minutes: 10,
+  }
+
+  spec correction = Correction { target: started, to: Minute(70) }
+  claim check_out_is_corrected(
+    Lab { bookings: [started], now: Minute(900) },
+    Lab { bookings: [ended], now: Minute(900), correction },
+  )
+}
+
 // ## Why it holds
 //
-// What a booking has used inside its slot, plus what it still reserves, never grows.
+// What a booking has used inside its slot, plus what it still reserves, grows only by a correction,
+// and then by no more than its bill does.
 
 spec fn share(lab: Lab, booking: Booking, grant: Int) -> Int {
   if booking.grant_id != grant { return 0 }
@@ -191,34 +270,60 @@ spec fn total_share(lab: Lab, grant: Int) -> Int {
 }
 
 spec fn is_sound(booking: Booking, now: Minute) -> Bool {
+  if booking.checked_out_at is none and booking.closed_at is not none { return false }
   at = booking.checked_in_at else return booking.checked_out_at is none
-  if not booking.starts_at <= at <= now { return false }
-  left = booking.checked_out_at else return true
-  0 <= (booking.overrun_minutes else 0) <= max(0, Int(left) - Int(booking.ends_at))
+  booking.canceled_at is none
+    and booking.starts_at
+      <= at
+      <= (booking.checked_out_at else now)
+      <= booking.really_closed_at(now)
+      <= now
+}
+
+spec fn is_in_order(lab: Lab) -> Bool {
+  every booking in lab.bookings {
+    is_sound(booking, lab.now) and has_right_bill(booking, lab.bookings, lab.now)
+  }
 }
 
 spec fn is_covered(lab: Lab, grant: Int, budget: Int) -> Bool {
-  total_share(lab, grant) <= budget and every booking in lab.bookings { is_sound(booking, lab.now) }
+  total_share(lab, grant) <= budget and is_in_order(lab)
 }
 
 proof fn history_is_covered(labs: [Lab], grant: Int, budget: Size) {
   require is_history(labs, grant, budget)
 
-  claim is_covered(labs[labs.size - 1], grant, budget)
+  claim is_covered(labs[labs.size - 1], grant, budget + total_added(labs, grant))
 
   if labs.size > 1 {
     history_is_covered(labs[..labs.size - 1], grant, budget)
-    step_is_covered(labs[labs.size - 2], labs[labs.size - 1], grant, budget)
+    spec before = labs[labs.size - 2]
+    spec after = labs[labs.size - 1]
+    spec so_far = total_added(labs[..labs.size - 1], grant)
+    if after.correction is none {
+      step_is_covered(before, after, grant, budget, so_far)
+    } else {
+      correction_keeps_order(before, after)
+      shares_grow_by_what_is_added(before, after, grant, before.bookings.size)
+    }
   }
 }
 
-proof fn step_is_covered(before: Lab, after: Lab, grant: Int, budget: Int) {
-  require is_covered(before, grant, budget) and is_step(before, after, grant, budget)
+proof fn step_is_covered(before: Lab, after: Lab, grant: Int, budget: Int, extra: Int) {
+  require extra >= 0 and is_covered(before, grant, budget + extra)
+  require after.correction is none and is_step(before, after, grant, budget)
 
-  claim is_covered(after, grant, budget)
+  claim is_covered(after, grant, budget + extra)
 
   spec count = before.bookings.size
   shares_never_grow(before, after, grant, count)
+  prove every i in 0..count {
+    is_sound(after.bookings[i], after.now)
+      and has_right_bill(after.bookings[i], after.bookings, after.now)
+  } by {
+    bill_stays_right(before, after, i)
+  }
+
   if after.bookings.size > count {
     totals_add_up(before, before.bookings, grant)
     prove total_overrun(before, grant) >= 0
@@ -228,6 +333,7 @@ proof fn step_is_covered(before: Lab, after: Lab, grant: Int, budget: Int) {
 spec fn goes_on(before: Lab, after: Lab) -> Bool {
   before.now <= after.now
     and before.bookings.size <= after.bookings.size
+    and every i in before.bookings.size..after.bookings.size { after.bookings[i].is_untouched() }
     and every i in 0..before.bookings.size {
       is_sound(before.bookings[i], before.now)
         and if before.now == after.now {
@@ -259,6 +365,63 @@ proof fn share_never_grows(before: Lab, after: Lab, grant: Int, at: Int) {
   prove if before.bookings[at].status(before.now) is :in_use {
     billed_from(before, before.bookings[at]) <= billed_from(after, before.bookings[at])
   }
+}
+
+// Whoever comes or stays after a session has left makes no difference to its bill.
+proof fn bill_stays_right(before: Lab, after: Lab, at: Int) {
+  require goes_on(before, after) and is_in_order(before) and 0 <= at < before.bookings.size
+
+  claim is_sound(after.bookings[at], after.now)
+  claim has_right_bill(after.bookings[at], after.bookings, after.now)
+
+  prove if after.bookings[at].checked_out_at is not none {
+    billed_from(after, after.bookings[at]) == billed_from(before, before.bookings[at])
+  }
+}
+
+proof fn correction_keeps_order(before: Lab, after: Lab) {
+  require is_in_order(before) and check_out_is_corrected(before, after)
+
+  claim is_in_order(after)
+
+  prove every i in 0..after.bookings.size {
+    is_sound(after.bookings[i], after.now)
+      and has_right_bill(after.bookings[i], after.bookings, after.now)
+  } by {
+    unaffected_bill_stays_right(before, after, i)
+  }
+}
+
+proof fn unaffected_bill_stays_right(before: Lab, after: Lab, at: Int) {
+  require is_in_order(before) and check_out_is_corrected(before, after)
+  require 0 <= at < before.bookings.size
+
+  claim is_sound(after.bookings[at], after.now)
+  claim has_right_bill(after.bookings[at], after.bookings, after.now)
+}
+
+proof fn shares_grow_by_what_is_added(before: Lab, after: Lab, grant: Int, count: Int) {
+  require is_in_order(before) and is_in_order(after) and check_out_is_corrected(before, after)
+  require 0 <= count <= before.bookings.size
+
+  claim after.bookings[..count].sum(booking => share(after, booking, grant))
+    <= before.bookings[..count].sum(booking => share(before, booking, grant))
+      + added_to_first(before, after, grant, count)
+
+  if count > 0 {
+    shares_grow_by_what_is_added(before, after, grant, count - 1)
+    share_grows_by_what_is_added(before, after, grant, count - 1)
+  }
+}
+
+proof fn share_grows_by_what_is_added(before: Lab, after: Lab, grant: Int, at: Int) {
+  require is_in_order(before) and is_in_order(after) and check_out_is_corrected(before, after)
+  require 0 <= at < before.bookings.size
+
+  spec was = before.bookings[at]
+  spec booking = after.bookings[at]
+  claim share(after, booking, grant) - share(before, was, grant)
+    <= if was.grant_id == grant { max(0, used(after, booking) - used(before, was)) } else { 0 }
 }
 
 proof fn totals_add_up(lab: Lab, bookings: [Booking], grant: Int) {
