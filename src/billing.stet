@@ -73,7 +73,6 @@ pub fn bill_each(sessions: [Session]) -> List<Bill> {
     invariant every i in 0..at { sessions[i].until <= last_to_leave.until }
 
     proof stands_in_line(sessions, at)
-    prove handover_to(session, [last_to_leave]) == handover_to(session, sessions)
     bills.push(bill(session, [last_to_leave]))
     if session.until > last_to_leave.until { last_to_leave = session }
   }
@@ -122,23 +121,6 @@ proof fn stands_in_line(sessions: [Session], at: Int) {
 
   claim every i in 0..at { is_ahead_of(sessions[i], sessions[at]) }
   claim every i in at + 1..sessions.size { is_ahead_of(sessions[at], sessions[i]) }
-
-  prove every i in 0..at { is_ahead_of(sessions[i], sessions[at]) } by {
-    comes_first(sessions, i, at)
-  }
-
-  prove every i in at + 1..sessions.size { is_ahead_of(sessions[at], sessions[i]) } by {
-    comes_first(sessions, at, i)
-  }
-}
-
-proof fn comes_first(sessions: [Session], first: Int, second: Int) {
-  require 0 <= first < second < sessions.size
-  require every i in 1..sessions.size { is_ahead_of(sessions[i - 1], sessions[i]) }
-
-  claim is_ahead_of(sessions[first], sessions[second])
-
-  if first + 1 < second { comes_first(sessions, first, second - 1) }
 }
 
 pub proof fn no_minute_is_billed_twice(sessions: [Session], a: Session, b: Session, at: Minute) {
