@@ -119,6 +119,8 @@ pub fn Booking.correction_refusal(self, to: Minute, now: Minute) -> CorrectionRe
 
 // Its bill is left to rebilling.stet.
 pub fn Booking.corrected(self, to: Minute, now: Minute) -> Booking {
+  claim result == Booking { ..self, checked_out_at: to, closed_at: result.closed_at }
+
   // The bounds stay as they were, however much later it's corrected again.
   claim every later: Minute { result.really_closed_at(later) == @really_closed_at(now) }
 
