@@ -34,7 +34,8 @@ None.
 - A correction's time may be anything from the check-in to the minute in which the session was really
   closed, by its check-out or by the correction that ended it. For a session in use that's now. Later
   corrections have the same bounds, so a slip can be undone.
-- A correction ends a session that's in use, and frees the rest of its slot.
+- A correction ends a session that's in use, and frees the rest of its slot, from that minute on.
+- A reason can't have a NUL character, since Postgres can't store one. White space includes Unicode's.
 - A correction bills every session on that instrument again, even if that takes a grant past its budget.
 - A finished session gets an adjustment each time that a correction changes its minutes. One in use has
   no bill yet, so it gets none, even from the correction that ends it.
@@ -70,3 +71,5 @@ None.
   sessions are billed up to that time, and bookings before it are missed. When the clock is put right,
   the service's time stands still and so bills nothing, until it catches up or `lab_clock` is mended
   by hand.
+- A correction that has to change more than about 100,000 bills runs out of time and changes nothing,
+  and other changes may wait while a large one runs. Move such a check-out in several smaller steps.

@@ -3,7 +3,8 @@
 An HTTP service on Postgres, where certified researchers book microscope time against grant budgets.
 They check in and out, and the grant is billed for the minutes that they used. An overrun is billed
 even past the budget, and minutes that it shares with the next session are billed only to the one
-that ran over. NOTES.md has the open questions, and the finer rules, such as those for canceling.
+that ran over. Staff can correct a check-out, which bills that instrument's sessions again and leaves
+a record. NOTES.md has the finer rules, such as those for canceling and correcting, and the limits.
 
 ## Running it
 Postgres 14 or later has to be installed. This serves on 127.0.0.1:8080, with a development database:
@@ -16,6 +17,9 @@ To deploy, build it with `stet release`, and set `ADMIN_TOKEN` and `DATABASE_URL
 them `HOST`, `PORT` and `HOSTS` (the names that it answers to). It creates its own tables, and any
 number of copies can share them. `ADMIN_TOKEN` signs in the first member of staff, and only changing
 that setting ends it. A token that's issued to that person works beside it, and outlasts such a change.
+
+The upgrade that adds corrections rebuilds an index on the bookings, which took under 4 s for 50,000.
+With many more than that, stop the old build first, since a migration may only hold it up for 5 s.
 
 Once it's listening, set up a lab, and have Ann use an hour that starts now:
 
@@ -54,11 +58,14 @@ on a whole minute.
 | `PUT`, `DELETE /grants/:id/spenders/:person_id` | holder | |
 | `GET /grants/:id/balance` | holder, spenders, staff | The budget, and the minutes used, reserved and available |
 | `GET /grants/:id/usage` | holder, staff | `used_minutes` for each researcher on each instrument, and how many of those are `overrun_minutes` |
+| `GET /grants/:id/adjustments` | holder, staff | Newest first, each time that a correction changed a finished session's minutes: `booking_id`, `made_at`, `billed_minutes_change`, `overrun_minutes_change` |
 | `POST /bookings` | a certified spender | `mode_id`, `grant_id`, `starts_at`, `ends_at` |
 | `GET /bookings`, `GET /bookings/:id` | researcher, holder, staff | Newest first. Filter by `grant_id`, `instrument_id` or `in_use=true` |
 | `POST /bookings/:id/check-in` | researcher | |
 | `POST /bookings/:id/check-out` | researcher, holder, staff | Returns `billed_minutes` and `overrun_minutes` |
 | `POST /bookings/:id/cancel` | researcher, holder, staff | |
+| `POST /bookings/:id/corrections` | staff | `checked_out_at`, and a `reason` of 1 to 500 characters. Returns the booking |
+| `GET /bookings/:id/corrections` | researcher, holder, staff | Newest first: `made_at`, `staff_id`, `reason`, `previous_checked_out_at` unless it was in use, and `checked_out_at` |
 
 A list has up to 100 `items`. If it has a `next`, pass that as `?after=` for more. A write that's
 sent again with the same `Idempotency-Key` header gets its first reply, apart from a new token.
@@ -67,6 +74,8 @@ A refusal has an `error` to read, and often a `code`. A booking's, in the order 
 are `not_a_spender` and `not_certified` (403), `empty_slot` (400), and `in_the_past`, `over_budget`
 and `slot_taken` (409). A booking's `status` is `booked`, `canceled`, `missed`, `in_use` or
 `finished`. An action that doesn't suit it gets 409 with that status as the code, or `too_early`.
+A correction is refused with 403, 400 or 404, in that order, and then with 409: the status if the
+booking was never checked in to, `out_of_range` or `unchanged`.
 
 ## What's proved, checked and tested
 **Proved.** No proof sees what a SQL statement does, so each stops at the database.
@@ -75,24 +84,31 @@ and `slot_taken` (409). A booking's `status` is `booked`, `canceled`, `missed`, 
   (src/admission.stet). It then asks the database for its slot. Looking up those rights and totals
   is only tested.
 - An accepted booking leaves its grant within its budget. Whatever is then booked, canceled, checked
-  in or checked out, and however long anyone stays, what a grant has used and reserved is never
-  over its budget by more than its own overruns (src/budget.stet). That takes the totals, and each
-  saved bill, to be as that file defines them. That the SQL agrees is only tested.
+  in, checked out or corrected, and however long anyone stays, what a grant has used and reserved is
+  never over its budget by more than its own overruns and the minutes that corrections added to its
+  sessions (src/budget.stet). That takes the totals, and each saved bill, to be as that file defines
+  them. That the SQL agrees is only tested.
 - Among the sessions on an instrument, each minute of use is billed to exactly one. A session's
   overrun is its billed minutes past the booked end. A bill stays right however long the other
   sessions then go on (src/billing.stet), and a check-out saves just that bill (src/main.stet).
   Finding the sessions that overlap is only tested.
+- A correction is accepted exactly when its time is from the check-in to when the session was really
+  closed, and isn't the time that it already has. Those bounds never move (src/lifecycle.stet). It
+  changes that check-out and no other, and each bill that it affects comes out right for the
+  sessions that were found (src/rebilling.stet). After any such steps, every finished session has
+  the bill that it would have had if the corrected times had been the real ones (src/budget.stet).
+  Finding the sessions, and writing their bills to the database, are only tested.
 - Whoever pays for a minute that two sessions share has run over (src/history.stet). That relies on
   the database's checks that slots don't overlap, and that a check-in is during its slot.
 - A booking can be checked in to only during its slot, and canceled only before that ends, and in
   both cases only if it hasn't been started or canceled (src/lifecycle.stet). When either route ends
   a right, exactly those of the bookings that were found for it which meet that rule are canceled
   (src/bookings.stet). Finding them is only tested.
-- A booking is saved only after it's admitted in the same transaction, and is canceled, checked in
-  or checked out only by those rules, at the time that the lab's clock gave (src/main.stet). That
-  covers the three functions that save bookings, whichever route calls them. The compiler refuses a
-  writer that isn't listed there, but that the other listed ones leave bookings to those three is
-  only tested. So is the clock.
+- A booking is saved only after it's admitted in the same transaction, and is canceled, checked in,
+  checked out or corrected only by those rules, at the time that the lab's clock gave
+  (src/main.stet). That covers the four functions that save bookings, whichever route calls them.
+  The compiler refuses a writer that isn't listed there, but that the other listed ones leave
+  bookings to those four is only tested. So is the clock.
 
 **Checked by the database at run time,** whichever program writes (src/database.stet):
 - No two bookings hold one slot, and each booking and check-in has its certification and its
@@ -100,26 +116,34 @@ and `slot_taken` (409). A booking's `status` is `booked`, `canceled`, `missed`, 
 - A new booking fits in its grant's budget as of `lab_clock`, by a second sum of the saved bookings,
   and no budget is lowered. That holds for simultaneous writers if all are serializable, as the
   server is, or all are at read committed, but not for a mix.
-- No two bills share a minute. Each starts just when the sessions ahead of it had left, agrees with
-  its times, and never changes.
+- No two bills share a minute. Each starts just when the sessions ahead of it had left, and agrees
+  with its times.
+- A bill or a check-out changes only in a transaction that records a correction, and a check-out
+  never moves past when the session was really closed. The database writes an adjustment for each
+  change to a finished session's minutes, and refuses any other. No correction or adjustment is
+  altered or removed. That only staff make corrections is left to the server.
 - A booking's terms never change, and a check-in or a cancellation is never undone. A check-in is
   during its slot, and a cancellation is before its end. The database doesn't compare those times
   with the clock.
 
 **Only tested:**
-- The balance and the holder's report, against a minute-by-minute model over days of random requests.
-- Who may see and change what. Each route is tried as another researcher. Five scenes are also
+- The balance, the holder's report and the adjustments, against a minute-by-minute model over days of
+  random requests and corrections.
+- Who may see and change what. Each route is tried as another researcher. Seven scenes are also
   played with and without something that one researcher may not see, and each of their replies and
   refusals has to be the same in both. That doesn't compare how long a reply takes.
 - Requests that arrive together: two bookings, two check-outs, a booking and the loss of a right,
-  and a check-in against a cancellation, the loss of a right or the last session's check-out. Each
-  is simulated in a sample of orders, and a script races bookings, check-ins and cancellations on
-  two real copies of the server.
+  a check-in against a cancellation, the loss of a right or the last session's check-out, and a
+  correction against a check-in, a check-out or another correction. Each is simulated in a sample of
+  orders, and a script races bookings, check-ins, cancellations, check-outs and corrections on two
+  real copies of the server.
 - That every route refuses a token that was replaced while the request was arriving, and that a
   token can't renew itself in a race with its replacement.
-- Retries, and a clock that's set back.
+- Retries, a clock that's set back, and correcting a session from before the upgrade.
 - That the routes on bookings still work after 50,000 have piled up, whether they were left open,
-  finished, left early, missed or canceled.
+  finished, left early, missed or canceled. Behind the finished ones, each correction there changes
+  4,000 bills.
 
 On a grant with 50,000 bookings, the routes that add them up took 10 to 130 ms, and canceling 10,000
-at once took about half a second.
+at once took about half a second. A correction that changed one bill took about 25 ms, and one that
+changed 50,000 took 15 s.
