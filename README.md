@@ -92,7 +92,7 @@ booking was never checked in to, `out_of_range` or `unchanged`.
   overrun is its billed minutes past the booked end. A bill stays right however long the other
   sessions then go on (src/billing.stet), and a check-out saves just that bill (src/main.stet).
   Finding the sessions that overlap is only tested.
-- A correction is accepted exactly when its time is from the check-in to when the session was really
+- A correction's time is allowed exactly when it's from the check-in to when the session was really
   closed, and isn't the time that it already has. Those bounds never move (src/lifecycle.stet). It
   changes that check-out and no other, and each bill that it affects comes out right for the
   sessions that were found (src/rebilling.stet). After any such steps, every finished session has
