@@ -1,7 +1,11 @@
 # Notes
 
 ## Open questions about the spec
-None.
+- Should staff be able to cut a budget below what the grant has already used and booked? The ticket
+  for changing budgets allows any figure, but leaves rule 4 in force, and such a cut would break it.
+  So just those cuts are refused, and staff can cancel bookings first. Hours that were already used
+  can't be freed that way, so a grant that used 50 hours within its slots can't be set to 40.
+  Allowing it would need an exception to rule 4.
 
 ## Rules that must always hold
 1. Nobody books or starts a session in a mode that they aren't certified for.
@@ -9,7 +13,7 @@ None.
 3. No two bookings hold the same instrument at the same time, even if they're asked for together.
 4. No booking is accepted that its grant can't cover beside everything else that it has used or
    promised, even if they're asked for together. A grant is never over its budget by more than its
-   overruns and the minutes that corrections added to it.
+   overruns and the minutes that corrections added to it, even after its budget is changed.
 5. Every minute that an instrument is in use is billed exactly once. An overrun goes to the grant of
    the session that ran over, and never to the next person's. After any corrections, even ones that
    arrive together with other requests, the bills are as if the corrected times had been the real ones.
@@ -22,6 +26,8 @@ None.
 9. Only a correction backdates a check-out or changes a bill, and only staff make one.
 10. No bill changes without a record. A finished session's minutes are always its first bill plus its
     adjustments, and no correction or adjustment is ever altered or removed.
+11. Only staff change a budget.
+12. Changing a budget alters no bill, no list of spenders and no other grant.
 
 ## Other rules
 - Time counts in whole minutes of the clock, and seconds are dropped. A session from 10:00:50 to
@@ -52,7 +58,10 @@ None.
   session that has started goes on, and is billed.
 - A certification is for one mode of one instrument, and doesn't expire. Staff may certify themselves.
 - A grant's holder starts as its only spender, and may remove themselves. Staff can't choose spenders.
-- A budget is whole hours, up to a million. A grant's budget and holder can't be changed.
+- A budget is whole hours, up to a million. A grant's name and holder can't be changed.
+- A new budget counts at once, and the old one isn't kept. It can always be raised, even to a figure
+  that the grant is still over. It can be cut as far as rule 4 allows, which is to what the grant has
+  used and reserved, less its overruns and all that corrections have ever added to it.
 - Of the bookings that they can't see, a researcher learns when an instrument is taken, the totals of
   a grant that they may spend, and from their own bill, how long an overrun into their session lasted.
   A holder learns from an adjustment when that overrun was corrected.
