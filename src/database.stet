@@ -472,5 +472,49 @@ pub Migrations is db.Schema {
         """,
     ),
     db_rules.drop("bill_begins_at_handover"),
+
+    // The minutes that each correction added to each session, which a grant may be over by.
+    //
+    // A finished session has them in an adjustment. One that was in use got none, so its minutes
+    // are worked out again. It gained those from its new handover up to the check-out that was
+    // moved, and only a grant's first running session can have gained any. The handover is by the
+    // check-outs as they then stood, which are the previous times of any later corrections.
+    db.step(
+      "create_correction_gain",
+      """
+        create index correction_by_time on correction (made_at);
+        create view correction_gain as
+          select grant_id, billed_minutes_change as minutes
+          from adjustment where billed_minutes_change > 0
+          union all
+          select grant_id, (extract(epoch from was - least(was, greatest(checked_in_at, (
+            select max(coalesce(
+              (select coalesce(later.previous_checked_out_at, 'infinity') from correction later
+                where later.booking_id = ahead.id and later.id > running.correction_id
+                order by later.id limit 1),
+              ahead.checked_out_at, 'infinity'))
+            from booking ahead
+            where ahead.instrument_id = running.instrument_id
+              and (ahead.checked_in_at, ahead.id) < (running.checked_in_at, running.id)
+              and coalesce(ahead.closed_at, ahead.checked_out_at, 'infinity') > running.checked_in_at
+            )))) / 60)::bigint
+          from (
+            select distinct on (own.grant_id, cause.id)
+              own.grant_id, own.id, own.instrument_id, own.checked_in_at, cause.id as correction_id,
+              coalesce(cause.previous_checked_out_at, cause.made_at) as was
+            from booking own
+            join correction cause on cause.made_at
+              between own.checked_in_at and coalesce(own.closed_at, own.checked_out_at, 'infinity')
+            join booking corrected on corrected.id = cause.booking_id
+            where corrected.instrument_id = own.instrument_id
+              and (corrected.checked_in_at, corrected.id) < (own.checked_in_at, own.id)
+              and not exists (select 1 from correction ended
+                where ended.booking_id = own.id and ended.id < cause.id)
+            order by own.grant_id, cause.id, own.checked_in_at, own.id) running
+          where not exists (select 1 from adjustment
+            where adjustment.grant_id = running.grant_id
+              and (adjustment.correction_id, adjustment.booking_id) = (running.correction_id, running.id))
+        """,
+    ),
   ]
 }

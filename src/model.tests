@@ -40,6 +40,7 @@ data Model {
   not_spending: Set<(Int, Int)> = Set(),  // (person, grant)
   shared_minutes: Int = 0,
   added: [Int; 2] = [0, 0],  // What corrections have added to each grant.
+  gains_in_use: Int = 0,     // How often they added to a session that was in use.
 }
 
 fn Entry.is_there(self, minute: Int) -> Bool {
@@ -88,6 +89,7 @@ fn Model.correct(edit self, at: Int, to: Int) {
   for i, was in before.entries {
     change = (@entries[i].billed - was.billed, @entries[i].overrun - was.overrun)
     @added[was.grant] += max(change.0, 0)
+    if was.state is :in_use and change.0 > 0 { @gains_in_use += 1 }
     if was.state is :finished and change != (0, 0) { @entries[i].adjustments.insert(0, change) }
   }
 }
@@ -225,9 +227,13 @@ fn correct(cast: Cast, edit model: Model, edit rng: random.Rng) -> Text {
   outcome(reply)
 }
 
-// Compares every saved bill, and its adjustments.
+// Compares every saved bill, its adjustments, and what corrections have added to the grant.
 fn compare_bills(cast: Cast, model: Model, grant: Int) {
   id = cast.grants[grant]
+  gains = test_db.rows("select grant_id, minutes from correction_gain")
+  own = gains.filter(gain => gain[0] == "{id}")
+  expect own.sum(gain => gain[1]?.to_int() else panic("it's a number")) == model.added[grant]
+
   adjustments = json.parse(admin().get("/grants/{id}/adjustments").body)
   for entry in model.entries.filter(entry => entry.grant == grant) {
     if entry.state is :finished {
@@ -358,10 +364,10 @@ test "the server agrees with a model that bills minute by minute" {
 
 test "the server agrees with the model while staff correct check-outs" {
   set_time_limit(5m)
-  var answers = Set<Text>(), adjusted_by_another = 0
+  var answers = Set<Text>(), adjusted_by_another = 0, gains_in_use = 0
   for seed in 0..12 {
     with_lab(lab => {
-      _ = play(lab, seed, corrects: true, answers: edit answers)
+      gains_in_use += play(lab, seed, corrects: true, answers: edit answers).gains_in_use
       adjusted_by_another += test_db.rows("""
         select 1 from adjustment join correction on correction.id = correction_id
         where adjustment.booking_id <> correction.booking_id
@@ -370,5 +376,5 @@ test "the server agrees with the model while staff correct check-outs" {
   }
 
   // The runs met every answer to a correction too, and plenty that changed someone else's bill.
-  expect answers.size == 12 and adjusted_by_another > 30
+  expect answers.size == 12 and adjusted_by_another > 30 and gains_in_use > 10
 }
