@@ -516,5 +516,46 @@ pub Migrations is db.Schema {
               and (adjustment.correction_id, adjustment.booking_id) = (running.correction_id, running.id))
         """,
     ),
+
+    // This replaces `budget_never_falls`. A budget that's cut has to cover what the grant has used
+    // within its slots and what it has reserved, apart from what corrections added. Like
+    // `booked_within_budget`, it adds up the bookings for itself as of the lab's clock, and the two
+    // take turns by the grant's row.
+    db.step(
+      "cut_covers_commitments",
+      """
+        create function check_cut() returns trigger language plpgsql set jit = off as $$
+        begin
+          if (
+            with saved as (
+              select coalesce(sum(billed_minutes - overrun_minutes), 0) * interval '1 minute'
+                + coalesce(sum(ends_at - greatest(starts_at, latest)) filter (
+                  where canceled_at is null and checked_out_at is null and ends_at > latest), '0') as total
+              from booking, lab_clock where grant_id = new.id),
+            running as (
+              select coalesce(sum(greatest('0', least(latest, own.ends_at) - greatest(own.checked_in_at, (
+                select max(coalesce(ahead.checked_out_at, latest)) from booking ahead
+                where ahead.instrument_id = own.instrument_id and ahead.checked_in_at is not null
+                  and coalesce(ahead.checked_out_at, 'infinity') > own.checked_in_at
+                  and (ahead.checked_in_at, ahead.id) < (own.checked_in_at, own.id))))), '0') as total
+              from lab_clock, (
+                select distinct on (instrument_id) id, instrument_id, checked_in_at, ends_at from booking
+                where grant_id = new.id and checked_in_at is not null and checked_out_at is null
+                order by instrument_id, checked_in_at, id) own)
+            select case when excess <= '0' then false else excess > interval '1 minute'
+              * (select coalesce(sum(minutes), 0) from correction_gain where grant_id = new.id) end
+            from saved, running,
+              lateral (select saved.total + running.total - new.budget_hours * interval '1 hour') cut (excess))
+          then
+            raise check_violation using constraint = 'cut_covers_commitments',
+              message = 'the update would break the rule cut_covers_commitments';
+          end if;
+          return null;
+        end $$;
+        create trigger cut_covers_commitments after update on research_grant
+          for each row when (new.budget_hours < old.budget_hours) execute function check_cut()
+        """,
+    ),
+    db_rules.drop("budget_never_falls"),
   ]
 }

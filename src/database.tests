@@ -3,7 +3,9 @@ import sql
 import server/db
 import server/scenarios
 import server/test_db
-import ./scene { Lab, admin, balance_of, new_instrument, new_mode, path_of, today, with_lab }
+import ./scene {
+  Lab, admin, balance_of, correct, new_instrument, new_mode, path_of, today, with_lab,
+}
 
 with scenarios
 
@@ -220,7 +222,11 @@ test "the database counts a grant's running sessions on every instrument, and no
   })
 }
 
-test "the database counts an overrun against new bookings, and doesn't let a budget fall" {
+fn cut_to(hours: Int) -> Text {
+  attempt("update research_grant set budget_hours = {hours} where id = 1")
+}
+
+test "the database counts an overrun against new bookings, and not against a cut of the budget" {
   with_lab(lab => {
     booking = lab.book_ann("09:00", "10:00")
     _ = lab.ann.check_in(booking, "09:00")
@@ -228,7 +234,32 @@ test "the database counts an overrun against new bookings, and doesn't let a bud
     if each(true, false) { _ = lab.ann.check_out(booking, "12:59") }
     expect spend(2) == "booked_within_budget"
     expect spend(1) == "saved"
-    expect attempt("update research_grant set budget_hours = 3").contains("budget_never_falls")
+
+    // She has used the 60 minutes of her slot, and reserved one.
+    expect (cut_to(1), cut_to(2)) == ("cut_covers_commitments", "saved")
+  })
+}
+
+test "the database lets a budget be cut to what's used and reserved, and not a minute less" {
+  with_lab(lab => {
+    // Of Ann's minutes, these use 20 and reserve none.
+    finished = lab.book_ann("09:00", "10:00")
+    _ = lab.ann.check_in(finished, "09:00")
+    _ = lab.ann.check_out(finished, "09:20")
+    _ = lab.book_ann("09:20", "10:00")  // This one is missed.
+    _ = lab.ann.client.post("{lab.book_ann("12:00", "13:00")}/cancel", "")
+
+    // By 11:30 her running session has 30 minutes to come, and has paid for those that Bo's hasn't.
+    (late, running) = (lab.book_bo("10:00", "11:00"), lab.book_ann("11:00", "12:00"))
+    _ = lab.bo.check_in(late, "10:00")
+    (bo_leaves, paid) = each(("11:10", 20), ("never", 0))
+    _ = lab.ann.check_in(running, "11:00")
+    if bo_leaves != "never" { _ = lab.bo.check_out(late, bo_leaves) }
+    lab.advance_clock("11:30")
+
+    (over, answer) = each((0, "saved"), (1, "cut_covers_commitments"))
+    expect spend(120 - 20 - 30 - paid + over) == "saved"
+    expect cut_to(2) == answer
   })
 }
 
@@ -357,5 +388,23 @@ test "the database keeps a corrected session's slot until it was really closed" 
     expect attempt_all([record("12:30", "10:00"), move_first("10:00", 0), rebill_second(60)])
       == "saved"
     expect insert_booking(lab.bo.id, lab.bos_grant) == "slot_is_free"
+  })
+}
+
+test "the database lets a cut leave a grant over by what corrections added, and no more" {
+  with_lab(lab => {
+    (late, next) = (lab.book_bo("10:00", "11:00"), lab.book_ann("11:00", "13:00"))
+    _ = lab.bo.check_in(late, "10:00")
+    _ = lab.ann.check_in(next, "11:00")
+    _ = lab.bo.check_out(late, "11:59")
+    if each(true, false) { _ = lab.ann.check_out(next, "13:00") }
+
+    // Ann's grant has 61 minutes of its own, and the correction adds 59.
+    expect correct(late, "11:00").status() == 200
+    expect (cut_to(1), cut_to(2)) == ("cut_covers_commitments", "saved")
+
+    // Taking one off and adding it again makes that 60.
+    for to in ["11:01", "11:00"] { expect correct(late, to).status() == 200 }
+    expect (cut_to(0), cut_to(1)) == ("cut_covers_commitments", "saved")
   })
 }
