@@ -9,6 +9,7 @@ limits src/main.stet
   only src/access may use server/tables
   only src/clock may use src/access.clock
   only src/ledger may use src/access.bookings_of_grant, src/access.bookings_on
+  only src/ledger may use src/access.adjustments_of_grant, src/access.corrected_sessions
   nobody may use db.unchecked
 
   // A route takes one of access.stet's callers, which see that its token hasn't been replaced.

@@ -1,5 +1,5 @@
 // Decides whether a researcher may book a slot on a grant. Whether the slot is free is left to the
-// database's `slot_is_free` constraint.
+// database's `slot_is_free` constraint. It also says how far a grant's budget may be cut.
 import ./minute { Minute }
 
 // A total of minutes. The limit is far beyond any real one, and keeps sums of them in range.
@@ -13,6 +13,14 @@ pub fn Balance.available(self) -> Int {
   claim result + @used + @reserved == @budget
 
   @budget - @used - @reserved
+}
+
+// Returns the smallest budget, in hours, that the grant would be over by at most `excess` minutes.
+pub fn Balance.hours_needed(self, excess: Minutes) -> Int {
+  claim result >= 0 and @used + @reserved <= result * 60 + excess
+  claim result == 0 or @used + @reserved > (result - 1) * 60 + excess
+
+  max(@used + @reserved - excess, 0).ceil_div(60)
 }
 
 pub data Request { starts_at: Minute, ends_at: Minute, is_spender: Bool, is_certified: Bool }

@@ -1,4 +1,4 @@
-// Staff set up a grant, and its holder chooses who may spend its hours.
+// Staff set up a grant and its budget, and its holder chooses who may spend its hours.
 import error
 import json { Json }
 import sql { Row }
@@ -15,6 +15,7 @@ import ./ledger
 pub fn add_routes(edit router: http.Router<Login>) {
   router.change("POST /grants", add_grant)
   router.read("GET /grants", list_grants)
+  router.change("PUT /grants/:id/budget", change_budget)
   router.query("GET /grants/:id/balance", show_balance)
   router.query("GET /grants/:id/spenders", list_spenders)
   router.change("PUT /grants/:id/spenders/:person_id", add_spender)
@@ -37,6 +38,36 @@ fn add_grant(staff: Staff, edit tx: Tx, new: NewGrant) -> Created<Grant> {
 
 fn list_grants(caller: Caller, paging: Paging) -> Page<Grant> {
   db.page<Grant>(access.visible_grants(caller), "id", paging.page())
+}
+
+data NewBudget is Json { budget_hours: BudgetHours }
+
+fn change_budget(staff: Staff, edit tx: Tx, id: Int, new: NewBudget) -> Grant {
+  grant = error.found(tx.find<Grant>(access.grants_for_staff(staff), id))
+  if new.budget_hours < grant.budget_hours { check_cut(edit tx, grant, new.budget_hours) }
+  save_budget(edit tx, staff, grant, new.budget_hours)
+}
+
+// A booking that was accepted stands, so a cut is refused if it would leave the grant over by more
+// than NOTES.md's rule 4 allows. That's slower to add up, and most cuts don't need it.
+fn check_cut(edit tx: Tx, grant: Grant, hours: BudgetHours) {
+  now = clock.advance(edit tx)
+  balance = ledger.balance(edit tx, grant, now)
+  if hours >= balance.hours_needed(excess: 0) { return }
+
+  needed = balance.hours_needed(ledger.allowed_excess(edit tx, grant, now))
+  if hours < needed {
+    fail error.conflict(
+      "What the grant has used and booked needs a budget_hours of at least {needed}.",
+      code: "below_commitments",
+    )
+  }
+}
+
+fn save_budget(edit tx: Tx, staff: Staff, grant: Grant, hours: BudgetHours) -> Grant {
+  changed = Grant { ..grant, budget_hours: hours }
+  tx.save(access.grants_for_staff(staff), grant, changed)
+  changed
 }
 
 data BalanceView is Json {

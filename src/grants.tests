@@ -1,5 +1,9 @@
 import server/scenarios
-import ./scene { admin, new_grant, new_user, outcome, with_server }
+import server/test_db
+import ./scene {
+  Lab, User, adjustments_of, admin, bill_of, correct, new_grant, new_lab, new_user, outcome,
+  path_of, set_budget, set_clock, with_server,
+}
 
 with scenarios
 
@@ -49,5 +53,230 @@ test "removing a spender from one grant leaves them on the holder's others" {
     expect hal.client.delete("/grants/{first}/spenders/{hal.id}").status() == 204
     expect hal.client.get("/grants/{first}/spenders").int_at("items.size") == 0
     expect hal.client.get("/grants/{second}/spenders").int_at("items.size") == 1
+  })
+}
+
+// ## Changing a budget
+
+// The lab's `anns_grant` is one that Hal holds, and lets her spend.
+fn with_grant(hours: Int, scene: fn(Lab, User)) {
+  with_server(() => {
+    (lab, hal) = (new_lab(), new_user("Hal"))
+    grant = new_grant(hal, hours)
+    hal.allow(lab.ann, grant)
+    scene(Lab { ..lab, anns_grant: grant }, hal)
+  })
+}
+
+// Returns a grant's minutes as "budget/used/reserved/available".
+fn balance(grant: Int) -> Text {
+  reply = admin().get("/grants/{grant}/balance")
+  ["budget", "used", "reserved", "available"]
+    .map(part => "{reply.int_at("{part}_minutes")}")
+    .join("/")
+}
+
+fn try_to_book(lab: Lab, start: Str, end: Str) -> Text {
+  outcome(lab.ann.book(lab.mode, lab.anns_grant, start, end))
+}
+
+// Ann books a slot, and stays from its start until `left`. Returns the booking's path.
+fn use_slot(lab: Lab, start: Str, end: Str, left: Str) -> Text {
+  booking = lab.book_ann(start, end)
+  _ = lab.ann.check_in(booking, start)
+  expect lab.ann.check_out(booking, left).status() == 200
+  booking
+}
+
+test "a raised budget counts at once, and for that grant alone" {
+  with_grant(10, (lab, hal) => {
+    (grant, other) = (lab.anns_grant, new_grant(hal, hours: 10))
+    _ = lab.book_ann("Tue 08:00", "Tue 18:00")
+    expect try_to_book(lab, "Tue 18:00", "Tue 19:00") == "409 over_budget"
+
+    raised = set_budget(grant, 15)
+    expect raised.status() == 200
+    expect raised.body == `{"id":3,"name":"Hal's grant","holder_id":4,"budget_hours":15}`
+    expect lab.ann.client.get("/grants").json_at("items.1") == raised.body
+    expect balance(grant) == "900/0/600/300"
+    expect try_to_book(lab, "Tue 18:00", "Tue 23:00") == "201"
+    expect try_to_book(lab, "Tue 23:00", "Tue 23:01") == "409 over_budget"
+    expect balance(other) == "600/0/0/600"
+  })
+}
+
+test "a budget that was mistyped can be cut, and its bookings stand" {
+  with_grant(400, (lab, _) => {
+    _ = use_slot(lab, "09:00", "11:00", left: "11:00")
+    coming = lab.book_ann("Tue 09:00", "Tue 12:00")
+    expect set_budget(lab.anns_grant, 40).status() == 200
+    expect balance(lab.anns_grant) == "2400/120/180/2100"
+    expect lab.ann.check_in(coming, "Tue 09:00").status() == 200
+  })
+}
+
+test "a grant that has run over can be raised in steps, and its bill stays as it was" {
+  with_grant(2, (lab, _) => {
+    grant = lab.anns_grant
+    session = use_slot(lab, "09:00", "11:00", left: "14:00")
+    expect balance(grant) == "120/300/0/-180"
+
+    expect set_budget(grant, 4).status() == 200 and balance(grant) == "240/300/0/-60"
+    expect try_to_book(lab, "15:00", "16:00") == "409 over_budget"
+    expect set_budget(grant, 6).status() == 200 and balance(grant) == "360/300/0/60"
+    expect try_to_book(lab, "15:00", "16:00") == "201"
+    expect bill_of(admin().get(session)) == (300, 180) and adjustments_of(grant) == []
+  })
+}
+
+test "a new budget is whole hours from none to a million, and is all that the body may have" {
+  with_grant(10, (lab, _) => {
+    for hours in [0, 1_000_000, 1_000_000] {
+      reply = set_budget(lab.anns_grant, hours)
+      expect (reply.status(), reply.int_at("budget_hours")) == (200, hours)
+    }
+
+    for body in [
+      `{"budget_hours":-1}`,
+      `{"budget_hours":1000001}`,
+      `{"budget_hours":1.5}`,
+      `{}`,
+      `{"budget_hours":5,"holder_id":2}`,
+      `{"budget_hours":5,"name":"R01"}`,
+    ] {
+      expect admin().put("/grants/{lab.anns_grant}/budget", body).status() == 400
+    }
+
+    expect balance(lab.anns_grant) == "60000000/0/0/60000000"
+  })
+}
+
+test "a change of budget is refused for its caller, then its body, and then its grant" {
+  with_grant(10, (lab, hal) => {
+    for user in [hal, lab.ann, lab.bo] {
+      for grant in [lab.anns_grant, 99] {
+        for hours in [20, -1] {
+          expect set_budget(grant, hours, by: user.client).status() == 403
+        }
+      }
+    }
+
+    expect (set_budget(99, 20).status(), set_budget(99, -1).status()) == (404, 400)
+    expect balance(lab.anns_grant) == "600/0/0/600"
+  })
+}
+
+test "a change of budget that's sent again gets its first reply, and doesn't undo a later one" {
+  with_grant(10, (lab, _) => {
+    client = admin().with_header("idempotency-key", "budget-1")
+    first = set_budget(lab.anns_grant, 20, by: client)
+    expect set_budget(lab.anns_grant, 30).status() == 200
+    again = set_budget(lab.anns_grant, 20, by: client)
+    expect (again.status(), again.body, again.int_at("budget_hours")) == (200, first.body, 20)
+    expect balance(lab.anns_grant) == "1800/0/0/1800"
+  })
+}
+
+// Cuts the budget to `hours`, having seen that one fewer is refused and changes nothing.
+fn cut_to_lowest(grant: Int, hours: Int) {
+  before = balance(grant)
+  refused = set_budget(grant, hours - 1)
+  expect outcome(refused) == "409 below_commitments" and balance(grant) == before
+  expect refused.text_at("error").ends_with("at least {hours}.")
+  expect set_budget(grant, hours).status() == 200
+}
+
+test "a budget can't be cut below what's booked, until that's canceled or has passed unused" {
+  with_grant(10, (lab, _) => {
+    (_, unwanted) = (lab.book_ann("10:00", "13:00"), lab.book_ann("14:00", "14:01"))
+    cut_to_lowest(lab.anns_grant, 4)
+    _ = admin().post("{unwanted}/cancel", "")
+    cut_to_lowest(lab.anns_grant, 3)
+    set_clock("11:00")
+    cut_to_lowest(lab.anns_grant, 2)
+    expect try_to_book(lab, "14:00", "14:01") == "409 over_budget"
+  })
+}
+
+test "a cut may leave a grant over by its overruns, even one that's still going on" {
+  with_grant(10, (lab, _) => {
+    session = lab.book_ann("09:00", "11:00")
+    _ = lab.ann.check_in(session, "09:00")
+    set_clock("14:00")
+    if each(true, false) { _ = lab.ann.check_out(session, "14:00") }
+    cut_to_lowest(lab.anns_grant, 2)
+    expect balance(lab.anns_grant) == "120/300/0/-180"
+  })
+}
+
+test "a cut may leave a grant over by what a correction added, even to a session in use" {
+  with_grant(10, (lab, _) => {
+    (late, next) = (lab.book_bo("09:00", "10:00"), lab.book_ann("10:00", "13:00"))
+    _ = lab.bo.check_in(late, "09:00")
+    _ = lab.ann.check_in(next, "10:00")
+    _ = lab.bo.check_out(late, "11:00")
+    set_clock("13:00")
+
+    // Her hour counts once, whether she leaves just before the correction, just after or not yet.
+    leaves = each("before", "after", "not yet")
+    if leaves == "before" { _ = lab.ann.check_out(next, "13:00") }
+    expect correct(late, "10:00").status() == 200
+    if leaves == "after" { _ = lab.ann.check_out(next, "13:00") }
+
+    cut_to_lowest(lab.anns_grant, 2)
+    expect balance(lab.anns_grant) == "120/180/0/-60"
+    for hours in [2, 3] { expect set_budget(lab.anns_grant, hours).status() == 200 }
+  })
+}
+
+fn all_but_the_budget() -> List<List<Text?>> {
+  test_db.rows("""
+    select booking::text from booking
+    union all select spender::text from spender
+    union all select adjustment::text from adjustment
+    union all select (id, name, holder_id, case when id <> 3 then budget_hours end)::text
+      from research_grant
+    order by 1
+    """)
+}
+
+test "changing a budget alters no bill, no list of spenders and no other grant" {
+  with_grant(10, (lab, _) => {
+    _ = correct(use_slot(lab, "09:00", "10:00", left: "12:00"), "11:00")
+    _ = (lab.book_ann("13:00", "14:00"), lab.book_bo("14:00", "15:00"))
+    before = all_but_the_budget()
+    for (hours, status) in [(20, 200), (20, 200), (5, 200), (2, 200), (1, 409)] {
+      expect set_budget(lab.anns_grant, hours).status() == status
+      expect all_but_the_budget() == before
+    }
+  })
+}
+
+// As the last build saved them. Ann's second session was in use when her first was corrected, which
+// gave it an hour.
+const old_grant: Sql = """
+  insert into person (name, role) values ('Ann', 'researcher');
+  insert into instrument (name) values ('Zeiss');
+  insert into mode (instrument_id, name) values (1, 'confocal');
+  insert into research_grant (name, holder_id, budget_hours) values ('R01', 2, 400);
+  alter table booking disable trigger user;
+  insert into booking (researcher_id, grant_id, instrument_id, mode_id, starts_at, ends_at,
+    checked_in_at, checked_out_at, closed_at, billed_from, billed_minutes, overrun_minutes)
+  values
+    (2, 1, 1, 1, '2027-03-01 05:00Z', '2027-03-01 06:00Z', '2027-03-01 05:00Z',
+      '2027-03-01 06:00Z', '2027-03-01 07:00Z', '2027-03-01 05:00Z', 60, 0),
+    (2, 1, 1, 1, '2027-03-01 06:00Z', '2027-03-01 08:00Z', '2027-03-01 06:00Z',
+      '2027-03-01 08:00Z', null, '2027-03-01 06:00Z', 120, 0);
+  alter table booking enable trigger user;
+  alter table correction disable trigger user;
+  insert into correction (booking_id, made_at, staff_id, reason, checked_out_at)
+  values (1, '2027-03-01 07:00Z', 1, 'She forgot.', '2027-03-01 06:00Z');
+  alter table correction enable trigger user
+  """
+
+test "a grant from before the upgrade can be cut, allowing for its corrections, and raised" {
+  scene.with_upgrade(steps: 34, inserts: [old_grant], scene: () => {
+    cut_to_lowest(1, 2)
+    expect set_budget(1, 40).status() == 200 and balance(1) == "2400/180/0/2220"
   })
 }

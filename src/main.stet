@@ -72,6 +72,7 @@ claim never uses Db.write except [
   certifications.certify,
   certifications.withdraw,
   grants.add_grant,
+  grants.save_budget,
   grants.add_spender,
   grants.remove_spender,
 ]

@@ -45,6 +45,7 @@ fn set_up_researcher(name: Str) -> Customer {
       "POST /instruments",
       "POST /instruments/:id/modes",
       "POST /grants",
+      "PUT /grants/:id/budget",
       "POST /bookings/:id/corrections",
     ],
   }

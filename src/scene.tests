@@ -64,6 +64,10 @@ pub fn new_grant(holder: User, hours: Int) -> Int {
   admin().post("/grants", body.finish()).int_at("id")
 }
 
+pub fn set_budget(grant: Int, hours: Int, by: TestClient = admin()) -> Reply {
+  by.put("/grants/{grant}/budget", json.object().int("budget_hours", hours).finish())
+}
+
 pub fn User.certify(self, mode: Int) {
   expect admin().put("/people/{@id}/certifications/{mode}", "").status() == 204
 }
