@@ -35,17 +35,19 @@ data Entry {
   adjustments: List<(Int, Int)> = [],  // Newest first.
 }
 
-const budget_hours = [5, 9]
+const first_budget_hours = [5, 9]
 
 data Model {
   now: Int = 9 * 60,
+  budget_hours: [Int; 2] = first_budget_hours,
   entries: List<Entry> = [],
   arrivals: List<Int> = [],               // The entries that have checked in, in that order.
   uncertified: Set<(Int, Int)> = Set(),   // (person, instrument)
   not_spending: Set<(Int, Int)> = Set(),  // (person, grant)
   shared_minutes: Int = 0,
-  added: [Int; 2] = [0, 0],  // What corrections have added to each grant.
-  gains_in_use: Int = 0,     // How often they added to a session that was in use.
+  added: [Int; 2] = [0, 0],     // What corrections have added to each grant.
+  gains_in_use: Int = 0,        // How often they added to a session that was in use.
+  cuts_past_overruns: Int = 0,  // How many cuts were allowed only because of corrections.
 }
 
 fn Entry.is_there(self, minute: Int) -> Bool {
@@ -126,7 +128,7 @@ fn Model.answer_to(self, new: Entry) -> Str {
   if @not_spending.has((new.person, new.grant)) { return "403 not_a_spender" }
   if @uncertified.has((new.person, new.instrument)) { return "403 not_certified" }
   if new.start < @now { return "409 in_the_past" }
-  if @used(new.grant) + @reserved(new.grant) + new.end - new.start > budget_hours[new.grant] * 60 {
+  if @used(new.grant) + @reserved(new.grant) + new.end - new.start > @budget_hours[new.grant] * 60 {
     return "409 over_budget"
   }
 
@@ -155,7 +157,7 @@ data Cast { people: List<User>, grants: List<Int>, instruments: List<Int>, modes
 fn Cast.new(lab: Lab) -> Cast {
   leica = new_instrument("Leica")
   sted = new_mode(leica, "STED")
-  grants = budget_hours.map(hours => new_grant(lab.ann, hours))
+  grants = first_budget_hours.map(hours => new_grant(lab.ann, hours))
   for user in [lab.ann, lab.bo] { user.certify(sted) }
   for grant in grants { lab.ann.allow(lab.bo, grant) }
   Cast {
@@ -274,6 +276,30 @@ fn compare_bills(cast: Cast, model: Model, grant: Int) {
   }
 }
 
+// Picks a figure near the lowest that could be allowed, or one with room to book. It has to be
+// accepted unless the grant would then be over by more than its overruns and what corrections
+// added.
+fn change_budget(cast: Cast, edit model: Model, edit rng: random.Rng) -> Text {
+  grant = rng.below(2)
+  committed = model.used(grant) + model.reserved(grant)
+  allowed = model.overrun(grant) + model.added[grant]
+  lowest = max(committed - allowed, 0) / 60
+  hours = [lowest, lowest, lowest + 1, committed / 60 + 2, committed / 60 + 3][rng.below(5)]
+
+  reply = scene.set_budget(cast.grants[grant], hours)
+  is_allowed = committed - hours * 60 <= allowed
+  expect outcome(reply) == if is_allowed { "200" } else { "409 below_commitments" }
+
+  if is_allowed {
+    is_cut = hours < model.budget_hours[grant]
+    if is_cut and committed - hours * 60 > model.overrun(grant) { model.cuts_past_overruns += 1 }
+    model.budget_hours[grant] = hours
+  }
+
+  compare_grant(cast, model, grant)
+  outcome(reply)
+}
+
 // Gives back a right that's missing, or else takes one away.
 fn change_rights(cast: Cast, edit model: Model, edit rng: random.Rng) {
   if model.uncertified.is_empty() and model.not_spending.is_empty() {
@@ -302,7 +328,8 @@ fn change_rights(cast: Cast, edit model: Model, edit rng: random.Rng) {
 }
 
 fn compare_grant(cast: Cast, model: Model, grant: Int) {
-  (used, reserved, budget) = (model.used(grant), model.reserved(grant), budget_hours[grant] * 60)
+  (used, reserved, budget) =
+    (model.used(grant), model.reserved(grant), model.budget_hours[grant] * 60)
   expect balance_of(cast.grants[grant]) == (used, reserved, budget - used - reserved)
 
   report = json.parse(admin().get("/grants/{cast.grants[grant]}/usage").body)
@@ -332,8 +359,15 @@ fn compare_grant(cast: Cast, model: Model, grant: Int) {
   expect lines == expected
 }
 
-// Plays one day, adds each answer to a booking or a correction to `answers`, and returns the model.
-fn play(lab: Lab, seed: Int, corrects: Bool, edit answers: Set<Text>) -> Model {
+// Plays one day, adds each answer to a booking, a correction or a change of budget to `answers`,
+// and returns the model.
+fn play(
+  lab: Lab,
+  seed: Int,
+  corrects: Bool,
+  edit answers: Set<Text>,
+  changes_budgets: Bool = false,
+) -> Model {
   cast = Cast(lab)
   var model = Model {}, rng = random.new(u64(seed))
   while model.now < 19 * 60 {
@@ -355,6 +389,10 @@ fn play(lab: Lab, seed: Int, corrects: Bool, edit answers: Set<Text>) -> Model {
 
     if corrects and not model.arrivals.is_empty() and rng.below(2) == 0 {
       answers.add(correct(cast, edit model, edit rng))
+    }
+
+    if changes_budgets and rng.below(3) == 0 {
+      answers.add(change_budget(cast, edit model, edit rng))
     }
 
     for _ in 0..[0, 1, 9, 10, 20][rng.below(5)] { model.tick() }
@@ -403,4 +441,17 @@ test "the server agrees with the model while staff correct check-outs" {
 
   // The runs met every answer to a correction too, and plenty that changed someone else's bill.
   expect answers.size == 12 and adjusted_by_another > 30 and gains_in_use > 10
+}
+
+test "the server agrees with the model while staff change budgets too" {
+  set_time_limit(5m)
+  var answers = Set<Text>(), cuts_past_overruns = 0
+  for seed in 0..8 {
+    with_lab(lab => {
+      model = play(lab, seed, corrects: true, answers: edit answers, changes_budgets: true)
+      cuts_past_overruns += model.cuts_past_overruns
+    })
+  }
+
+  expect answers.has("409 below_commitments") and cuts_past_overruns > 5
 }

@@ -1,14 +1,14 @@
-// These send a check-in, a check-out or a correction together with a request that could change its
-// answer. The result has to be that of one order or the other. Where those differ, each has its own
-// `expect`, so that `stet test` says if one is never reached. The clock's row is brought up to date
-// first, so that it isn't what the two requests conflict over.
+// These send a check-in, a check-out, a correction or a budget together with a request that could
+// change its answer. The result has to be that of one order or the other. Where those differ, each
+// has its own `expect`, so that `stet test` says if one is never reached. The clock's row is
+// brought up to date first, so that it isn't what the two requests conflict over.
 import tasks
 import server/db
 import server/scenarios { Reply }
 import server/test_db
 import ./scene {
-  Lab, adjustments_of, admin, balance_of, bill_of, correct, new_grant, outcome, path_of, set_clock,
-  status_of, with_lab,
+  Lab, adjustments_of, admin, balance_of, bill_of, correct, new_grant, outcome, path_of, set_budget,
+  set_clock, status_of, with_lab,
 }
 
 with scenarios
@@ -243,5 +243,51 @@ test "a slow correction adjusts a bill that was saved meanwhile, and closes its 
     expect (bill_of(corrected), bill_of(checked_out)) == ((75, 15), (0, 0))
     expect bills([bos]) == [(46, 1)] and adjustments_of(lab.bos_grant) == [(46, 1)]
     expect bill_of(correct(anns, "11:01")) == (121, 61)
+  })
+}
+
+// ## Budgets
+
+test "when a cut races a booking that it would leave uncovered, just one of them succeeds" {
+  with_lab(lab => {
+    lab.advance_clock("09:00")
+    (cut, booked) = race(
+      () => set_budget(lab.anns_grant, 1),
+      () => lab.ann.book(lab.mode, lab.anns_grant, "10:00", "12:00"),
+    )
+
+    ending = (outcome(cut), outcome(booked), balance_of(lab.anns_grant))
+    if cut.status() == 200 {
+      expect ending == ("200", "409 over_budget", (0, 0, 60))
+    } else {
+      expect ending == ("409 below_commitments", "201", (0, 120, 120))
+    }
+  })
+}
+
+test "when two budgets arrive together, both succeed and one of them stands" {
+  with_lab(lab => {
+    lab.advance_clock("09:00")
+    (cut, raised) = race(() => set_budget(lab.anns_grant, 1), () => set_budget(lab.anns_grant, 9))
+    expect (cut.int_at("budget_hours"), raised.int_at("budget_hours")) == (1, 9)
+    expect balance_of(lab.anns_grant) is (0, 0, 60) | (0, 0, 540)
+  })
+}
+
+test "a slow check-in doesn't use a minute that has gone back to the grant and been cut" {
+  with_lab(lab => {
+    booking = lab.book_ann("10:00", "11:00")
+    lab.advance_clock("10:59")
+    (checked_in, cut) = overtake(
+      booking,
+      () => lab.ann.client.post("{booking}/check-in", ""),
+      () => {
+        set_clock("11:00")
+        set_budget(lab.anns_grant, 0)
+      },
+    )
+
+    expect (outcome(checked_in), outcome(cut)) == ("409 missed", "200")
+    expect balance_of(lab.anns_grant) == (0, 0, 0)
   })
 }
