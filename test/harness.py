@@ -85,6 +85,10 @@ class Lab:
         grant = {"name": "R01", "holder_id": self.person, "budget_hours": hours}
         return ok(ADMIN, "POST", "/grants", grant)["id"]
 
+    def set_budget(self, grant, hours, copy=0):
+        status, reply = call(ADMIN, "PUT", f"/grants/{grant}/budget", {"budget_hours": hours}, copy)
+        return reply.get("code", status)
+
     def book(self, mode, grant, start, length=timedelta(hours=1), copy=0):
         slot = {"starts_at": start.isoformat(), "ends_at": (start + length).isoformat()}
         body = {"mode_id": self.modes[mode], "grant_id": grant, **slot}

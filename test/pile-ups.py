@@ -123,6 +123,14 @@ def correct_and_undo(lab, grant, first, began, name):
     assert len(timed(lab.token, "GET", f"/bookings/{first}/corrections")["items"]) == 2 * len(steps)
 
 
+def change_budget(grant):
+    # All that the grant has used is now either an overrun, or was added back by a correction. So
+    # even the last of these is allowed, once those have been added up.
+    for hours in [1_000_000, 1_000, 0]:
+        reply = timed(ADMIN, "PUT", f"/grants/{grant}/budget", {"budget_hours": hours})
+        assert reply["budget_hours"] == hours
+
+
 with serving(copies=1):
     lab = Lab()
 
@@ -137,4 +145,6 @@ for mode, (name, pile) in zip(lab.modes, PILES.items()):
         began = this_minute() - timedelta(minutes=SIZE + 1)
         first = pile_up(lab, mode, grant, pile, began)
         use_every_route(lab, mode, grant, first, began)
+        assert lab.set_budget(grant, 0) == "below_commitments"
         correct_and_undo(lab, grant, first, began, name)
+        change_budget(grant)

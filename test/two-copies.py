@@ -27,6 +27,26 @@ def race(lab):
     assert ok(lab.token, "GET", f"/grants/{grant}/balance")["available_minutes"] == 0
 
 
+def race_cuts(lab):
+    # On each grant, one copy gets a booking of two hours while the other gets a cut to one.
+    grants = [lab.new_grant(2) for _ in range(20)]
+    answers = {}
+
+    def book_or_cut(i):
+        grant, start = grants[i // 2], TOMORROW + timedelta(days=75, hours=i)
+        if i % 2:
+            answers[i] = lab.set_budget(grant, 1, copy=i)
+        else:
+            answers[i] = lab.book(i // 2 % 8, grant, start, timedelta(hours=2), copy=i)
+        return answers[i]
+
+    at_once(40, book_or_cut)
+    for n, grant in enumerate(grants):
+        balance = ok(lab.token, "GET", f"/grants/{grant}/balance")
+        ending = (answers[2 * n], answers[2 * n + 1], balance["budget_minutes"], balance["reserved_minutes"])
+        assert ending in [(201, "below_commitments", 120, 120), ("over_budget", 200, 60, 0)], ending
+
+
 def race_past_the_server(lab):
     # These aren't serializable, and check nothing first, so only the database keeps the budget.
     # Each has its own researcher and instrument, so that no other rule has them take turns.
@@ -38,8 +58,8 @@ def race_past_the_server(lab):
         ok(lab.token, "PUT", f"/grants/{grant}/spenders/{person}")
         people.append(person)
 
-    def insert(i):
-        start = TOMORROW + timedelta(days=45)
+    def insert(i, days=45):
+        start = TOMORROW + timedelta(days=days)
         done = psql(f"""
             begin isolation level read committed;
             insert into booking (researcher_id, grant_id, instrument_id, mode_id, starts_at, ends_at)
@@ -51,6 +71,20 @@ def race_past_the_server(lab):
 
     outcomes = at_once(8, insert)
     assert outcomes == {0: 3, "refused": 5}, outcomes
+
+    # Nor can a cut and a booking each take the one hour that's left.
+    def cut_or_insert(i):
+        if i:
+            return insert(0, days=46)
+        done = psql(f"""
+            begin isolation level read committed;
+            update research_grant set budget_hours = 3 where id = {grant};
+            select pg_sleep(0.2);
+            commit""")
+        return "refused" if "cut_covers_commitments" in done.stderr else done.returncode
+
+    assert lab.set_budget(grant, 4) == 200
+    assert at_once(2, cut_or_insert) == {0: 1, "refused": 1}
 
 
 def years_of_history(lab):
@@ -194,6 +228,7 @@ def race_corrections(lab):
 with serving(copies=2):
     lab = Lab()
     race(lab)
+    race_cuts(lab)
     race_past_the_server(lab)
     years_of_history(lab)
     race_check_ins(lab)
