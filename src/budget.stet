@@ -1,14 +1,15 @@
 // Proves that only an overrun or a correction takes a grant past its budget, and that every saved
 // bill is right, whatever happens in the lab. Nothing here runs. The totals are those that
 // ledger.stet asks the database for.
-import ./admission { Balance, Request }
+import ./admission { Balance, Minutes, Request }
 import ./billing { Session }
 import ./history { has_right_bill, session_of, sessions_of }
 import ./lifecycle { Booking }
 import ./minute { Minute }
 
 // Every saved booking, of every grant, at one time, and the correction if that's just been made.
-pub spec data Lab { bookings: [Booking], now: Minute, correction: Correction? = none }
+// `budget` is the minutes that the grant in question then has.
+pub spec data Lab { bookings: [Booking], now: Minute, budget: Size, correction: Correction? = none }
 pub spec data Correction { target: Booking, to: Minute }
 
 // ## A grant's totals
@@ -102,14 +103,14 @@ spec fn is_fair_change(lab: Lab, was: Booking, booking: Booking) -> Bool {
 }
 
 // Another grant's booking may be any new one at all.
-spec fn booking_is_added(before: Lab, after: Lab, grant: Int, budget: Int) -> Bool {
+spec fn booking_is_added(before: Lab, after: Lab, grant: Int) -> Bool {
   new = after.bookings.last() else return false
   after.now == before.now
     and after.bookings == before.bookings + [new]
     and new.is_untouched()
     and new.closed_at is none
     and (new.grant_id != grant or any balance: Balance {
-      balance.budget == budget and is_admitted(before, new, balance)
+      balance.budget == before.budget and is_admitted(before, new, balance)
     })
 }
 
@@ -134,37 +135,55 @@ spec fn check_out_is_corrected(before: Lab, after: Lab) -> Bool {
     and history.is_corrected(before.bookings, after.bookings, target, to, before.now)
 }
 
-spec fn is_step(before: Lab, after: Lab, grant: Int, budget: Int) -> Bool {
+// `so_far` is what corrections have added to the grant until now.
+spec fn budget_changes(before: Lab, after: Lab, grant: Int, so_far: Int) -> Bool {
+  after.now == before.now
+    and after.bookings == before.bookings
+    and after.correction is none
+    and (after.budget >= before.budget or any balance: Balance, excess: Minutes {
+      excess <= total_overrun(before, grant) + so_far
+        and is_cut_allowed(before, grant, after.budget, balance, excess)
+    })
+}
+
+spec fn is_cut_allowed(lab: Lab, grant: Int, to: Int, balance: Balance, excess: Minutes) -> Bool {
+  balance.used == total_used(lab, grant)
+    and balance.reserved == total_reserved(lab, grant)
+    and to >= balance.hours_needed(excess) * 60
+}
+
+spec fn is_step(before: Lab, after: Lab, grant: Int, so_far: Int) -> Bool {
+  if after.budget != before.budget { return budget_changes(before, after, grant, so_far) }
   if after.correction is not none { return check_out_is_corrected(before, after) }
   time_passes(before, after)
     or bookings_change(before, after)
-    or booking_is_added(before, after, grant, budget)
+    or booking_is_added(before, after, grant)
 }
 
-spec fn is_history(labs: [Lab], grant: Int, budget: Int) -> Bool {
-  labs.size > 0
-    and labs[0].bookings.is_empty()
-    and every i in 1..labs.size { is_step(labs[i - 1], labs[i], grant, budget) }
+spec fn is_history(labs: [Lab], grant: Int) -> Bool {
+  labs.size > 0 and labs[0].bookings.is_empty() and every i in 1..labs.size {
+    is_step(labs[i - 1], labs[i], grant, total_added(labs[..i], grant))
+  }
 }
 
 // ## The rules
 
-pub proof fn an_accepted_booking_is_covered(before: Lab, after: Lab, grant: Int, budget: Size) {
-  require booking_is_added(before, after, grant, budget)
+pub proof fn an_accepted_booking_is_covered(before: Lab, after: Lab, grant: Int) {
+  require booking_is_added(before, after, grant)
   require after.bookings.last() is some(new) and new.grant_id == grant
 
-  claim total_used(after, grant) + total_reserved(after, grant) <= budget
+  claim total_used(after, grant) + total_reserved(after, grant) <= before.budget
 
   prove every booking in before.bookings {
     billed_from(after, booking) == billed_from(before, booking)
   }
 }
 
-pub proof fn only_overruns_and_corrections_pass_a_budget(labs: [Lab], grant: Int, budget: Size) {
-  require is_history(labs, grant, budget)
+pub proof fn only_overruns_and_corrections_pass_a_budget(labs: [Lab], grant: Int) {
+  require is_history(labs, grant)
 
   spec lab = labs[labs.size - 1]
-  spec allowed = budget + total_added(labs, grant)
+  spec allowed = lab.budget + total_added(labs, grant)
   claim total_used(lab, grant) + total_reserved(lab, grant) <= allowed + total_overrun(lab, grant)
 
   // A holder whose researchers all leave on time goes over only by corrections, however late others
@@ -175,7 +194,7 @@ pub proof fn only_overruns_and_corrections_pass_a_budget(labs: [Lab], grant: Int
     total_used(lab, grant) + total_reserved(lab, grant) <= allowed
   }
 
-  history_is_covered(labs, grant, budget)
+  history_is_covered(labs, grant)
   totals_add_up(lab, lab.bookings, grant)
 }
 
@@ -184,11 +203,10 @@ pub proof fn only_overruns_and_corrections_pass_a_budget(labs: [Lab], grant: Int
 pub proof fn bills_are_as_if_corrected_times_were_real(
   labs: [Lab],
   grant: Int,
-  budget: Size,
   booking: Booking,
   all: [Session],
 ) {
-  require is_history(labs, grant, budget)
+  require is_history(labs, grant)
   require labs[labs.size - 1].bookings.has(booking) and booking.checked_out_at is not none
   require all == sessions_of(labs[labs.size - 1].bookings, labs[labs.size - 1].now)
 
@@ -196,7 +214,7 @@ pub proof fn bills_are_as_if_corrected_times_were_real(
   claim booking.billed_minutes == Int(billing.bill(session, all).minutes)
   claim booking.overrun_minutes == Int(billing.bill(session, all).overrun_minutes)
 
-  history_is_covered(labs, grant, budget)
+  history_is_covered(labs, grant)
 }
 
 // So the steps above bill a session as the code does.
@@ -223,13 +241,13 @@ pub proof fn an_overrun_can_pass_the_budget(booked: Booking) {
   }
 
   spec labs = [
-    Lab { bookings: [], now: Minute(0) },
-    Lab { bookings: [booked], now: Minute(0) },
-    Lab { bookings: [started], now: Minute(0) },
-    Lab { bookings: [started], now: Minute(70) },
-    Lab { bookings: [finished], now: Minute(70) },
+    Lab { bookings: [], now: Minute(0), budget: 60 },
+    Lab { bookings: [booked], now: Minute(0), budget: 60 },
+    Lab { bookings: [started], now: Minute(0), budget: 60 },
+    Lab { bookings: [started], now: Minute(70), budget: 60 },
+    Lab { bookings: [finished], now: Minute(70), budget: 60 },
   ]
-  claim is_history(labs, 1, 60) and total_used(labs[4], 1) == 70
+  claim is_history(labs, 1) and total_used(labs[4], 1) == 70
 
   prove is_admitted(labs[0], booked, Balance { budget: 60, used: 0, reserved: 0 })
 }
@@ -250,15 +268,26 @@ pub proof fn a_correction_can_end_a_session(started: Booking) {
 
   spec correction = Correction { target: started, to: Minute(70) }
   claim check_out_is_corrected(
-    Lab { bookings: [started], now: Minute(900) },
-    Lab { bookings: [ended], now: Minute(900), correction },
+    Lab { bookings: [started], now: Minute(900), budget: 60 },
+    Lab { bookings: [ended], now: Minute(900), budget: 60, correction },
   )
+}
+
+// Nor is the step for a cut. Here a grant with an hour booked is cut from ten hours to one.
+pub proof fn a_budget_can_be_cut(booked: Booking) {
+  require booked.is_untouched() and booked.grant_id == 1
+  require booked.starts_at == Minute(0) and booked.ends_at == Minute(60)
+
+  spec before = Lab { bookings: [booked], now: Minute(0), budget: 600 }
+  claim is_step(before, Lab { ..before, budget: 60 }, 1, 0)
+
+  prove is_cut_allowed(before, 1, 60, Balance { budget: 600, used: 0, reserved: 60 }, 0)
 }
 
 // ## Why it holds
 //
 // What a booking has used inside its slot, plus what it still reserves, grows only by a correction,
-// and then by no more than its bill does.
+// and then by no more than its bill does. A cut is allowed only if it covers the total of those.
 
 spec fn share(lab: Lab, booking: Booking, grant: Int) -> Int {
   if booking.grant_id != grant { return 0 }
@@ -290,18 +319,25 @@ spec fn is_covered(lab: Lab, grant: Int, budget: Int) -> Bool {
   total_share(lab, grant) <= budget and is_in_order(lab)
 }
 
-proof fn history_is_covered(labs: [Lab], grant: Int, budget: Size) {
-  require is_history(labs, grant, budget)
+proof fn history_is_covered(labs: [Lab], grant: Int) {
+  require is_history(labs, grant)
 
-  claim is_covered(labs[labs.size - 1], grant, budget + total_added(labs, grant))
+  claim is_covered(
+    labs[labs.size - 1],
+    grant,
+    labs[labs.size - 1].budget + total_added(labs, grant),
+  )
 
   if labs.size > 1 {
-    history_is_covered(labs[..labs.size - 1], grant, budget)
+    prove every i in 1..labs.size - 1 { labs[..labs.size - 1][..i] == labs[..i] }
+    history_is_covered(labs[..labs.size - 1], grant)
     spec before = labs[labs.size - 2]
     spec after = labs[labs.size - 1]
     spec so_far = total_added(labs[..labs.size - 1], grant)
-    if after.correction is none {
-      step_is_covered(before, after, grant, budget, so_far)
+    if after.budget != before.budget {
+      new_budget_is_covered(before, after, grant, so_far)
+    } else if after.correction is none {
+      step_is_covered(before, after, grant, so_far)
     } else {
       correction_keeps_order(before, after)
       shares_grow_by_what_is_added(before, after, grant, before.bookings.size)
@@ -309,11 +345,24 @@ proof fn history_is_covered(labs: [Lab], grant: Int, budget: Size) {
   }
 }
 
-proof fn step_is_covered(before: Lab, after: Lab, grant: Int, budget: Int, extra: Int) {
-  require extra >= 0 and is_covered(before, grant, budget + extra)
-  require after.correction is none and is_step(before, after, grant, budget)
+proof fn new_budget_is_covered(before: Lab, after: Lab, grant: Int, extra: Int) {
+  require is_covered(before, grant, before.budget + extra)
+  require budget_changes(before, after, grant, extra)
 
-  claim is_covered(after, grant, budget + extra)
+  claim is_covered(after, grant, after.budget + extra)
+
+  totals_add_up(before, before.bookings, grant)
+  prove every booking in before.bookings {
+    share(after, booking, grant) == share(before, booking, grant)
+  }
+}
+
+proof fn step_is_covered(before: Lab, after: Lab, grant: Int, extra: Int) {
+  require extra >= 0 and is_covered(before, grant, before.budget + extra)
+  require after.budget == before.budget
+  require after.correction is none and is_step(before, after, grant, extra)
+
+  claim is_covered(after, grant, after.budget + extra)
 
   spec count = before.bookings.size
   shares_never_grow(before, after, grant, count)

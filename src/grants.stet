@@ -2,7 +2,7 @@
 import error
 import json { Json }
 import sql { Row }
-import server/db { Page, Tx }
+import server/db { Db, Page, Tx }
 import server/http { Created }
 import server/row
 import server/verbs { Verbs }
@@ -43,6 +43,9 @@ fn list_grants(caller: Caller, paging: Paging) -> Page<Grant> {
 data NewBudget is Json { budget_hours: BudgetHours }
 
 fn change_budget(staff: Staff, edit tx: Tx, id: Int, new: NewBudget) -> Grant {
+  claim if succeeds { save_budget(hours: new.budget_hours) returned _ }
+  claim never uses Db.write except [save_budget, clock.advance]
+
   grant = error.found(tx.find<Grant>(access.grants_for_staff(staff), id))
   if new.budget_hours < grant.budget_hours { check_cut(edit tx, grant, new.budget_hours) }
   save_budget(edit tx, staff, grant, new.budget_hours)

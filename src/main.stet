@@ -58,12 +58,25 @@ claim before corrections.save_correction(_, _, target, new, found, saved, now) i
     and history.is_corrected(found, saved, target, new.checked_out_at, now)
 }
 
-// Only these write. Before you add one, see that it leaves bookings to the first four.
+// A budget is cut only if it still covers its own grant, as that stands in the same transaction.
+claim before grants.save_budget(_, _, grant, hours) inside db.change {
+  hours >= grant.budget_hours or any ledger.balance(_, counted, now) returned balance {
+    counted == grant
+      and clock.advance returned now
+      and (hours >= balance.hours_needed(0)
+        or any ledger.allowed_excess(_, same, at) returned excess {
+          same == grant and at == now and hours >= balance.hours_needed(excess)
+        })
+  }
+}
+
+// Only these write. Before you add one, see that it leaves bookings and budgets to the first five.
 claim never uses Db.write except [
   bookings.save_new,
   bookings.save_canceled,
   sessions.save_session,
   corrections.save_correction,
+  grants.save_budget,
   clock.advance,
   people.add_person,
   people.replace_token,
@@ -72,7 +85,6 @@ claim never uses Db.write except [
   certifications.certify,
   certifications.withdraw,
   grants.add_grant,
-  grants.save_budget,
   grants.add_spender,
   grants.remove_spender,
 ]
