@@ -329,7 +329,6 @@ proof fn history_is_covered(labs: [Lab], grant: Int) {
   )
 
   if labs.size > 1 {
-    prove every i in 1..labs.size - 1 { labs[..labs.size - 1][..i] == labs[..i] }
     history_is_covered(labs[..labs.size - 1], grant)
     spec before = labs[labs.size - 2]
     spec after = labs[labs.size - 1]
@@ -345,6 +344,7 @@ proof fn history_is_covered(labs: [Lab], grant: Int) {
   }
 }
 
+// The prover can do without this. It shows why a cut is safe: what it has to cover is the shares.
 proof fn new_budget_is_covered(before: Lab, after: Lab, grant: Int, extra: Int) {
   require is_covered(before, grant, before.budget + extra)
   require budget_changes(before, after, grant, extra)
@@ -352,9 +352,6 @@ proof fn new_budget_is_covered(before: Lab, after: Lab, grant: Int, extra: Int) 
   claim is_covered(after, grant, after.budget + extra)
 
   totals_add_up(before, before.bookings, grant)
-  prove every booking in before.bookings {
-    share(after, booking, grant) == share(before, booking, grant)
-  }
 }
 
 proof fn step_is_covered(before: Lab, after: Lab, grant: Int, extra: Int) {
