@@ -82,3 +82,6 @@
   by hand.
 - A correction that has to change more than about 100,000 bills runs out of time and changes nothing,
   and other changes may wait while a large one runs. Move such a check-out in several smaller steps.
+- A cut to less than a grant has used and reserved has to go back over each correction that was made
+  ahead of one of its running sessions. With about 1,000 of those, on an instrument with 50,000
+  bookings, it runs out of time and changes nothing. Raises and other cuts aren't affected.

@@ -4,7 +4,8 @@ An HTTP service on Postgres, where certified researchers book microscope time ag
 They check in and out, and the grant is billed for the minutes that they used. An overrun is billed
 even past the budget, and minutes that it shares with the next session are billed only to the one
 that ran over. Staff can correct a check-out, which bills that instrument's sessions again and leaves
-a record. NOTES.md has the finer rules, such as those for canceling and correcting, and the limits.
+a record. They can also change a grant's budget. NOTES.md has the finer rules, such as those for
+canceling and correcting, and the limits.
 
 ## Running it
 Postgres 14 or later has to be installed. This serves on 127.0.0.1:8080, with a development database:
@@ -54,6 +55,7 @@ on a whole minute.
 | `PUT`, `DELETE /people/:id/certifications/:mode_id` | staff | |
 | `GET /people/:id/certifications` | that person, staff | |
 | `POST /grants` | staff | `name`, `holder_id`, `budget_hours` |
+| `PUT /grants/:id/budget` | staff | `budget_hours`, which is the new total. Returns the grant |
 | `GET /grants`, `GET /grants/:id/spenders` | holder, spenders, staff | |
 | `PUT`, `DELETE /grants/:id/spenders/:person_id` | holder | |
 | `GET /grants/:id/balance` | holder, spenders, staff | The budget, and the minutes used, reserved and available |
@@ -75,7 +77,9 @@ are `not_a_spender` and `not_certified` (403), `empty_slot` (400), and `in_the_p
 and `slot_taken` (409). A booking's `status` is `booked`, `canceled`, `missed`, `in_use` or
 `finished`. An action that doesn't suit it gets 409 with that status as the code, or `too_early`.
 A correction is refused with 403, 400 or 404, in that order, and then with 409: the status if the
-booking was never checked in to, `out_of_range` or `unchanged`.
+booking was never checked in to, `out_of_range` or `unchanged`. So is a new budget, whose 409 is
+`below_commitments`: the grant has used and booked too much for that cut. Its `error` gives the
+lowest figure that would do, and canceling bookings can lower that.
 
 ## What's proved, checked and tested
 **Proved.** No proof sees what a SQL statement does, so each stops at the database.
@@ -84,10 +88,14 @@ booking was never checked in to, `out_of_range` or `unchanged`.
   (src/admission.stet). It then asks the database for its slot. Looking up those rights and totals
   is only tested.
 - An accepted booking leaves its grant within its budget. Whatever is then booked, canceled, checked
-  in, checked out or corrected, and however long anyone stays, what a grant has used and reserved is
-  never over its budget by more than its own overruns and the minutes that corrections added to its
-  sessions (src/budget.stet). That takes the totals, and each saved bill, to be as that file defines
-  them. That the SQL agrees is only tested.
+  in, checked out or corrected, however long anyone stays and however the budget is changed, what a
+  grant has used and reserved is never over its budget by more than its own overruns and the minutes
+  that corrections added to its sessions (src/budget.stet). That takes the totals, and each saved
+  bill, to be as that file defines them. That the SQL agrees is only tested.
+- A budget is cut only if it stays within that rule, by the totals that were read for that grant in
+  the same transaction, at the lab's time (src/main.stet). The lowest figure allowed is the lowest
+  that the rule permits (src/admission.stet). Adding up those totals is only tested. So is that no
+  other figure is refused, and that saving a budget changes nothing else.
 - Among the sessions on an instrument, each minute of use is billed to exactly one. A session's
   overrun is its billed minutes past the booked end. A bill stays right however long the other
   sessions then go on (src/billing.stet), and a check-out saves just that bill (src/main.stet).
@@ -108,14 +116,15 @@ booking was never checked in to, `out_of_range` or `unchanged`.
   checked out or corrected only by those rules, at the time that the lab's clock gave
   (src/main.stet). That covers the four functions that save bookings, whichever route calls them.
   The compiler refuses a writer that isn't listed there, but that the other listed ones leave
-  bookings to those four is only tested. So is the clock.
+  bookings to those four, and budgets to the one that saves them, is only tested. So is the clock.
 
 **Checked by the database at run time,** whichever program writes (src/database.stet):
 - No two bookings hold one slot, and each booking and check-in has its certification and its
   holder's leave.
 - A new booking fits in its grant's budget as of `lab_clock`, by a second sum of the saved bookings,
-  and no budget is lowered. That holds for simultaneous writers if all are serializable, as the
-  server is, or all are at read committed, but not for a mix.
+  and no cut leaves a grant over by more than its overruns and what corrections added. That holds for
+  simultaneous writers if all are serializable, as the server is, or all are at read committed, but
+  not for a mix.
 - No two bills share a minute. Each starts just when the sessions ahead of it had left, and agrees
   with its times.
 - A bill or a check-out changes only in a transaction that records a correction, and a check-out
@@ -127,23 +136,26 @@ booking was never checked in to, `out_of_range` or `unchanged`.
   with the clock.
 
 **Only tested:**
-- The balance, the holder's report and the adjustments, against a minute-by-minute model over days of
-  random requests and corrections.
+- The balance, the holder's report, the adjustments and which cuts are refused, against a
+  minute-by-minute model over days of random requests, corrections and changes of budget.
 - Who may see and change what. Each route is tried as another researcher. Seven scenes are also
   played with and without something that one researcher may not see, and each of their replies and
   refusals has to be the same in both. That doesn't compare how long a reply takes.
 - Requests that arrive together: two bookings, two check-outs, a booking and the loss of a right,
-  a check-in against a cancellation, the loss of a right or the last session's check-out, and a
-  correction against a check-in, a check-out or another correction. Each is simulated in a sample of
-  orders, and a script races bookings, check-ins, cancellations, check-outs and corrections on two
-  real copies of the server.
+  a check-in against a cancellation, the loss of a right or the last session's check-out, a
+  correction against a check-in, a check-out or another correction, and a cut against a booking or
+  another budget. Each is simulated in a sample of orders, and a script races bookings, check-ins,
+  cancellations, check-outs, corrections and cuts on two real copies of the server.
 - That every route refuses a token that was replaced while the request was arriving, and that a
   token can't renew itself in a race with its replacement.
-- Retries, a clock that's set back, and correcting a session from before the upgrade.
-- That the routes on bookings still work after 50,000 have piled up, whether they were left open,
-  finished, left early, missed or canceled. Behind the finished ones, each correction there changes
-  4,000 bills.
+- Retries, a clock that's set back, and correcting a session or changing a budget from before the
+  upgrade that allowed it.
+- That the routes on bookings and budgets still work after 50,000 bookings have piled up, whether they
+  were left open, finished, left early, missed or canceled. Behind the finished ones, each correction
+  there changes 4,000 bills.
 
 On a grant with 50,000 bookings, the routes that add them up took 10 to 130 ms, and canceling 10,000
 at once took about half a second. A correction that changed one bill took about 25 ms, and one that
-changed 50,000 took 15 s.
+changed 50,000 took 15 s. Raising its budget took about 5 ms and cutting it about 100 ms. A cut to
+less than it had used and reserved took up to 1 s, or 6 s once 200 corrections had added to its
+sessions while they were in use.
