@@ -1,4 +1,3 @@
-#!/usr/bin/env python3
 """Has a researcher pile up each kind of booking, and then uses every route that deals in them.
 
 Work that grows with the square of a pile doesn't finish within a request's limits, and nor does
@@ -13,9 +12,11 @@ STEP = 4_000
 
 # Each pile has a booking for every minute `at` of the last five weeks. These are its ends_at,
 # canceled_at, checked_in_at and checked_out_at.
-PILES = {
+USED = {
     "left open": "at + '1m', null, at, null",
     "finished": "at + '1m', null, at, at + '1m'",
+}
+UNUSED = {
     "missed": "at + '1m', null, null, null",
     "canceled, with days still booked": "at + '1000h', at, null, null",
     "left at once, with days still booked": "at + '1000h', null, at, at",
@@ -131,20 +132,21 @@ def change_budget(grant):
         assert reply["budget_hours"] == hours
 
 
-with serving(copies=1):
-    lab = Lab()
+def run(piles):
+    with serving(copies=1):
+        lab = Lab()
 
-for mode, (name, pile) in zip(lab.modes, PILES.items()):
-    print(name, flush=True)
+    for mode, (name, pile) in zip(lab.modes, piles.items()):
+        print(name, flush=True)
 
-    # Only sessions that are still running may be read into memory, and there's at most one more of
-    # those each minute. A small server stands in for a much larger pile of any other kind.
-    settings = {} if name == "left open" else {"STET_MEMORY": "24M"}
-    with serving(copies=1, **settings):
-        grant = lab.new_grant(10_000)
-        began = this_minute() - timedelta(minutes=SIZE + 1)
-        first = pile_up(lab, mode, grant, pile, began)
-        use_every_route(lab, mode, grant, first, began)
-        assert lab.set_budget(grant, 0) == "below_commitments"
-        correct_and_undo(lab, grant, first, began, name)
-        change_budget(grant)
+        # Only sessions that are still running may be read into memory, and there's at most one more
+        # of those each minute. A small server stands in for a much larger pile of any other kind.
+        settings = {} if name == "left open" else {"STET_MEMORY": "24M"}
+        with serving(copies=1, **settings):
+            grant = lab.new_grant(10_000)
+            began = this_minute() - timedelta(minutes=SIZE + 1)
+            first = pile_up(lab, mode, grant, pile, began)
+            use_every_route(lab, mode, grant, first, began)
+            assert lab.set_budget(grant, 0) == "below_commitments"
+            correct_and_undo(lab, grant, first, began, name)
+            change_budget(grant)
