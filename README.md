@@ -82,41 +82,41 @@ booking was never checked in to, `out_of_range` or `unchanged`. So is a new budg
 lowest figure that would do, and canceling bookings can lower that.
 
 ## What's proved, checked and tested
-**Proved.** No proof sees what a SQL statement does, so each stops at the database.
-- A request is admitted exactly when the researcher is certified and may spend the grant, the slot
-  has a length and isn't in the past, and it fits in the budget beside what's used and reserved
-  (src/admission.stet). It then asks the database for its slot. Looking up those rights and totals
-  is only tested.
-- An accepted booking leaves its grant within its budget. Whatever is then booked, canceled, checked
-  in, checked out or corrected, however long anyone stays and however the budget is changed, what a
-  grant has used and reserved is never over its budget by more than its own overruns and the minutes
-  that corrections added to its sessions (src/budget.stet). That takes the totals, and each saved
-  bill, to be as that file defines them. That the SQL agrees is only tested.
-- A budget is cut only if it stays within that rule, by the totals that were read for that grant in
-  the same transaction, at the lab's time (src/main.stet). The lowest figure allowed is the lowest
-  that the rule permits (src/admission.stet). Adding up those totals is only tested. So is that no
-  other figure is refused, and that saving a budget changes nothing else.
-- Among the sessions on an instrument, each minute of use is billed to exactly one. A session's
+**Proved.** No proof sees the database. Each rule below is proved of the rights, totals, sessions and
+time that the server read, and of what it passes to the function that saves. These are only tested:
+- that it reads the right ones, and that each of those functions writes just what it was given
+- that a route accepts everything that its rule allows
+
+The rules:
+- **Booking.** A request passes the rule exactly when the researcher is certified and may spend the
+  grant, the slot has a length and isn't in the past, and it fits in the budget beside what's used
+  and reserved (src/admission.stet). A booking is saved only after it passes, in the same transaction
+  (src/main.stet). Whether the slot is free is left to the database.
+- **Staying within a budget.** An accepted booking leaves its grant within its budget. After any
+  bookings, cancellations, sessions, corrections and changes of budget, what a grant has used and
+  reserved is over its budget by no more than its own overruns plus the minutes that corrections
+  added to its sessions (src/budget.stet). Those minutes count even if a later correction took them
+  off again, so a grant can be cut to less than it has booked though its bills show no overrun.
+- **Cutting a budget.** A cut is saved only if it keeps that rule, by the grant's totals in the same
+  transaction (src/main.stet). The formula for the lowest such figure is exact (src/admission.stet).
+  That a refusal names that figure is only tested.
+- **Bills.** Each minute that an instrument is in use is billed to exactly one session. A session's
   overrun is its billed minutes past the booked end. A bill stays right however long the other
-  sessions then go on (src/billing.stet), and a check-out saves just that bill (src/main.stet).
-  Finding the sessions that overlap is only tested.
-- A correction's time is allowed exactly when it's from the check-in to when the session was really
-  closed, and isn't the time that it already has. Those bounds never move (src/lifecycle.stet). It
-  changes that check-out and no other, and each bill that it affects comes out right for the
-  sessions that were found (src/rebilling.stet). After any such steps, every finished session has
-  the bill that it would have had if the corrected times had been the real ones (src/budget.stet).
-  Finding the sessions, and writing their bills to the database, are only tested.
-- Whoever pays for a minute that two sessions share has run over (src/history.stet). That relies on
-  the database's checks that slots don't overlap, and that a check-in is during its slot.
-- A booking can be checked in to only during its slot, and canceled only before that ends, and in
-  both cases only if it hasn't been started or canceled (src/lifecycle.stet). When either route ends
-  a right, exactly those of the bookings that were found for it which meet that rule are canceled
-  (src/bookings.stet). Finding them is only tested.
-- A booking is saved only after it's admitted in the same transaction, and is canceled, checked in,
-  checked out or corrected only by those rules, at the time that the lab's clock gave
-  (src/main.stet). That covers the four functions that save bookings, whichever route calls them.
-  The compiler refuses a writer that isn't listed there, but that the other listed ones leave
-  bookings to those four, and budgets to the one that saves them, is only tested. So is the clock.
+  sessions then go on (src/billing.stet), and a check-out saves that bill (src/main.stet).
+- **Handovers.** Whoever pays for a minute that two sessions share has run over (src/history.stet).
+  That relies on the database's checks that slots don't overlap, and that a check-in is during its slot.
+- **Corrections.** A check-out can be corrected only to a different time, from the check-in to when
+  the session was really closed, and those bounds never move (src/lifecycle.stet). A correction moves
+  no other check-out (src/rebilling.stet). After any corrections, every finished session has the bill
+  that it would have had if the corrected times had been the real ones (src/budget.stet).
+- **Checking in and canceling.** A booking can be checked in to only during its slot, and canceled
+  only before the slot ends. Neither is possible once it's been started or canceled
+  (src/lifecycle.stet). Withdrawing a certification or removing a spender cancels every booking that
+  needed it and can still be canceled (src/bookings.stet). Finding those bookings is only tested.
+
+Five functions save bookings and budgets, and the rules for saving hold whichever route calls them.
+src/main.stet lists every function that may write, and the proof fails if there's another. That the
+rest of that list leave bookings and budgets alone is only tested.
 
 **Checked by the database at run time,** whichever program writes (src/database.stet):
 - No two bookings hold one slot, and each booking and check-in has its certification and its
