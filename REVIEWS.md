@@ -44,3 +44,75 @@ histories were loaded by SQL.
 
 A forgotten check-out was also tried, and is billed in full as NOTES.md says. The owner has already
 settled that, along with free no-shows, quotas, ids that count up and a clock that's set forward.
+
+## 2027-01-06, of b6fadab
+A second review of the same code, which looked where the first didn't. **It found one bug,** and five
+more things for the owner to decide.
+
+### The bug: mending `lab_clock` by hand can put a grant and an instrument out of use
+NOTES.md gives that as the way to recover from a clock that was wrongly set forward.
+
+**Input.** Ann, Bo and Cy each hold a grant of 10 hours, and are certified on instruments X and Y.
+1. The clock jumps a year ahead. `update lab_clock set latest = date_trunc('minute', now()) + '1 year'`
+   has the same effect.
+2. Ann books the hour from that time on X, and checks in. Bo does the same on Y, and checks out once
+   the clock has gone on 30 minutes.
+3. The clock is put right, and mended with `update lab_clock set latest = date_trunc('minute', now())`.
+4. Ann asks for her balance, and checks out. Cy books Y from now, and checks in.
+
+**The right answer.** NOTES.md says that time stands still only until `lab_clock` is mended, so the
+service should now work. Ann's grant can be read and spent, her session can be ended by her or by
+staff, and Cy can check in during his slot. The owner accepted that a wrong clock is believed, which
+may cost a wrong bill, but not a panic.
+
+**What it did.**
+- Ann's balance, her report, her check-out, a new booking on her grant and a cut of it each got 500,
+  with the panic `Where at src/lifecycle.stet:82 (not a valid Session)`.
+- No route could end her session. A check-out by staff got 500, and canceling got 409 `in_use`. A
+  correction got 409 `out_of_range`, both for the present and for her check-in time.
+- Cy's booking was accepted, but his check-in got 500, and the log says that it broke the rule
+  `bills_begin_at_handover`.
+
+The same happened with the database's `now()` a day ahead, and check-ins to bookings that were already
+there for that day. In that run, Ann's balance came back once the clock had passed her check-in, and
+Cy could check in once staff had corrected Bo's session to no length.
+
+### What else was tried
+All of it was on the built server and Postgres, and long histories were loaded by SQL.
+- About 230,000 mixed requests from 12 callers at once on two copies, with rights given and taken away
+  throughout. One run was on the real clock. The other had a fast one, and cut the database's
+  connections every 40 of its minutes, with each 503 sent again under its key. Every bill and each
+  report's total used agreed with a minute-by-minute model, and the adjustments added up. No booking
+  or correction was lost or doubled.
+- Paging the bookings, corrections and adjustments from those runs in small pages, and the bookings
+  with filters as each researcher and holder.
+- 1,000 races of bookings against the loss of a right, behind 20,000 canceled bookings. None outlived it.
+- One key used by two people, on two routes, after a refusal, after a new token and after a day.
+  Odd JSON, methods, filters and page sizes.
+- A lab of 60 instruments, 300 people and 300,000 sessions. The upgrade that adds corrections took 34 s
+  with the old build stopped. 120 check-ins and check-outs at once took under 1 s, as did 60 corrections
+  at once and a report of 17,000 lines. 60 bookings at once on a grant of 62,000 sessions took about 7 s.
+- Restoring a dump to a new Postgres, and then making and undoing 287 corrections there.
+- A correction of 120,000 bills. As NOTES.md says, it ran out of time and changed nothing, and then
+  worked in three steps. A check-in on another instrument waited 29 s for the one that failed.
+
+### For the owner to decide
+5. **Taking a right away can hold up the whole lab.** Removing a spender with 50,000 coming bookings
+   took 5 s, and a check-in on another instrument and grant waited for it. With 400,000, both got 503
+   after 30 s, and she was still a spender. NOTES.md gives the limit for the removal, but not that
+   others suffer. Bookings of a minute each need only 834 and 6,667 hours for that. Is it acceptable?
+6. **Another program that writes bookings can overspend a grant.** A grant has one hour. psql inserts
+   an hour's booking at read committed, which is its default, and before it commits, the server is asked
+   for another hour. Both were saved in six tries of seven, leaving -60 minutes available. README.md
+   names this gap. Should the database refuse a writer that isn't serializable?
+7. **An `Idempotency-Key` lasts only a day, and a refusal isn't kept.** README.md says that a repeat
+   gets its first reply, with no such limits. After 25 hours, a repeated `POST /grants` made a second
+   grant, and a repeated removal of a spender who had been let back in canceled her new booking. A
+   booking that got `slot_taken` was accepted when repeated once the slot was free. These are the server
+   library's rules. Is a day enough, and should README.md say so?
+8. **Restoring a backup brings back the tokens that were replaced since.** After a restore, a replaced
+   token got 200 and its replacement 401. Replacing a token is the only way to lock someone out, so
+   they're let back in. Should README.md tell staff to replace those again?
+9. **A check-out ignores a body without a word.** Bo checked out of an hour's booking after 20 hours,
+   and sent a `checked_out_at` of the booked end, as a correction takes. He got 200, and was billed
+   1,200 minutes. That keeps rule 9, but an unknown field gets 400 on routes that take a body. Should it here?
