@@ -41,7 +41,9 @@
   closed, by its check-out or by the correction that ended it. For a session in use that's now. Later
   corrections have the same bounds, so a slip can be undone.
 - A correction ends a session that's in use, and frees the rest of its slot, from that minute on.
-- A reason can't have a NUL character, since Postgres can't store one. White space includes Unicode's.
+- A reason can't have a NUL character, since Postgres can't store one.
+- Neither a reason nor a new name can be all white space, which includes Unicode's. A blank name that's
+  already saved stays, and works like any other.
 - A correction bills every session on that instrument again, even if that takes a grant past its budget.
 - A finished session gets an adjustment each time that a correction changes its minutes. One in use has
   no bill yet, so it gets none, even from the correction that ends it.
