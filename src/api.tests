@@ -1,7 +1,10 @@
 import json
 import sql
-import server/scenarios { Reply }
-import ./scene { User, admin, outcome, set_budget, with_lab, with_token }
+import server/scenarios { BodyType, Reply, anonymous }
+import ./scene {
+  User, admin, bill_of, outcome, saved_rows, set_budget, set_clock, status_of, today, with_lab,
+  with_token,
+}
 
 with scenarios
 
@@ -53,5 +56,60 @@ test "blank names that were already saved stay, and still work" {
     expect user.check_in("/bookings/1", "09:00").status() == 200
     expect client.get("/grants/1/usage").text_at("lines.0.researcher") == " "
     for hours in [20, 1] { expect set_budget(1, hours).text_at("name") == " " }
+  })
+}
+
+// ## Writes that take no body
+
+test "a check-out that says when it happened is refused, before its booking is looked for" {
+  with_lab(lab => {
+    booking = lab.book_bo("09:00", "10:00")
+    _ = lab.bo.check_in(booking, "09:00")
+    set_clock("Tue 05:00")
+
+    backdated = json.object().text("checked_out_at", today("10:00")).finish()
+    for body in [backdated[..], "[]", "null", "["] {
+      expect lab.bo.client.post("{booking}/check-out", body).status() == 400
+    }
+
+    expect status_of(booking) == "in_use"
+    hidden = lab.ann.client.post("{booking}/check-out", backdated)
+    missing = lab.ann.client.post("/bookings/99/check-out", backdated)
+    expect (hidden.status(), missing.status(), hidden.body) == (400, 400, missing.body)
+    expect bill_of(lab.bo.client.post("{booking}/check-out", `{}`)) == (1200, 1140)
+  })
+}
+
+test "a limit or a time that a write would ignore is refused, and it works without one" {
+  with_lab(lab => {
+    (due, coming) = (lab.book_bo("09:00", "10:00"), lab.book_bo("10:00", "11:00"))
+    spender = "/grants/{lab.anns_grant}/spenders/{lab.bo.id}"
+    certification = "/people/1/certifications/{lab.mode}"
+    (nothing, kind) = each(("", BodyType.json), ("", :text), (`{}`, :json), (" \{ }\n", :form))
+    for (client, method, path, field, status) in [
+      (lab.bo.client, "POST", "{due}/check-in", "checked_in_at", 200),
+      (lab.bo.client, "POST", "{due}/check-out", "checked_out_at", 200),
+      (lab.bo.client, "POST", "{coming}/cancel", "reason", 200),
+      (lab.ann.client, "PUT", spender, "max_hours", 204),
+      (lab.ann.client, "DELETE", spender, "max_hours", 204),
+      (admin(), "PUT", certification, "expires_at", 204),
+      (admin(), "DELETE", certification, "expires_at", 204),
+      (admin(), "POST", "/people/{lab.bo.id}/token", "expires_at", 201),
+    ] {
+      before = saved_rows()
+      body = json.object().text(field, today("09:00")).finish()
+      expect client.call(method, path, body).status() == 400 and saved_rows() == before
+      expect client.call(method, path, nothing, kind).status() == status
+    }
+  })
+}
+
+test "a body is refused after a 401, and after the 403 of a route for staff" {
+  with_lab(lab => {
+    (path, body) = ("/people/{lab.bo.id}/token", `{"expires_at":"2028-01-01T00:00:00Z"}`)
+    expect anonymous().post(path, body).status() == 401
+    expect lab.ann.client.post(path, body).status() == 403
+    expect admin().post(path, body).status() == 400
+    expect lab.bo.client.get("/me").status() == 200
   })
 }

@@ -180,3 +180,20 @@ pub fn adjustments_of(grant: Int) -> List<(Int, Int)> {
     (item.at("billed_minutes_change").int(), item.at("overrun_minutes_change").int())
   })
 }
+
+// Returns all that the lab has saved, to show that a request changed nothing.
+pub fn saved_rows() -> List<List<Text?>> {
+  test_db.rows("""
+    select person::text from person
+    union all select instrument::text from instrument
+    union all select mode::text from mode
+    union all select certification::text from certification
+    union all select research_grant::text from research_grant
+    union all select spender::text from spender
+    union all select booking::text from booking
+    union all select correction::text from correction
+    union all select adjustment::text from adjustment
+    union all select latest::text from lab_clock
+    order by 1
+    """)
+}
