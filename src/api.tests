@@ -1,6 +1,6 @@
 import json
 import sql
-import server/scenarios { BodyType, Reply, anonymous }
+import server/scenarios { BodyType, Reply, anonymous, fill_in_path, served_routes }
 import ./scene {
   User, admin, bill_of, outcome, saved_rows, set_budget, set_clock, status_of, today, with_lab,
   with_token,
@@ -111,5 +111,40 @@ test "a body is refused after a 401, and after the 403 of a route for staff" {
     expect lab.ann.client.post(path, body).status() == 403
     expect admin().post(path, body).status() == 400
     expect lab.bo.client.get("/me").status() == 200
+  })
+}
+
+// This finds the routes by itself, including any that's added later. No route has a use for any of
+// these bodies, whether or not it takes one.
+test "no write accepts a body that it has no use for" {
+  with_lab(lab => {
+    _ = lab.book_ann("09:00", "10:00")
+    (writes, before) = (served_routes().filter(((method, _)) => method != "GET"), saved_rows())
+    var accepting = Set<Text>()
+    for (method, pattern) in writes {
+      for path in fill_in_path(pattern, ["1", "99"]) {
+        for body in [
+          `{"x":1}`,
+          `{"x":null}`,
+          `{"":{}}`,
+          `{}{}`,
+          `{`,
+          `"{}"`,
+          "[]",
+          "null",
+          "0",
+          " ",
+        ] {
+          for kind in [BodyType.json, :form] {
+            if admin().call(method, path, body, kind).status() != 400 {
+              accepting.add("{method} {pattern}")
+            }
+          }
+        }
+      }
+    }
+
+    expect accepting.keys() == []
+    expect writes.size >= 15 and saved_rows() == before
   })
 }
