@@ -42,7 +42,8 @@ Once it's listening, set up a lab, and have Ann use an hour that starts now:
 
 ## Routes
 All but `GET /healthz` need `Authorization: Bearer TOKEN`. Bodies are JSON, and times are RFC 3339,
-on a whole minute.
+on a whole minute. A write that takes no body accepts only none or `{}`. Anything else gets 400, which
+comes after a 401 and the 403 of a route for staff, and before its other refusals.
 
 | Route | Who | Sends or returns |
 |-|-|-|

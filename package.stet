@@ -12,5 +12,8 @@ limits src/main.stet
   only src/ledger may use src/access.adjustments_of_grant, src/access.corrected_sessions
   nobody may use db.unchecked
 
+  // Handlers take typed inputs, which refuse what they have no use for.
+  only src/api may use http.Request.any_sent
+
   // A route takes one of access.stet's callers, which see that its token hasn't been replaced.
   nobody may use http.SignedIn.admit, http.Staff.admit, http.MaybeStaff.admit, verbs.HasRole.admit

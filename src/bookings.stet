@@ -8,7 +8,7 @@ import server/http { Created }
 import server/verbs { Verbs }
 import ./access { Caller, Grant, Login, Mode }
 import ./admission { Refusal }
-import ./api { Paging }
+import ./api { NoBody, Paging }
 import ./clock
 import ./ledger
 import ./lifecycle { Booking, Status }
@@ -109,7 +109,7 @@ fn show_booking(caller: Caller, edit tx: Tx, id: Int) -> BookingView {
   view(booking, clock.read(edit tx))
 }
 
-fn cancel(caller: Caller, edit tx: Tx, id: Int) -> BookingView {
+fn cancel(caller: Caller, edit tx: Tx, _: NoBody, id: Int) -> BookingView {
   rows = access.visible_bookings(caller)
   booking = error.found(tx.find<Booking>(rows, id))
   now = clock.advance(edit tx)

@@ -6,7 +6,7 @@ import server/db { Page, Tx }
 import server/http
 import server/verbs { Verbs }
 import ./access { Caller, Login, Mode, Person, Staff }
-import ./api { Paging }
+import ./api { NoBody, Paging }
 import ./bookings
 
 pub fn add_routes(edit router: http.Router<Login>) {
@@ -16,7 +16,7 @@ pub fn add_routes(edit router: http.Router<Login>) {
 }
 
 // Certifying someone again keeps the first record.
-fn certify(staff: Staff, edit tx: Tx, id: Int, mode_id: Int) {
+fn certify(staff: Staff, edit tx: Tx, _: NoBody, id: Int, mode_id: Int) {
   _ = error.found(tx.find<Person>(access.people(), id))
   _ = error.found(tx.find<Mode>(access.modes(), mode_id))
   tx.execute("""
@@ -26,7 +26,7 @@ fn certify(staff: Staff, edit tx: Tx, id: Int, mode_id: Int) {
     """)
 }
 
-fn withdraw(staff: Staff, edit tx: Tx, id: Int, mode_id: Int) {
+fn withdraw(staff: Staff, edit tx: Tx, _: NoBody, id: Int, mode_id: Int) {
   claim if succeeds { bookings.cancel_all returned _ }
 
   tx.must_change("""

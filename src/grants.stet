@@ -7,7 +7,7 @@ import server/http { Created }
 import server/row
 import server/verbs { Verbs }
 import ./access { BudgetHours, Caller, Grant, Login, Person, Staff }
-import ./api { Name, Paging }
+import ./api { Name, NoBody, Paging }
 import ./bookings
 import ./clock
 import ./ledger
@@ -99,7 +99,7 @@ fn list_spenders(caller: Caller, edit tx: Tx, id: Int, paging: Paging) -> Page<S
   tx.page<Spender>(access.spenders_of(grant), "person_id", paging.page())
 }
 
-fn add_spender(caller: Caller, edit tx: Tx, id: Int, person_id: Int) {
+fn add_spender(caller: Caller, edit tx: Tx, _: NoBody, id: Int, person_id: Int) {
   spenders = access.spenders_for_holder(access.as_holder(edit tx, caller, id))
   _ = error.found(tx.find<Person>(access.people(), person_id))
   tx.execute("""
@@ -108,7 +108,7 @@ fn add_spender(caller: Caller, edit tx: Tx, id: Int, person_id: Int) {
     """)
 }
 
-fn remove_spender(caller: Caller, edit tx: Tx, id: Int, person_id: Int) {
+fn remove_spender(caller: Caller, edit tx: Tx, _: NoBody, id: Int, person_id: Int) {
   claim if succeeds { bookings.cancel_all returned _ }
 
   holder = access.as_holder(edit tx, caller, id)

@@ -7,7 +7,7 @@ import server/http { Created }
 import server/row
 import server/verbs { Verbs }
 import ./access { Caller, Login, Person, Role, Staff }
-import ./api { Name, Paging }
+import ./api { Name, NoBody, Paging }
 
 pub fn add_routes(edit router: http.Router<Login>) {
   router.change("POST /people", add_person)
@@ -36,7 +36,7 @@ fn show_caller(caller: Caller) -> Person {
 }
 
 // The person's last token stops working.
-fn replace_token(staff: Staff, edit tx: Tx, id: Int) -> http.Response {
+fn replace_token(staff: Staff, edit tx: Tx, _: NoBody, id: Int) -> http.Response {
   token = auth.new_token()
   tx.must_change(
     "update {access.people_for_staff(staff)} set token_hash = {token.hash} where id = {id}"

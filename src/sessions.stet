@@ -5,6 +5,7 @@ import server/db { Tx }
 import server/http
 import server/verbs { Verbs }
 import ./access { Caller, Login }
+import ./api { NoBody }
 import ./bookings { BookingView }
 import ./clock
 import ./ledger
@@ -18,7 +19,7 @@ pub fn add_routes(edit router: http.Router<Login>) {
 
 // This doesn't wait for the last session to check out. Nor does it look at the researcher's rights
 // again, because losing one cancels the booking.
-fn check_in(caller: Caller, edit tx: Tx, id: Int) -> BookingView {
+fn check_in(caller: Caller, edit tx: Tx, _: NoBody, id: Int) -> BookingView {
   booking = error.found(tx.find<Booking>(access.visible_bookings(caller), id))
   rows = access.for_check_in(caller, booking)
   now = clock.advance(edit tx)
@@ -34,7 +35,7 @@ fn check_in(caller: Caller, edit tx: Tx, id: Int) -> BookingView {
 }
 
 // The budget isn't consulted, since an overrun is charged even past it.
-fn check_out(caller: Caller, edit tx: Tx, id: Int) -> BookingView {
+fn check_out(caller: Caller, edit tx: Tx, _: NoBody, id: Int) -> BookingView {
   rows = access.visible_bookings(caller)
   booking = error.found(tx.find<Booking>(rows, id))
   now = clock.advance(edit tx)
