@@ -177,12 +177,16 @@ test "a change of budget that's sent again gets its first reply, and doesn't und
   })
 }
 
+fn expect_refused(grant: Int, hours: Int, lowest: Int) {
+  before = balance(grant)
+  refused = set_budget(grant, hours)
+  expect outcome(refused) == "409 below_commitments" and balance(grant) == before
+  expect refused.text_at("error").ends_with("at least {lowest}.")
+}
+
 // Cuts the budget to `hours`, having seen that one fewer is refused and changes nothing.
 fn cut_to_lowest(grant: Int, hours: Int) {
-  before = balance(grant)
-  refused = set_budget(grant, hours - 1)
-  expect outcome(refused) == "409 below_commitments" and balance(grant) == before
-  expect refused.text_at("error").ends_with("at least {hours}.")
+  expect_refused(grant, hours - 1, lowest: hours)
   expect set_budget(grant, hours).status() == 200
 }
 
@@ -206,6 +210,49 @@ test "a cut may leave a grant over by its overruns, even one that's still going 
     if each(true, false) { _ = lab.ann.check_out(session, "14:00") }
     cut_to_lowest(lab.anns_grant, 2)
     expect balance(lab.anns_grant) == "120/300/0/-180"
+  })
+}
+
+test "the lowest budget is rounded up to whole hours" {
+  with_grant(10, (lab, _) => {
+    _ = use_slot(lab, "09:00", "10:30", left: "14:00")
+    expect balance(lab.anns_grant) == "600/300/0/300"
+    cut_to_lowest(lab.anns_grant, 2)
+    expect balance(lab.anns_grant) == "120/300/0/-180"
+  })
+}
+
+test "correcting a check-out and undoing that earns no room for a cut" {
+  with_grant(10, (lab, _) => {
+    _ = lab.book_ann("Wed 09:00", "Wed 17:00")
+    session = use_slot(lab, "09:00", "11:00", left: "Tue 06:00")
+    for _ in 0..2 {
+      expect balance(lab.anns_grant) == "600/1260/480/-1140"
+      for hours in [9, 0] { expect_refused(lab.anns_grant, hours, lowest: 10) }
+      expect correct(session, "11:00").status() == 200
+      expect balance(lab.anns_grant) == "600/120/480/0"
+      for hours in [9, 0] { expect_refused(lab.anns_grant, hours, lowest: 10) }
+      expect correct(session, "Tue 06:00").status() == 200
+    }
+  })
+}
+
+test "a grant that a correction has taken past its budget can keep that budget, but not be cut" {
+  with_grant(10, (lab, _) => {
+    (grant, late) = (lab.anns_grant, lab.book_bo("09:00", "10:00"))
+    (next, _) = (lab.book_ann("10:00", "13:00"), lab.book_ann("Tue 09:00", "Tue 16:00"))
+    _ = (lab.bo.check_in(late, "09:00"), lab.ann.check_in(next, "10:00"))
+    _ = (lab.bo.check_out(late, "12:00"), lab.ann.check_out(next, "13:00"))
+    expect balance(grant) == "600/60/420/120"
+
+    expect correct(late, "10:00").status() == 200 and balance(grant) == "600/180/420/0"
+    expect_refused(grant, 9, lowest: 10)
+    expect correct(late, "12:00").status() == 200
+    cut_to_lowest(grant, 8)
+
+    expect correct(late, "10:00").status() == 200 and balance(grant) == "480/180/420/-120"
+    expect_refused(grant, 7, lowest: 8)
+    for hours in [8, 9] { expect set_budget(grant, hours).status() == 200 }
   })
 }
 
