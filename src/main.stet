@@ -58,14 +58,18 @@ claim before corrections.save_correction(_, _, target, new, found, saved, now) i
     and history.is_corrected(found, saved, target, new.checked_out_at, now)
 }
 
-// A budget is cut only if it still covers its own grant, as that stands in the same transaction.
+// A budget is cut only if it still covers all but the overruns, by its own grant's balance and report
+// as they stand in the same transaction.
 claim before grants.save_budget(_, _, grant, hours) inside db.change {
   hours >= grant.budget_hours or any ledger.balance(_, counted, now) returned balance {
     counted == grant
       and clock.advance returned now
-      and (hours >= balance.hours_needed(0)
-        or any ledger.allowed_excess(_, same, at) returned excess {
-          same == grant and at == now and hours >= balance.hours_needed(excess)
+      and (balance.used + balance.reserved <= hours * 60
+        or any ledger.usage(_, same, at) returned lines {
+          same == grant
+            and at == now
+            and balance.used + balance.reserved
+              <= hours * 60 + lines.sum(line => line.overrun_minutes)
         })
   }
 }

@@ -45,9 +45,9 @@ data Model {
   uncertified: Set<(Int, Int)> = Set(),   // (person, instrument)
   not_spending: Set<(Int, Int)> = Set(),  // (person, grant)
   shared_minutes: Int = 0,
-  added: [Int; 2] = [0, 0],     // What corrections have added to each grant.
-  gains_in_use: Int = 0,        // How often they added to a session that was in use.
-  cuts_past_overruns: Int = 0,  // How many cuts were allowed only because of corrections.
+  added: [Int; 2] = [0, 0],  // What corrections have added to each grant.
+  gains_in_use: Int = 0,     // How often they added to a session that was in use.
+  cuts_into_gains: Int = 0,  // How many cuts were refused that rule 4 alone would allow.
 }
 
 fn Entry.is_there(self, minute: Int) -> Bool {
@@ -276,24 +276,25 @@ fn compare_bills(cast: Cast, model: Model, grant: Int) {
   }
 }
 
-// Picks a figure near the lowest that could be allowed, or one with room to book. It has to be
-// accepted unless the grant would then be over by more than its overruns and what corrections
-// added.
+// Picks a figure near the lowest that could be allowed, or one with room to book. The lowest is
+// what the grant has used and reserved less its overruns, or else its present budget if that's
+// lower.
 fn change_budget(cast: Cast, edit model: Model, edit rng: random.Rng) -> Text {
   grant = rng.below(2)
   committed = model.used(grant) + model.reserved(grant)
-  allowed = model.overrun(grant) + model.added[grant]
-  lowest = max(committed - allowed, 0) / 60
-  hours = [lowest, lowest, lowest + 1, committed / 60 + 2, committed / 60 + 3][rng.below(5)]
+  within_slots = committed - model.overrun(grant)
+  lowest = min((within_slots + 59) / 60, model.budget_hours[grant])
+  below = max(lowest - 1, 0)
+  hours = [below, below, lowest, committed / 60 + 2, committed / 60 + 3][rng.below(5)]
 
   reply = scene.set_budget(cast.grants[grant], hours)
-  is_allowed = committed - hours * 60 <= allowed
-  expect outcome(reply) == if is_allowed { "200" } else { "409 below_commitments" }
-
-  if is_allowed {
-    is_cut = hours < model.budget_hours[grant]
-    if is_cut and committed - hours * 60 > model.overrun(grant) { model.cuts_past_overruns += 1 }
+  if hours >= lowest {
+    expect outcome(reply) == "200"
     model.budget_hours[grant] = hours
+  } else {
+    expect outcome(reply) == "409 below_commitments"
+    expect reply.text_at("error").ends_with("at least {lowest}.")
+    if within_slots <= hours * 60 + model.added[grant] { model.cuts_into_gains += 1 }
   }
 
   compare_grant(cast, model, grant)
@@ -445,13 +446,13 @@ test "the server agrees with the model while staff correct check-outs" {
 
 test "the server agrees with the model while staff change budgets too" {
   set_time_limit(5m)
-  var answers = Set<Text>(), cuts_past_overruns = 0
+  var answers = Set<Text>(), cuts_into_gains = 0
   for seed in 0..8 {
     with_lab(lab => {
       model = play(lab, seed, corrects: true, answers: edit answers, changes_budgets: true)
-      cuts_past_overruns += model.cuts_past_overruns
+      cuts_into_gains += model.cuts_into_gains
     })
   }
 
-  expect answers.has("409 below_commitments") and cuts_past_overruns > 5
+  expect answers.has("409 below_commitments") and cuts_into_gains > 5
 }
