@@ -1,11 +1,7 @@
 # Notes
 
 ## Open questions about the spec
-- Should staff be able to cut a budget below what the grant has already used and booked? The ticket
-  for changing budgets allows any figure, but leaves rule 4 in force, and such a cut would break it.
-  So just those cuts are refused, and staff can cancel bookings first. Hours that were already used
-  can't be freed that way, so a grant that used 50 hours within its slots can't be set to 40.
-  Allowing it would need an exception to rule 4.
+None.
 
 ## Rules that must always hold
 1. Nobody books or starts a session in a mode that they aren't certified for.
@@ -28,6 +24,7 @@
     adjustments, and no correction or adjustment is ever altered or removed.
 11. Only staff change a budget.
 12. Changing a budget alters no bill, no list of spenders and no other grant.
+13. Whether a cut is allowed depends only on the grant's present budget, balance and report.
 
 ## Other rules
 - Time counts in whole minutes of the clock, and seconds are dropped. A session from 10:00:50 to
@@ -62,8 +59,9 @@
 - A grant's holder starts as its only spender, and may remove themselves. Staff can't choose spenders.
 - A budget is whole hours, up to a million. A grant's name and holder can't be changed.
 - A new budget counts at once, and the old one isn't kept. It can always be raised, even to a figure
-  that the grant is still over. It can be cut as far as rule 4 allows, which is to what the grant has
-  used and reserved, less its overruns and all that corrections have ever added to it.
+  that the grant is still over. The lowest that it can be cut to is what the grant has used and
+  reserved, less its overruns, rounded up to whole hours. If it's already lower, it stands but can't
+  be cut. So a grant that used 50 hours within its slots can't be set to 40, but it can be set to 50.
 - Of the bookings that they can't see, a researcher learns when an instrument is taken, the totals of
   a grant that they may spend, and from their own bill, how long an overrun into their session lasted.
   A holder learns from an adjustment when that overrun was corrected.
@@ -84,6 +82,3 @@
   by hand.
 - A correction that has to change more than about 100,000 bills runs out of time and changes nothing,
   and other changes may wait while a large one runs. Move such a check-out in several smaller steps.
-- A cut to less than a grant has used and reserved has to go back over each correction that was made
-  ahead of one of its running sessions. With about 1,000 of those, on an instrument with 50,000
-  bookings, it runs out of time and changes nothing. Raises and other cuts aren't affected.

@@ -96,11 +96,11 @@ The rules:
 - **Staying within a budget.** An accepted booking leaves its grant within its budget. After any
   bookings, cancellations, sessions, corrections and changes of budget, what a grant has used and
   reserved is over its budget by no more than its own overruns plus the minutes that corrections
-  added to its sessions (src/budget.stet). Those minutes count even if a later correction took them
-  off again, so a grant can be cut to less than it has booked though its bills show no overrun.
-- **Cutting a budget.** A cut is saved only if it keeps that rule, by the grant's totals in the same
-  transaction (src/main.stet). The formula for the lowest such figure is exact (src/admission.stet).
-  That a refusal names that figure is only tested.
+  added to its sessions (src/budget.stet).
+- **Cutting a budget.** A cut is saved only if it covers all that the grant has used and reserved but
+  its overruns, by its balance and report in the same transaction (src/main.stet). The check reads
+  nothing else but the time (src/grants.stet), and its formula for the hours that are needed is exact
+  (src/admission.stet). That a refusal names the lowest figure is only tested.
 - **Bills.** Each minute that an instrument is in use is billed to exactly one session. A session's
   overrun is its billed minutes past the booked end. A bill stays right however long the other
   sessions then go on (src/billing.stet), and a check-out saves that bill (src/main.stet).
@@ -123,9 +123,8 @@ rest of that list leave bookings and budgets alone is only tested.
 - No two bookings hold one slot, and each booking and check-in has its certification and its
   holder's leave.
 - A new booking fits in its grant's budget as of `lab_clock`, by a second sum of the saved bookings,
-  and no cut leaves a grant over by more than its overruns and what corrections added. That holds for
-  simultaneous writers if all are serializable, as the server is, or all are at read committed, but
-  not for a mix.
+  and no cut leaves a grant over by more than its overruns. That holds for simultaneous writers if all
+  are serializable, as the server is, or all are at read committed, but not for a mix.
 - No two bills share a minute. Each starts just when the sessions ahead of it had left, and agrees
   with its times.
 - A bill or a check-out changes only in a transaction that records a correction, and a check-out
@@ -157,6 +156,4 @@ rest of that list leave bookings and budgets alone is only tested.
 
 On a grant with 50,000 bookings, the routes that add them up took 10 to 130 ms, and canceling 10,000
 at once took about half a second. A correction that changed one bill took about 25 ms, and one that
-changed 50,000 took 15 s. Raising its budget took about 5 ms and cutting it about 100 ms. A cut to
-less than it had used and reserved took up to 1 s, or 6 s once 200 corrections had added to its
-sessions while they were in use.
+changed 50,000 took 15 s. Raising its budget took about 5 ms and cutting it about 100 ms.

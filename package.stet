@@ -9,7 +9,6 @@ limits src/main.stet
   only src/access may use server/tables
   only src/clock may use src/access.clock
   only src/ledger may use src/access.bookings_of_grant, src/access.bookings_on
-  only src/ledger may use src/access.adjustments_of_grant, src/access.corrected_sessions
   nobody may use db.unchecked
 
   // Handlers take typed inputs, which refuse what they have no use for.

@@ -317,29 +317,8 @@ Adjustments is tables.Shared { name = "adjustment" }
 
 // A grant's adjustments are seen by those who may read its report.
 pub fn adjustments_of(edit tx: Tx, caller: Caller, grant_id: Int) -> sql.Rows<Adjustments> {
-  adjustments_of_grant(grant_to_report_on(edit tx, caller, grant_id))
-}
-
-// These two are for adding up what corrections added to a grant, and package.stet lets only
-// ledger.stet call them.
-pub fn adjustments_of_grant(grant: Grant) -> sql.Rows<Adjustments> {
+  grant = grant_to_report_on(edit tx, caller, grant_id)
   Adjustments.rows().where("grant_id = {grant.id}").read_only()
-}
-
-pub data CorrectedSession is Row {
-  id: Int,  // The correction's.
-  booking_id: Int,
-  instrument_id: Int,
-  checked_in_at: Minute?,
-  made_at: Minute,
-  previous_checked_out_at: Minute?,
-}
-
-pub fn corrected_sessions() -> sql.Rows<CorrectedSession> {
-  """
-    select correction.id, booking_id, instrument_id, checked_in_at, made_at, previous_checked_out_at
-    from {Corrections.rows()} join {Bookings.rows()} on booking.id = booking_id
-    """
 }
 
 // ## The clock

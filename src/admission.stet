@@ -15,12 +15,12 @@ pub fn Balance.available(self) -> Int {
   @budget - @used - @reserved
 }
 
-// Returns the smallest budget, in hours, that the grant would be over by at most `excess` minutes.
-pub fn Balance.hours_needed(self, excess: Minutes) -> Int {
-  claim result >= 0 and @used + @reserved <= result * 60 + excess
-  claim result == 0 or @used + @reserved > (result - 1) * 60 + excess
+// Returns the smallest budget, in hours, that the grant would be over by at most its overrun.
+pub fn Balance.hours_needed(self, overrun: Minutes) -> Int {
+  claim result >= 0 and @used + @reserved <= result * 60 + overrun
+  claim result == 0 or @used + @reserved > (result - 1) * 60 + overrun
 
-  max(@used + @reserved - excess, 0).ceil_div(60)
+  max(@used + @reserved - overrun, 0).ceil_div(60)
 }
 
 pub data Request { starts_at: Minute, ends_at: Minute, is_spender: Bool, is_certified: Bool }

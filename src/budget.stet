@@ -135,25 +135,24 @@ spec fn check_out_is_corrected(before: Lab, after: Lab) -> Bool {
     and history.is_corrected(before.bookings, after.bookings, target, to, before.now)
 }
 
-// `so_far` is what corrections have added to the grant until now.
-spec fn budget_changes(before: Lab, after: Lab, grant: Int, so_far: Int) -> Bool {
+spec fn budget_changes(before: Lab, after: Lab, grant: Int) -> Bool {
   after.now == before.now
     and after.bookings == before.bookings
     and after.correction is none
-    and (after.budget >= before.budget or any balance: Balance, excess: Minutes {
-      excess <= total_overrun(before, grant) + so_far
-        and is_cut_allowed(before, grant, after.budget, balance, excess)
+    and (after.budget >= before.budget or any balance: Balance, overruns: Minutes {
+      overruns <= total_overrun(before, grant)
+        and is_cut_allowed(before, grant, after.budget, balance, overruns)
     })
 }
 
-spec fn is_cut_allowed(lab: Lab, grant: Int, to: Int, balance: Balance, excess: Minutes) -> Bool {
+spec fn is_cut_allowed(lab: Lab, grant: Int, to: Int, balance: Balance, overruns: Minutes) -> Bool {
   balance.used == total_used(lab, grant)
     and balance.reserved == total_reserved(lab, grant)
-    and to >= balance.hours_needed(excess) * 60
+    and to >= balance.hours_needed(overruns) * 60
 }
 
-spec fn is_step(before: Lab, after: Lab, grant: Int, so_far: Int) -> Bool {
-  if after.budget != before.budget { return budget_changes(before, after, grant, so_far) }
+spec fn is_step(before: Lab, after: Lab, grant: Int) -> Bool {
+  if after.budget != before.budget { return budget_changes(before, after, grant) }
   if after.correction is not none { return check_out_is_corrected(before, after) }
   time_passes(before, after)
     or bookings_change(before, after)
@@ -161,9 +160,9 @@ spec fn is_step(before: Lab, after: Lab, grant: Int, so_far: Int) -> Bool {
 }
 
 spec fn is_history(labs: [Lab], grant: Int) -> Bool {
-  labs.size > 0 and labs[0].bookings.is_empty() and every i in 1..labs.size {
-    is_step(labs[i - 1], labs[i], grant, total_added(labs[..i], grant))
-  }
+  labs.size > 0
+    and labs[0].bookings.is_empty()
+    and every i in 1..labs.size { is_step(labs[i - 1], labs[i], grant) }
 }
 
 // ## The rules
@@ -177,6 +176,14 @@ pub proof fn an_accepted_booking_is_covered(before: Lab, after: Lab, grant: Int)
   prove every booking in before.bookings {
     billed_from(after, booking) == billed_from(before, booking)
   }
+}
+
+// Whatever corrections came before it.
+pub proof fn a_cut_covers_all_but_overruns(before: Lab, after: Lab, grant: Int) {
+  require is_step(before, after, grant) and after.budget < before.budget
+
+  claim total_used(after, grant) + total_reserved(after, grant)
+    <= after.budget + total_overrun(after, grant)
 }
 
 pub proof fn only_overruns_and_corrections_pass_a_budget(labs: [Lab], grant: Int) {
@@ -279,7 +286,7 @@ pub proof fn a_budget_can_be_cut(booked: Booking) {
   require booked.starts_at == Minute(0) and booked.ends_at == Minute(60)
 
   spec before = Lab { bookings: [booked], now: Minute(0), budget: 600 }
-  claim is_step(before, Lab { ..before, budget: 60 }, 1, 0)
+  claim is_step(before, Lab { ..before, budget: 60 }, 1)
 
   prove is_cut_allowed(before, 1, 60, Balance { budget: 600, used: 0, reserved: 60 }, 0)
 }
@@ -346,8 +353,8 @@ proof fn history_is_covered(labs: [Lab], grant: Int) {
 
 // The prover can do without this. It shows why a cut is safe: what it has to cover is the shares.
 proof fn new_budget_is_covered(before: Lab, after: Lab, grant: Int, extra: Int) {
-  require is_covered(before, grant, before.budget + extra)
-  require budget_changes(before, after, grant, extra)
+  require extra >= 0 and is_covered(before, grant, before.budget + extra)
+  require budget_changes(before, after, grant)
 
   claim is_covered(after, grant, after.budget + extra)
 
@@ -357,7 +364,7 @@ proof fn new_budget_is_covered(before: Lab, after: Lab, grant: Int, extra: Int) 
 proof fn step_is_covered(before: Lab, after: Lab, grant: Int, extra: Int) {
   require extra >= 0 and is_covered(before, grant, before.budget + extra)
   require after.budget == before.budget
-  require after.correction is none and is_step(before, after, grant, extra)
+  require after.correction is none and is_step(before, after, grant)
 
   claim is_covered(after, grant, after.budget + extra)
 

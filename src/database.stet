@@ -557,5 +557,39 @@ pub Migrations is db.Schema {
         """,
     ),
     db_rules.drop("budget_never_falls"),
+
+    // A cut has to cover what corrections added too, so nothing adds those minutes up any more.
+    db.step(
+      "cut_covers_corrections",
+      """
+        create or replace function check_cut() returns trigger language plpgsql set jit = off as $$
+        begin
+          if (
+            with saved as (
+              select coalesce(sum(billed_minutes - overrun_minutes), 0) * interval '1 minute'
+                + coalesce(sum(ends_at - greatest(starts_at, latest)) filter (
+                  where canceled_at is null and checked_out_at is null and ends_at > latest), '0') as total
+              from booking, lab_clock where grant_id = new.id),
+            running as (
+              select coalesce(sum(greatest('0', least(latest, own.ends_at) - greatest(own.checked_in_at, (
+                select max(coalesce(ahead.checked_out_at, latest)) from booking ahead
+                where ahead.instrument_id = own.instrument_id and ahead.checked_in_at is not null
+                  and coalesce(ahead.checked_out_at, 'infinity') > own.checked_in_at
+                  and (ahead.checked_in_at, ahead.id) < (own.checked_in_at, own.id))))), '0') as total
+              from lab_clock, (
+                select distinct on (instrument_id) id, instrument_id, checked_in_at, ends_at from booking
+                where grant_id = new.id and checked_in_at is not null and checked_out_at is null
+                order by instrument_id, checked_in_at, id) own)
+            select saved.total + running.total > new.budget_hours * interval '1 hour' from saved, running)
+          then
+            raise check_violation using constraint = 'cut_covers_commitments',
+              message = 'the update would break the rule cut_covers_commitments';
+          end if;
+          return null;
+        end $$;
+        drop view correction_gain
+        """,
+    ),
+    db.step("drop_correction_by_time", "drop index concurrently if exists correction_by_time"),
   ]
 }

@@ -391,7 +391,7 @@ test "the database keeps a corrected session's slot until it was really closed" 
   })
 }
 
-test "the database lets a cut leave a grant over by what corrections added, and no more" {
+test "the database has a cut cover what corrections added" {
   with_lab(lab => {
     (late, next) = (lab.book_bo("10:00", "11:00"), lab.book_ann("11:00", "13:00"))
     _ = lab.bo.check_in(late, "10:00")
@@ -399,12 +399,8 @@ test "the database lets a cut leave a grant over by what corrections added, and 
     _ = lab.bo.check_out(late, "11:59")
     if each(true, false) { _ = lab.ann.check_out(next, "13:00") }
 
-    // Ann's grant has 61 minutes of its own, and the correction adds 59.
-    expect correct(late, "11:00").status() == 200
+    // Ann's grant has 61 minutes of its own. Corrections add 59, and then add and take off more.
+    for to in ["11:00", "11:59", "11:00"] { expect correct(late, to).status() == 200 }
     expect (cut_to(1), cut_to(2)) == ("cut_covers_commitments", "saved")
-
-    // Taking one off and adding it again makes that 60.
-    for to in ["11:01", "11:00"] { expect correct(late, to).status() == 200 }
-    expect (cut_to(0), cut_to(1)) == ("cut_covers_commitments", "saved")
   })
 }

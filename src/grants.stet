@@ -51,17 +51,20 @@ fn change_budget(staff: Staff, edit tx: Tx, id: Int, new: NewBudget) -> Grant {
   save_budget(edit tx, staff, grant, new.budget_hours)
 }
 
-// A booking that was accepted stands, so a cut is refused if it would leave the grant over by more
-// than NOTES.md's rule 4 allows. That's slower to add up, and most cuts don't need it.
+// A booking that was accepted stands, so a cut has to cover all that the grant has used and booked,
+// apart from its overruns. The report is slower to add up, and most cuts don't need it.
 fn check_cut(edit tx: Tx, grant: Grant, hours: BudgetHours) {
+  claim never uses Db except [clock.advance, ledger.balance, ledger.usage]
+
   now = clock.advance(edit tx)
   balance = ledger.balance(edit tx, grant, now)
-  if hours >= balance.hours_needed(excess: 0) { return }
+  if hours >= balance.hours_needed(overrun: 0) { return }
 
-  needed = balance.hours_needed(ledger.allowed_excess(edit tx, grant, now))
-  if hours < needed {
+  overrun = ledger.usage(edit tx, grant, now).sum(line => line.overrun_minutes)
+  lowest = min(balance.hours_needed(overrun), grant.budget_hours)
+  if hours < lowest {
     fail error.conflict(
-      "What the grant has used and booked needs a budget_hours of at least {needed}.",
+      "What the grant has used and booked needs a budget_hours of at least {lowest}.",
       code: "below_commitments",
     )
   }

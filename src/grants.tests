@@ -256,7 +256,7 @@ test "a grant that a correction has taken past its budget can keep that budget, 
   })
 }
 
-test "a cut may leave a grant over by what a correction added, even to a session in use" {
+test "a cut has to cover what a correction added, even to a session in use" {
   with_grant(10, (lab, _) => {
     (late, next) = (lab.book_bo("09:00", "10:00"), lab.book_ann("10:00", "13:00"))
     _ = lab.bo.check_in(late, "09:00")
@@ -270,9 +270,8 @@ test "a cut may leave a grant over by what a correction added, even to a session
     expect correct(late, "10:00").status() == 200
     if leaves == "after" { _ = lab.ann.check_out(next, "13:00") }
 
-    cut_to_lowest(lab.anns_grant, 2)
-    expect balance(lab.anns_grant) == "120/180/0/-60"
-    for hours in [2, 3] { expect set_budget(lab.anns_grant, hours).status() == 200 }
+    cut_to_lowest(lab.anns_grant, 3)
+    expect balance(lab.anns_grant) == "180/180/0/0"
   })
 }
 
@@ -299,8 +298,8 @@ test "changing a budget alters no bill, no list of spenders and no other grant" 
   })
 }
 
-// As the last build saved them. Ann's second session was in use when her first was corrected, which
-// gave it an hour.
+// As an earlier build saved them. Ann's second session was in use when her first was corrected,
+// which gave it an hour.
 const old_grant: Sql = """
   insert into person (name, role) values ('Ann', 'researcher');
   insert into instrument (name) values ('Zeiss');
@@ -321,9 +320,22 @@ const old_grant: Sql = """
   alter table correction enable trigger user
   """
 
-test "a grant from before the upgrade can be cut, allowing for its corrections, and raised" {
+test "a grant from before budgets could change can be cut, and raised" {
   scene.with_upgrade(steps: 34, inserts: [old_grant], scene: () => {
-    cut_to_lowest(1, 2)
+    cut_to_lowest(1, 3)
     expect set_budget(1, 40).status() == 200 and balance(1) == "2400/180/0/2220"
+  })
+}
+
+const old_cut: Sql = """
+  update lab_clock set latest = '2027-03-01 08:00Z';
+  update research_grant set budget_hours = 2
+  """
+
+test "a budget that was cut while corrections earned room for that stands" {
+  scene.with_upgrade(steps: 37, inserts: [old_grant, old_cut], scene: () => {
+    expect balance(1) == "120/180/0/-60"
+    expect_refused(1, 1, lowest: 2)
+    for hours in [2, 3] { expect set_budget(1, hours).status() == 200 }
   })
 }

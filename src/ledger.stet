@@ -109,67 +109,3 @@ pub fn sessions_to_rebill(edit tx: Tx, booking: Booking, to: Minute, now: Minute
     order by checked_in_at, id
     """)
 }
-
-// ## How far a grant may be over its budget
-
-// That's by its overruns, and by the minutes that corrections have added to its sessions.
-pub fn allowed_excess(edit tx: Tx, grant: Grant, now: Minute) -> Minutes {
-  overrun = usage(edit tx, grant, now).sum(line => line.overrun_minutes)
-  added_once_finished = row.required(tx.one<Minutes>("""
-    select coalesce(sum(billed_minutes_change), 0)::bigint
-    from {access.adjustments_of_grant(grant)} where billed_minutes_change > 0
-    """))
-  overrun + added_once_finished + added_while_in_use(edit tx, grant)
-}
-
-// A session that was in use when one ahead of it was corrected. Its `until` is the time that the
-// check-out was moved from.
-data Follower is Row { correction_id: Int, session: Session }
-
-// A session in use gets no adjustment, so what it gained is worked out again. It had paid for
-// nothing before the check-out that was moved, so that's what it then came to owe up to that time.
-fn added_while_in_use(edit tx: Tx, grant: Grant) -> Minutes {
-  // As in `running`, only the first can have paid. One that closed in the correction's own minute
-  // was in use unless it had been corrected, or got an adjustment.
-  followers = tx.all<Follower>("""
-    select * from (
-      select distinct on (cause.id) cause.id as correction_id, own.id, own.instrument_id,
-        own.checked_in_at, coalesce(cause.previous_checked_out_at, cause.made_at) as until,
-        own.ends_at as booked_end
-      from {access.bookings_of_grant(grant)} own
-      join {access.corrected_sessions()} cause on cause.instrument_id = own.instrument_id
-        and (cause.checked_in_at, cause.booking_id) < (own.checked_in_at, own.id)
-        and cause.made_at
-          between own.checked_in_at and coalesce(own.closed_at, own.checked_out_at, 'infinity')
-      where not exists (select 1 from {access.corrected_sessions()} ended
-        where ended.booking_id = own.id and ended.id < cause.id)
-      order by cause.id, own.checked_in_at, own.id) follower
-    where checked_in_at < until and not exists (
-      select 1 from {access.adjustments_of_grant(grant)} adjusted
-      where (adjusted.correction_id, adjusted.booking_id) = (follower.correction_id, follower.id))
-    """)
-
-  var total = 0
-  for follower in followers {
-    total += billing.bill(follower.session, ahead_of(edit tx, follower)).minutes
-  }
-
-  total
-}
-
-// Returns those that may have been there when it checked in, with their check-outs as its
-// correction left them. Where one has been corrected since, that's the next one's previous time.
-fn ahead_of(edit tx: Tx, follower: Follower) -> List<Session> {
-  session = follower.session
-  tx.all<Session>("""
-    select id, instrument_id, checked_in_at, ends_at as booked_end, coalesce(
-      (select coalesce(later.previous_checked_out_at, later.made_at)
-        from {access.corrected_sessions()} later
-        where later.booking_id = ahead.id and later.id > {follower.correction_id}
-        order by later.id limit 1),
-      checked_out_at, {session.until}) as until
-    from {access.bookings_on(session.instrument_id)} ahead
-    where checked_in_at <= {session.checked_in_at}
-      and coalesce(closed_at, checked_out_at, 'infinity') > {session.checked_in_at}
-    """)
-}

@@ -58,8 +58,8 @@ claim before corrections.save_correction(_, _, target, new, found, saved, now) i
     and history.is_corrected(found, saved, target, new.checked_out_at, now)
 }
 
-// A budget is cut only if it still covers all but the overruns, by its own grant's balance and report
-// as they stand in the same transaction.
+// A budget is cut only if it still covers all but the overruns, by its own grant's balance and
+// report as they stand in the same transaction.
 claim before grants.save_budget(_, _, grant, hours) inside db.change {
   hours >= grant.budget_hours or any ledger.balance(_, counted, now) returned balance {
     counted == grant

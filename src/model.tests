@@ -3,13 +3,8 @@
 // model calls none of the server's code.
 import json
 import random
-import server/db
-import server/row
 import server/scenarios
 import server/test_db
-import ./access { Grant }
-import ./clock
-import ./ledger
 import ./scene {
   Lab, User, admin, balance_of, new_grant, new_instrument, new_mode, outcome, set_clock, with_lab,
 }
@@ -238,23 +233,6 @@ fn correct(cast: Cast, edit model: Model, edit rng: random.Rng) -> Text {
   outcome(reply)
 }
 
-// No route shows these minutes, so this asks the database's sum and the server's for them.
-fn compare_allowed_excess(cast: Cast, model: Model, grant: Int) {
-  id = cast.grants[grant]
-  gains = test_db.rows("select grant_id, minutes from correction_gain")
-  own = gains.filter(gain => gain[0] == "{id}")
-  expect own.sum(gain => gain[1]?.to_int() else panic("it's a number")) == model.added[grant]
-
-  with db.Pool = db.new_pool(), db.Db = test_db.of_scene() {
-    allowed = db.transaction(tx => {
-      found = row.required(tx.one<Grant>("select * from research_grant where id = {id}"))
-      ledger.allowed_excess(edit tx, found, clock.read(edit tx))
-    })
-
-    expect allowed == model.overrun(grant) + model.added[grant]
-  }
-}
-
 // Compares every saved bill, and its adjustments.
 fn compare_bills(cast: Cast, model: Model, grant: Int) {
   id = cast.grants[grant]
@@ -401,10 +379,7 @@ fn play(
     compare_grant(cast, model, rng.below(2))
   }
 
-  for grant in 0..2 {
-    compare_bills(cast, model, grant)
-    compare_allowed_excess(cast, model, grant)
-  }
+  for grant in 0..2 { compare_bills(cast, model, grant) }
 
   model
 }

@@ -3,7 +3,7 @@
 Work that grows with the square of a pile doesn't finish within a request's limits, and nor does
 reading one into memory.
 """
-import time
+import math, time
 from datetime import datetime, timedelta, timezone
 from harness import ADMIN, Lab, ok, serving, sql
 
@@ -124,12 +124,15 @@ def correct_and_undo(lab, grant, first, began, name):
     assert len(timed(lab.token, "GET", f"/bookings/{first}/corrections")["items"]) == 2 * len(steps)
 
 
-def change_budget(grant):
-    # All that the grant has used is now either an overrun, or was added back by a correction. So
-    # even the last of these is allowed, once those have been added up.
-    for hours in [1_000_000, 1_000, 0]:
+def change_budget(lab, grant):
+    # Nothing is reserved any more, and any session that's still in use has run over. So the lowest
+    # figure stays as it is while the minutes pass.
+    report = ok(ADMIN, "GET", f"/grants/{grant}/usage")
+    lowest = math.ceil((report["used_minutes"] - report["overrun_minutes"]) / 60)
+    for hours in [1_000_000, 1_000, lowest]:
         reply = timed(ADMIN, "PUT", f"/grants/{grant}/budget", {"budget_hours": hours})
         assert reply["budget_hours"] == hours
+    assert lab.set_budget(grant, lowest - 1) == "below_commitments"
 
 
 def run(piles):
@@ -149,4 +152,4 @@ def run(piles):
             use_every_route(lab, mode, grant, first, began)
             assert lab.set_budget(grant, 0) == "below_commitments"
             correct_and_undo(lab, grant, first, began, name)
-            change_budget(grant)
+            change_budget(lab, grant)
