@@ -1,7 +1,9 @@
 #!/usr/bin/env python3
 """Makes large changes to one grant, each as the first of its minute, and sees who has to wait."""
 import time
-from harness import ADMIN, Lab, call, serving, sql
+from concurrent.futures import ThreadPoolExecutor
+from datetime import datetime, timedelta, timezone
+from harness import ADMIN, Lab, call, ok, psql, serving, sql
 
 SIZE = 50_000
 COLUMNS = "researcher_id, grant_id, instrument_id, mode_id, starts_at, ends_at"
@@ -45,6 +47,56 @@ def cut_behind_corrections(lab, grant):
         assert outcome == answer and seconds < 1, (hours, outcome, seconds)
 
 
+def new_researcher(name, mode):
+    person = ok(ADMIN, "POST", "/people", {"name": name, "role": "researcher"})["id"]
+    ok(ADMIN, "PUT", f"/people/{person}/certifications/{mode}")
+    return person, ok(ADMIN, "POST", f"/people/{person}/token")["token"]
+
+
+def wait_until_canceling():
+    query = """
+        select 'found' from pg_stat_activity
+        where datname = current_database() and pid <> pg_backend_pid() and state = 'active'
+          and backend_xid is not null and query like '%canceled_at%'"""
+    deadline = time.monotonic() + 30
+    while "found" not in psql(query).stdout:
+        assert time.monotonic() < deadline, "the removal didn't start"
+
+
+def check_in_during_removal(lab, grant):
+    (bo, _), (cy, cys_token) = new_researcher("Bo", lab.modes[0]), new_researcher("Cy", lab.modes[1])
+    ok(lab.token, "PUT", f"/grants/{grant}/spenders/{bo}")
+    sql(f"""
+        alter table booking disable trigger user;
+        insert into booking ({COLUMNS})
+        select {bo}, {grant}, instrument_id, id, at, at + '1m'
+        from mode, generate_series(1, {SIZE}) n,
+          lateral (select date_trunc('minute', now()) + '1 day' + n * interval '1m' as at) slot
+        where id = {lab.modes[0]};
+        alter table booking enable trigger user;
+        analyze""")
+
+    # A booking for this minute has to get there before the next.
+    if datetime.now().second >= 55:
+        time.sleep(5)
+    start = datetime.now(timezone.utc).replace(second=0, microsecond=0)
+    slot = {"starts_at": start.isoformat(), "ends_at": (start + timedelta(hours=1)).isoformat()}
+    cys_grant = ok(ADMIN, "POST", "/grants", {"name": "K99", "holder_id": cy, "budget_hours": 10})
+    booking = ok(cys_token, "POST", "/bookings", {"mode_id": lab.modes[1], "grant_id": cys_grant["id"], **slot})
+
+    begin_a_minute()
+    with ThreadPoolExecutor(1) as pool:
+        removal = pool.submit(timed, lab.token, "DELETE", f"/grants/{grant}/spenders/{bo}")
+        wait_until_canceling()
+        outcome, seconds = timed(cys_token, "POST", f"/bookings/{booking['id']}/check-in")
+        assert outcome == 200 and seconds < 1 and not removal.done(), (outcome, seconds)
+        assert removal.result()[0] == 204
+    assert ok(ADMIN, "GET", f"/grants/{grant}/balance")["reserved_minutes"] == 0
+
+
 with serving(copies=1):
     lab = Lab()
-    cut_behind_corrections(lab, lab.new_grant(100_000))
+    grant = lab.new_grant(100_000)
+    cut_behind_corrections(lab, grant)
+    assert lab.set_budget(grant, 100_000) == 200
+    check_in_during_removal(lab, grant)
