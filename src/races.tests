@@ -1,14 +1,15 @@
 // These send a check-in, a check-out, a correction or a budget together with a request that could
 // change its answer. The result has to be that of one order or the other. Where those differ, each
-// has its own `expect`, so that `stet test` says if one is never reached. The clock's row is
-// brought up to date first, so that it isn't what the two requests conflict over.
+// has its own `expect`, so that `stet test` says if one is never reached. The lab's clock is
+// mostly brought up to date first, so that it isn't what the two requests conflict over.
+import sql
 import tasks
 import server/db
 import server/scenarios { Reply }
 import server/test_db
 import ./scene {
-  Lab, adjustments_of, admin, balance_of, bill_of, correct, new_grant, outcome, path_of, set_budget,
-  set_clock, status_of, with_lab,
+  Lab, adjustments_of, admin, balance_of, bill_of, correct, new_grant, new_instrument, new_mode,
+  outcome, path_of, set_budget, set_clock, status_of, today, with_lab,
 }
 
 with scenarios
@@ -80,11 +81,20 @@ test "a check-in that races the last check-out pays for none of its overrun" {
 // starts later, and has been answered before `slow` goes on.
 fn overtake(booking: Str, slow: fn() -> Reply, fast: fn() -> Reply) -> (Reply, Reply) {
   id = admin().get(booking).int_at("id")
-  (_, (slow_reply, slow_end), (fast_reply, fast_end)) = tasks.all(
+  overtake_with_locks(["select id from booking where id = {id} for update"], slow, fast)
+}
+
+fn overtake_with_locks(
+  locks: [sql.Statement],
+  slow: fn() -> Reply,
+  fast: fn() -> Reply,
+) -> (Reply, Reply) {
+  (unlocked, (slow_reply, slow_end), (fast_reply, fast_end)) = tasks.all(
     () => with db.Pool = db.new_pool(), db.Db = test_db.of_scene() {
       db.transaction_no_retry(tx => {
-        _ = tx.execute_one<Int>("select id from booking where id = {id} for update")
+        for lock in locks { tx.execute(lock) }
         _ = tasks.sleep(2s)
+        Clock.monotonic()
       })
     },
     () => {
@@ -97,7 +107,7 @@ fn overtake(booking: Str, slow: fn() -> Reply, fast: fn() -> Reply) -> (Reply, R
     },
   )
 
-  expect fast_end < slow_end
+  expect fast_end < unlocked <= slow_end
   (slow_reply, fast_reply)
 }
 
@@ -289,5 +299,51 @@ test "a slow check-in doesn't use a minute that has gone back to the grant and b
 
     expect (outcome(checked_in), outcome(cut)) == ("409 missed", "200")
     expect balance_of(lab.anns_grant) == (0, 0, 0)
+  })
+}
+
+// ## Waiting
+
+// Ann has a session in use, a booking that's due and one to come. These are all the changes that
+// act on the time, and each is of her grant.
+fn change_anns_grant(lab: Lab, change: Str) -> Reply {
+  ann = lab.ann.client
+  match change {
+    "book" => lab.ann.book(lab.mode, lab.anns_grant, "12:00", "13:00")
+    "check out" => ann.post("/bookings/1/check-out", "")
+    "correct" => correct("/bookings/1", "09:30")
+    "check in" => ann.post("/bookings/2/check-in", "")
+    "cancel" => ann.post("/bookings/3/cancel", "")
+    "cut" => set_budget(lab.anns_grant, 3)
+    "remove" => ann.delete("/grants/{lab.anns_grant}/spenders/{lab.ann.id}")
+    else => admin().delete("/people/{lab.ann.id}/certifications/{lab.mode}")
+  }
+}
+
+test "no slow change keeps a check-in elsewhere waiting, even if it's the first of its minute" {
+  with_lab(lab => {
+    _ = lab.ann.check_in(lab.book_ann("09:00", "10:00"), "09:00")
+    _ = (lab.book_ann("10:00", "11:00"), lab.book_ann("11:00", "12:00"))
+    sted = new_mode(new_instrument("Leica"), "STED")
+    lab.bo.certify(sted)
+    bos = path_of(lab.bo.book(sted, lab.bos_grant, "10:00", "11:00"))
+
+    change = each("book", "check out", "correct", "check in", "cancel", "cut", "remove", "withdraw")
+    arrival = each("10:00", "10:01")
+    set_clock("10:00")
+    (changed, checked_in) = overtake_with_locks(
+      [
+        "select id from research_grant where id = {lab.anns_grant} for update",
+        "select id from booking where grant_id = {lab.anns_grant} for update",
+      ],
+      () => change_anns_grant(lab, change),
+      () => lab.bo.check_in(bos, arrival),
+    )
+
+    expect changed.status() < 300 and checked_in.text_at("checked_in_at") == today(arrival)
+
+    // The later of their times is kept, whichever was saved last.
+    set_clock("09:00")
+    expect lab.bo.client.post("{bos}/check-out", "").text_at("checked_out_at") == today(arrival)
   })
 }
