@@ -80,5 +80,13 @@ None.
   sessions are billed up to that time, and bookings before it are missed. When the clock is put right,
   the service's time stands still and so bills nothing, until it catches up or `lab_clock` is mended
   by hand.
-- A correction that has to change more than about 100,000 bills runs out of time and changes nothing,
-  and other changes may wait while a large one runs. Move such a check-out in several smaller steps.
+- A correction that has to change more than about 100,000 bills runs out of time and changes nothing.
+  Move such a check-out in several smaller steps.
+- A slow change can keep others waiting only if they share its instrument, its grant or one of its
+  researchers. Otherwise a change waits only for the moment that the first of each minute takes to
+  commit, for up to a quarter of a second while one that keeps conflicting runs alone, or for a
+  connection if slow requests have taken all 16. A read waits only for a connection.
+- It's the slow change that gives way. It may have to start again when any other is saved, and always
+  does if both began as the first of their minute. So it can take twice as long, or more. If the lab is never
+  quiet for as long as it needs, it gets 503 after 30 s and changes nothing, and can be sent again.
+  Canceling 50,000 bookings needs about 3 s.

@@ -122,7 +122,7 @@ rest of that list leave bookings and budgets alone is only tested.
 **Checked by the database at run time,** whichever program writes (src/database.stet):
 - No two bookings hold one slot, and each booking and check-in has its certification and its
   holder's leave.
-- A new booking fits in its grant's budget as of `lab_clock`, by a second sum of the saved bookings,
+- A new booking fits in its grant's budget at the lab's time, by a second sum of the saved bookings,
   and no cut leaves a grant over by more than its overruns. That holds for simultaneous writers if all
   are serializable, as the server is, or all are at read committed, but not for a mix.
 - No two bills share a minute. Each starts just when the sessions ahead of it had left, and agrees
@@ -146,6 +146,8 @@ rest of that list leave bookings and budgets alone is only tested.
   correction against a check-in, a check-out or another correction, and a cut against a booking or
   another budget. Each is simulated in a sample of orders, and a script races bookings, check-ins,
   cancellations, check-outs, corrections and cuts on two real copies of the server.
+- That a slow change doesn't hold up a check-in on another instrument and grant. Each kind is stalled
+  in a simulation, and a script checks in while 50,000 bookings are being canceled.
 - That every route refuses a token that was replaced while the request was arriving, and that a
   token can't renew itself in a race with its replacement.
 - Retries, a clock that's set back, and correcting a session or changing a budget from before the
@@ -156,4 +158,5 @@ rest of that list leave bookings and budgets alone is only tested.
 
 On a grant with 50,000 bookings, the routes that add them up took 10 to 130 ms, and canceling 10,000
 at once took about half a second. A correction that changed one bill took about 25 ms, and one that
-changed 50,000 took 15 s. Raising its budget took about 5 ms and cutting it about 100 ms.
+changed 50,000 took 15 s. Raising its budget took about 5 ms and any cut under 100 ms, even behind
+2,000 corrections. NOTES.md says who may have to wait for a slow change.

@@ -47,12 +47,12 @@ fn book(caller: Caller, edit tx: Tx, new: NewBooking) -> Created<BookingView> {
     ) is not none,
   }
 
-  now = clock.advance(edit tx)
+  now = clock.read(edit tx)
   if admission.refusal(request, ledger.balance(edit tx, grant, now), now) is some(refusal) {
     fail explain(refusal)
   }
 
-  added = save_new(edit tx, caller, grant, mode, new.starts_at, new.ends_at)
+  added = save_new(edit tx, caller, grant, mode, new.starts_at, new.ends_at, now)
     else fail error.conflict("Some of that time is booked.", code: "slot_taken")
   Created(view(added, now))
 }
@@ -66,13 +66,18 @@ fn save_new(
   mode: Mode,
   starts_at: Minute,
   ends_at: Minute,
+  now: Minute,
 ) -> Booking? {
-  tx.execute_one<Booking>("""
+  claim if succeeds { result is none or clock.advance(_, now) returned _ }
+
+  added = try tx.execute_one<Booking>("""
     insert into {access.own_bookings(caller)}
       (researcher_id, grant_id, instrument_id, mode_id, starts_at, ends_at)
     values ({caller.id}, {grant.id}, {mode.instrument_id}, {mode.id}, {starts_at}, {ends_at})
     on conflict do nothing returning *
     """)
+  clock.advance(edit tx, now)
+  added
 }
 
 fn explain(refusal: Refusal) -> error.Error {
@@ -112,7 +117,7 @@ fn show_booking(caller: Caller, edit tx: Tx, id: Int) -> BookingView {
 fn cancel(caller: Caller, edit tx: Tx, _: NoBody, id: Int) -> BookingView {
   rows = access.visible_bookings(caller)
   booking = error.found(tx.find<Booking>(rows, id))
-  now = clock.advance(edit tx)
+  now = clock.read(edit tx)
   if not booking.may_cancel(now) { fail wrong_status(booking.status(now)) }
 
   save_canceled(edit tx, rows, [booking], now)
@@ -131,7 +136,7 @@ pub fn cancel_all(edit tx: Tx, rows: sql.Writable<access.Bookings, sql.Everyone>
       and every booking in found { chosen.has(booking) == booking.may_cancel(at) }
   }
 
-  now = clock.advance(edit tx)
+  now = clock.read(edit tx)
   coming = coming_bookings(edit tx, rows, now)
   save_canceled(edit tx, rows, coming.filter(booking => booking.may_cancel(now)), now)
 }
@@ -156,6 +161,9 @@ fn save_canceled(
 ) {
   proved require every booking in bookings { booking.may_cancel(now) }
 
+  claim if succeeds { clock.advance(_, now) returned _ }
+
   ids = bookings.map(booking => booking.id)
   tx.execute("update {rows} set canceled_at = {now} where id = any({ids})")
+  clock.advance(edit tx, now)
 }

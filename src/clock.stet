@@ -9,16 +9,16 @@ import server/row
 import ./access
 import ./minute { Minute }
 
-// Returns the time, for a route that only reads.
 pub fn read(edit tx: Tx) -> Minute {
   row.required(
     tx.one<Minute>("select greatest(latest, date_trunc('minute', now())) from {access.clock()}")
   )
 }
 
-// Returns the time, for a change.
-pub fn advance(edit tx: Tx) -> Minute {
-  now = read(edit tx)
+// Records the time that a change acted on. This has to be the last thing that it does, since other
+// changes wait for the clock's row until it commits. So the rules that the database would check at
+// the commit, which can take seconds, are checked first.
+pub fn advance(edit tx: Tx, now: Minute) {
+  tx.execute("set constraints all immediate")
   tx.execute("update {access.clock()} set latest = {now} where latest < {now}")
-  now
 }

@@ -31,7 +31,7 @@ data NewCorrection is Json { checked_out_at: Minute, reason: Reason }
 // No budget is consulted, since a correction goes through even past one.
 fn add_correction(staff: Staff, edit tx: Tx, id: Int, new: NewCorrection) -> BookingView {
   booking = error.found(tx.find<Booking>(access.bookings_for_staff(staff), id))
-  now = clock.advance(edit tx)
+  now = clock.read(edit tx)
   if booking.correction_refusal(new.checked_out_at, now) is some(refusal) {
     fail explain(refusal, booking.status(now))
   }
@@ -64,6 +64,8 @@ fn save_correction(
   after: [Booking],
   now: Minute,
 ) -> Booking {
+  claim if succeeds { clock.advance(_, now) returned _ }
+
   tx.execute("""
     insert into {access.corrections_for_staff(staff)}
       (booking_id, made_at, staff_id, reason, previous_checked_out_at, checked_out_at)
@@ -83,6 +85,7 @@ fn save_correction(
   if not leaves_sooner { save_bills(edit tx, rows, others) }
   tx.save(rows, target, corrected)
   if leaves_sooner { save_bills(edit tx, rows, others) }
+  clock.advance(edit tx, now)
   corrected
 }
 

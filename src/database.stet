@@ -591,5 +591,75 @@ pub Migrations is db.Schema {
         """,
     ),
     db.step("drop_correction_by_time", "drop index concurrently if exists correction_by_time"),
+
+    // A change now records its time last, so these two checks work out that time for themselves.
+    // They're otherwise as they were.
+    db.step(
+      "check_budgets_before_the_clock_is_set",
+      """
+        create view lab_now as
+          select greatest(latest, date_trunc('minute', now())) as latest from lab_clock;
+        create or replace function check_budget() returns trigger language plpgsql set jit = off as $$
+        declare
+          budget interval;
+          lab_time timestamptz;
+          billed interval;
+          reserved interval;
+          running interval;
+        begin
+          select budget_hours * interval '1 hour' into strict budget
+          from research_grant where id = new.grant_id for no key update;
+          select latest into strict lab_time from lab_now;
+
+          select coalesce(sum(billed_minutes), 0) * interval '1 minute',
+            coalesce(sum(ends_at - greatest(starts_at, lab_time)) filter (
+              where canceled_at is null and checked_out_at is null and ends_at > lab_time), '0')
+          into billed, reserved
+          from booking where grant_id = new.grant_id;
+
+          select coalesce(sum(lab_time - greatest(own.checked_in_at, (
+            select max(coalesce(ahead.checked_out_at, lab_time)) from booking ahead
+            where ahead.instrument_id = own.instrument_id and ahead.checked_in_at is not null
+              and coalesce(ahead.checked_out_at, 'infinity') > own.checked_in_at
+              and (ahead.checked_in_at, ahead.id) < (own.checked_in_at, own.id)))), '0')
+          into running
+          from (
+            select distinct on (instrument_id) id, instrument_id, checked_in_at from booking
+            where grant_id = new.grant_id and checked_in_at is not null and checked_out_at is null
+            order by instrument_id, checked_in_at, id) own;
+
+          if billed + running + reserved > budget then
+            raise check_violation using constraint = 'booked_within_budget',
+              message = 'the booking would break the rule booked_within_budget';
+          end if;
+          return null;
+        end $$;
+        create or replace function check_cut() returns trigger language plpgsql set jit = off as $$
+        begin
+          if (
+            with saved as (
+              select coalesce(sum(billed_minutes - overrun_minutes), 0) * interval '1 minute'
+                + coalesce(sum(ends_at - greatest(starts_at, latest)) filter (
+                  where canceled_at is null and checked_out_at is null and ends_at > latest), '0') as total
+              from booking, lab_now where grant_id = new.id),
+            running as (
+              select coalesce(sum(greatest('0', least(latest, own.ends_at) - greatest(own.checked_in_at, (
+                select max(coalesce(ahead.checked_out_at, latest)) from booking ahead
+                where ahead.instrument_id = own.instrument_id and ahead.checked_in_at is not null
+                  and coalesce(ahead.checked_out_at, 'infinity') > own.checked_in_at
+                  and (ahead.checked_in_at, ahead.id) < (own.checked_in_at, own.id))))), '0') as total
+              from lab_now, (
+                select distinct on (instrument_id) id, instrument_id, checked_in_at, ends_at from booking
+                where grant_id = new.id and checked_in_at is not null and checked_out_at is null
+                order by instrument_id, checked_in_at, id) own)
+            select saved.total + running.total > new.budget_hours * interval '1 hour' from saved, running)
+          then
+            raise check_violation using constraint = 'cut_covers_commitments',
+              message = 'the update would break the rule cut_covers_commitments';
+          end if;
+          return null;
+        end $$
+        """,
+    ),
   ]
 }

@@ -11,6 +11,7 @@ import ./api { Name, NoBody, Paging }
 import ./bookings
 import ./clock
 import ./ledger
+import ./minute { Minute }
 
 pub fn add_routes(edit router: http.Router<Login>) {
   router.change("POST /grants", add_grant)
@@ -44,19 +45,19 @@ data NewBudget is Json { budget_hours: BudgetHours }
 
 fn change_budget(staff: Staff, edit tx: Tx, id: Int, new: NewBudget) -> Grant {
   claim if succeeds { save_budget(hours: new.budget_hours) returned _ }
-  claim never uses Db.write except [save_budget, clock.advance]
+  claim never uses Db.write except [save_budget]
 
   grant = error.found(tx.find<Grant>(access.grants_for_staff(staff), id))
-  if new.budget_hours < grant.budget_hours { check_cut(edit tx, grant, new.budget_hours) }
-  save_budget(edit tx, staff, grant, new.budget_hours)
+  cut_at = if new.budget_hours < grant.budget_hours { some(clock.read(edit tx)) } else { none }
+  if cut_at is some(now) { check_cut(edit tx, grant, new.budget_hours, now) }
+  save_budget(edit tx, staff, grant, new.budget_hours, cut_at)
 }
 
 // A booking that was accepted stands, so a cut has to cover all that the grant has used and booked,
 // apart from its overruns. The report is slower to add up, and most cuts don't need it.
-fn check_cut(edit tx: Tx, grant: Grant, hours: BudgetHours) {
-  claim never uses Db except [clock.advance, ledger.balance, ledger.usage]
+fn check_cut(edit tx: Tx, grant: Grant, hours: BudgetHours, now: Minute) {
+  claim never uses Db except [ledger.balance, ledger.usage]
 
-  now = clock.advance(edit tx)
   balance = ledger.balance(edit tx, grant, now)
   if hours >= balance.hours_needed(overrun: 0) { return }
 
@@ -70,9 +71,19 @@ fn check_cut(edit tx: Tx, grant: Grant, hours: BudgetHours) {
   }
 }
 
-fn save_budget(edit tx: Tx, staff: Staff, grant: Grant, hours: BudgetHours) -> Grant {
+// Only a cut depends on the time.
+fn save_budget(
+  edit tx: Tx,
+  staff: Staff,
+  grant: Grant,
+  hours: BudgetHours,
+  cut_at: Minute?,
+) -> Grant {
+  claim if succeeds and cut_at is some(now) { clock.advance(_, now) returned _ }
+
   changed = Grant { ..grant, budget_hours: hours }
   tx.save(access.grants_for_staff(staff), grant, changed)
+  if cut_at is some(now) { clock.advance(edit tx, now) }
   changed
 }
 

@@ -29,18 +29,20 @@ import ./usage
 
 // A booking is saved only once it's been admitted, on its own grant's balance as that stands in the
 // same transaction.
-claim before bookings.save_new(_, _, grant, _, starts_at, ends_at) inside db.change {
+claim before bookings.save_new(_, _, grant, _, starts_at, ends_at, at) inside db.change {
   any admission.refusal(request, balance, now) returned none {
     (request.starts_at, request.ends_at) == (starts_at, ends_at)
       and ledger.balance(_, grant, now) returned balance
-      and clock.advance returned now
+      and at == now
+      and clock.read returned now
   }
 }
 
-// A change is made at the lab's time, and records that for the next one.
-claim before bookings.save_canceled(_, _, _, now) inside db.change { clock.advance returned now }
-claim before sessions.save_session(_, _, _, _, now) inside db.change { clock.advance returned now }
-claim before corrections.save_correction(now: at) inside db.change { clock.advance returned at }
+// A change is made at the lab's time. Each function that saves one claims that it records that
+// time.
+claim before bookings.save_canceled(_, _, _, now) inside db.change { clock.read returned now }
+claim before sessions.save_session(_, _, _, _, now) inside db.change { clock.read returned now }
+claim before corrections.save_correction(now: at) inside db.change { clock.read returned at }
 
 // A check-out saves the bill that billing.stet gave for that session, up to now.
 claim before sessions.save_session(_, _, was, saved, now) inside db.change {
@@ -60,10 +62,11 @@ claim before corrections.save_correction(_, _, target, new, found, saved, now) i
 
 // A budget is cut only if it still covers all but the overruns, by its own grant's balance and
 // report as they stand in the same transaction.
-claim before grants.save_budget(_, _, grant, hours) inside db.change {
+claim before grants.save_budget(_, _, grant, hours, cut_at) inside db.change {
   hours >= grant.budget_hours or any ledger.balance(_, counted, now) returned balance {
     counted == grant
-      and clock.advance returned now
+      and cut_at == now
+      and clock.read returned now
       and (balance.used + balance.reserved <= hours * 60
         or any ledger.usage(_, same, at) returned lines {
           same == grant
@@ -81,7 +84,6 @@ claim never uses Db.write except [
   sessions.save_session,
   corrections.save_correction,
   grants.save_budget,
-  clock.advance,
   people.add_person,
   people.replace_token,
   instruments.add_instrument,
@@ -123,6 +125,12 @@ fn main() {
   // Transactions behave as if they ran one at a time, across all copies of the server. So what a
   // handler has checked is still true when it commits.
   var opened = db.open_from_settings(db.all_serializable())
+
+  // When two conflict, the slower is run again. If it keeps losing, it may have all others wait
+  // while it runs alone, but only if it's quick. Tries follow each other with no pause, so one
+  // commit that's slow to reach the disk can use up many.
+  opened.max_write_pause = 250ms
+  opened.max_attempts = 1_000
   opened.migrate<database.Migrations>()
 
   // Up to four cores serve requests. They share what's created above, and the database's

@@ -22,7 +22,7 @@ pub fn add_routes(edit router: http.Router<Login>) {
 fn check_in(caller: Caller, edit tx: Tx, _: NoBody, id: Int) -> BookingView {
   booking = error.found(tx.find<Booking>(access.visible_bookings(caller), id))
   rows = access.for_check_in(caller, booking)
-  now = clock.advance(edit tx)
+  now = clock.read(edit tx)
   if not booking.may_check_in(now) {
     status = booking.status(now)
     if status is not :booked { fail bookings.wrong_status(status) }
@@ -38,7 +38,7 @@ fn check_in(caller: Caller, edit tx: Tx, _: NoBody, id: Int) -> BookingView {
 fn check_out(caller: Caller, edit tx: Tx, _: NoBody, id: Int) -> BookingView {
   rows = access.visible_bookings(caller)
   booking = error.found(tx.find<Booking>(rows, id))
-  now = clock.advance(edit tx)
+  now = clock.read(edit tx)
   session = booking.running_session(now) else fail bookings.wrong_status(booking.status(now))
 
   bill = ledger.bill_so_far(edit tx, session)
@@ -56,5 +56,8 @@ fn save_session(
 ) {
   proved require before.may_become(after, now)
 
+  claim if succeeds { clock.advance(_, now) returned _ }
+
   tx.save(rows, before, after)
+  clock.advance(edit tx, now)
 }

@@ -53,17 +53,17 @@ def new_researcher(name, mode):
     return person, ok(ADMIN, "POST", f"/people/{person}/token")["token"]
 
 
-def wait_until_canceling():
-    query = """
+def wait_until_running(statement):
+    query = f"""
         select 'found' from pg_stat_activity
         where datname = current_database() and pid <> pg_backend_pid() and state = 'active'
-          and backend_xid is not null and query like '%canceled_at%'"""
+          and backend_xid is not null and query ~* '{statement}'"""
     deadline = time.monotonic() + 30
     while "found" not in psql(query).stdout:
         assert time.monotonic() < deadline, "the removal didn't start"
 
 
-def check_in_during_removal(lab, grant):
+def check_in_during_removal(lab, grant, statement):
     (bo, _), (cy, cys_token) = new_researcher("Bo", lab.modes[0]), new_researcher("Cy", lab.modes[1])
     ok(lab.token, "PUT", f"/grants/{grant}/spenders/{bo}")
     sql(f"""
@@ -87,11 +87,12 @@ def check_in_during_removal(lab, grant):
     begin_a_minute()
     with ThreadPoolExecutor(1) as pool:
         removal = pool.submit(timed, lab.token, "DELETE", f"/grants/{grant}/spenders/{bo}")
-        wait_until_canceling()
+        wait_until_running(statement)
         outcome, seconds = timed(cys_token, "POST", f"/bookings/{booking['id']}/check-in")
         assert outcome == 200 and seconds < 1 and not removal.done(), (outcome, seconds)
         assert removal.result()[0] == 204
     assert ok(ADMIN, "GET", f"/grants/{grant}/balance")["reserved_minutes"] == 0
+    ok(cys_token, "POST", f"/bookings/{booking['id']}/check-out")
 
 
 with serving(copies=1):
@@ -99,4 +100,7 @@ with serving(copies=1):
     grant = lab.new_grant(100_000)
     cut_behind_corrections(lab, grant)
     assert lab.set_budget(grant, 100_000) == 200
-    check_in_during_removal(lab, grant)
+
+    # The check-in comes as the bookings are being canceled, and then as the database checks them.
+    for statement in ["canceled_at", "^(set constraints|commit)"]:
+        check_in_during_removal(lab, grant, statement)
