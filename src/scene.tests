@@ -76,8 +76,10 @@ pub fn User.allow(self, spender: User, grant: Int) {
   expect @client.put("/grants/{grant}/spenders/{spender.id}", "").status() == 204
 }
 
-// Returns a time such as "10:30" on the scene's first day, which is a Monday, or "Tue 10:30".
+// Returns a time such as "10:30" on the scene's first day, which is a Monday, or "Tue 10:30". A year
+// after the first day is "2028 10:30".
 pub fn today(time_of_day: Str) -> Text {
+  year = if time_of_day.starts_with("2028") { 2028 } else { 2027 }
   day = if time_of_day.starts_with("Tue") {
     2
   } else if time_of_day.starts_with("Wed") {
@@ -86,13 +88,21 @@ pub fn today(time_of_day: Str) -> Text {
     1
   }
 
-  "2027-03-0{day}T{time_of_day.last_bytes(5)}:00.000Z"
+  "{year}-03-0{day}T{time_of_day.last_bytes(5)}:00.000Z"
 }
 
 // Sets the wall clock, forward or back, to ten seconds into that minute.
 pub fn set_clock(time_of_day: Str) {
   wanted = time.parse(today(time_of_day)) else panic("that isn't a time of day")
   move_clock(wanted + 10s - Moment.from_ms(checkpoint().at))
+}
+
+// Puts a wrong clock right, and mends the lab's by hand as README.md says.
+pub fn mend_clock(time_of_day: Str) {
+  set_clock(time_of_day)
+  with db.Pool = db.new_pool(), db.Db = test_db.of_scene() {
+    _ = db.must_change("update lab_clock set latest = date_trunc('minute', now())")
+  }
 }
 
 // Returns a grant's minutes as (used, reserved, available).
