@@ -71,9 +71,10 @@ pub spec fn Booking.may_become(self, after: Booking, now: Minute) -> Bool {
   is_canceled or is_checked_in or is_checked_out
 }
 
-// Returns the session so far, or none unless it's in use. The lab's clock never runs backward, so
-// `now` isn't before the check-in.
+// Returns the session so far, or none unless it's in use.
 pub fn Booking.running_session(self, now: Minute) -> Session? {
+  proved require (@checked_in_at else now) <= now
+
   // A session can always be checked out, and only once.
   claim (result is not none)
     == (@checked_in_at is not none and @checked_out_at is none and @canceled_at is none)

@@ -6,7 +6,8 @@ import random
 import server/scenarios
 import server/test_db
 import ./scene {
-  Lab, User, admin, balance_of, new_grant, new_instrument, new_mode, outcome, set_clock, with_lab,
+  Lab, User, admin, balance_of, new_grant, new_instrument, new_mode, outcome, set_clock,
+  time_of_day, with_lab,
 }
 
 with scenarios
@@ -143,8 +144,6 @@ fn Model.cancel_where(edit self, is_affected: fn(Entry) -> Bool) {
     }
   }
 }
-
-fn time_of_day(minute: Int) -> Text { "{(minute / 60).zero_pad(2)}:{(minute % 60).zero_pad(2)}" }
 
 // The server's side of each of the model's numbers. Ann holds both grants.
 data Cast { people: List<User>, grants: List<Int>, instruments: List<Int>, modes: List<Int> }

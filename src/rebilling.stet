@@ -26,6 +26,8 @@ pub fn rebill(found: [Booking], target: Booking, to: Minute, now: Minute) -> Lis
 fn arrival(booking: Booking) -> Minute { booking.checked_in_at else panic("it's a session") }
 
 fn session(booking: Booking, now: Minute) -> Session {
+  proved require booking.checked_out_at is not none or (booking.checked_in_at else now) <= now
+
   Session {
     id: booking.id,
     instrument_id: booking.instrument_id,

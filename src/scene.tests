@@ -91,6 +91,8 @@ pub fn today(time_of_day: Str) -> Text {
   "{year}-03-0{day}T{time_of_day.last_bytes(5)}:00.000Z"
 }
 
+pub fn time_of_day(minute: Int) -> Text { "{(minute / 60).zero_pad(2)}:{(minute % 60).zero_pad(2)}" }
+
 // Sets the wall clock, forward or back, to ten seconds into that minute.
 pub fn set_clock(time_of_day: Str) {
   wanted = time.parse(today(time_of_day)) else panic("that isn't a time of day")
