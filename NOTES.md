@@ -1,7 +1,10 @@
 # Notes
 
 ## Open questions about the spec
-None.
+- Should mending the clock be allowed to leave a grant overspent? A wrong clock shows coming bookings as
+  missed, and gives their hours back. If those are then booked again or cut, mending it brings the
+  bookings back, and the grant is over by more than rule 4 allows. No route does the mending, so none
+  can refuse it. For now the bookings stand, and README.md tells staff to cancel some or raise the budget.
 
 ## Rules that must always hold
 1. Nobody books or starts a session in a mode that they aren't certified for.
@@ -25,6 +28,7 @@ None.
 11. Only staff change a budget.
 12. Changing a budget alters no bill, no list of spenders and no other grant.
 13. Whether a cut is allowed depends only on the grant's present budget, balance and report.
+14. Recovering from a wrong clock bills no minute twice, and changes no bill without a record.
 
 ## Other rules
 - Time counts in whole minutes of the clock, and seconds are dropped. A session from 10:00:50 to
@@ -37,6 +41,9 @@ None.
 - A correction's time may be anything from the check-in to the minute in which the session was really
   closed, by its check-out or by the correction that ended it. For a session in use that's now. Later
   corrections have the same bounds, so a slip can be undone.
+- After the clock is mended, a session in use whose check-in is later than now can be corrected only to
+  that check-in. Correcting one that was closed later than now brings its close back to now, or to the
+  new check-out if that's later. That frees the rest of its slot, and can't be undone.
 - A correction ends a session that's in use, and frees the rest of its slot, from that minute on.
 - A reason can't have a NUL character, since Postgres can't store one.
 - Neither a reason nor a new name can be all white space, which includes Unicode's. A blank name that's
@@ -79,7 +86,13 @@ None.
 - A clock that's wrongly set forward is believed for good, once any change is made by it. Running
   sessions are billed up to that time, and bookings before it are missed. When the clock is put right,
   the service's time stands still and so bills nothing, until it catches up or `lab_clock` is mended
-  by hand.
+  by hand. README.md has the steps.
+- These get `clock_behind` once the clock has been mended: the check-out of a session whose check-in is
+  later than now; its grant's balance, report, new bookings and cuts, unless an earlier session of that
+  grant is in use on that instrument; and a check-in or check-out ahead of a session that has a length
+  and a check-out that's later than now. So a researcher can learn that there is such a session.
+- A check-in without the certification or the holder's leave gets 403, as a booking does. That only
+  arises if the right was taken away while a wrong clock showed the booking as missed.
 - A correction that has to change more than about 100,000 bills runs out of time and changes nothing.
   Move such a check-out in several smaller steps.
 - A slow change can keep others waiting only if they share its instrument, its grant or one of its

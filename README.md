@@ -70,6 +70,8 @@ comes after a 401 and the 403 of a route for staff, and before its other refusal
 | `POST /bookings/:id/corrections` | staff | `checked_out_at`, and a `reason` of 1 to 500 characters. Returns the booking |
 | `GET /bookings/:id/corrections` | researcher, holder, staff | Newest first: `made_at`, `staff_id`, `reason`, `previous_checked_out_at` unless it was in use, and `checked_out_at` |
 
+A `name` is 1 to 200 characters, and not all white space.
+
 A list has up to 100 `items`. If it has a `next`, pass that as `?after=` for more. A write that's
 sent again with the same `Idempotency-Key` header gets its first reply, apart from a new token.
 
@@ -82,11 +84,37 @@ booking was never checked in to, `out_of_range` or `unchanged`. So is a new budg
 `below_commitments`: the grant has used and booked too much for that cut. Its `error` gives the
 lowest figure that would do, and canceling bookings can lower that.
 
+## Recovering from a clock that was set forward
+The service's time never runs backward by itself. So once a change has been made by a wrong clock:
+1. Put the database's clock right.
+2. Mend the lab's: `update lab_clock set latest = date_trunc('minute', now())`.
+3. As staff, list the bookings, and find each whose `checked_in_at` or `checked_out_at` is later than
+   now. Those that checked out in the minute that they checked in need nothing.
+4. Correct each one, in any order. If its check-in is later than now, send that as `checked_out_at`,
+   which leaves it no length. Otherwise send the time that it really ended.
+5. Look at the grants' balances, and cancel bookings or raise a budget where one is overspent.
+
+Between steps 2 and 4, a request that can't be answered because of such a session gets 409
+`clock_behind` and changes nothing. Bookings can be listed, read and corrected throughout.
+
+Its limits:
+- A check-in can't be moved. So a session that began by the wrong clock is billed nothing, its booking is
+  used up, and the part of its slot before the check-in stays taken, though the schedule doesn't show it.
+- A session that was last corrected before step 2 keeps its slot in the same way, until its booked end
+  or the wrong time at which it was closed. Correcting it again frees that.
+- Bookings that seemed missed come back, even if their hours have since been booked again or cut, which
+  is why step 5 is needed. One whose right was taken away meanwhile can't be checked in to, so cancel it.
+- Bookings for the wrong dates stay until they're canceled. Cancellations, corrections and adjustments
+  keep the wrong times at which they were made, so those adjustments are listed as the newest.
+- If time catches up with a session before it's corrected, it counts as real, and is billed.
+
 ## What's proved, checked and tested
 **Proved.** No proof sees the database. Each rule below is proved of the rights, totals, sessions and
 time that the server read, and of what it passes to the function that saves. These are only tested:
 - that it reads the right ones, and that each of those functions writes just what it was given
 - that a route accepts everything that its rule allows
+
+The rules about whole histories, in src/budget.stet, take it that `lab_clock` is never mended.
 
 The rules:
 - **Booking.** A request passes the rule exactly when the researcher is certified and may spend the
@@ -107,7 +135,8 @@ The rules:
 - **Handovers.** Whoever pays for a minute that two sessions share has run over (src/history.stet).
   That relies on the database's checks that slots don't overlap, and that a check-in is during its slot.
 - **Corrections.** A check-out can be corrected only to a different time, from the check-in to when
-  the session was really closed, and those bounds never move (src/lifecycle.stet). A correction moves
+  the session was really closed, and those bounds never move unless that close is later than now. The
+  rule lets any session in use be corrected to no length (src/lifecycle.stet). A correction moves
   no other check-out (src/rebilling.stet). After any corrections, every finished session has the bill
   that it would have had if the corrected times had been the real ones (src/budget.stet).
 - **Checking in and canceling.** A booking can be checked in to only during its slot, and canceled
@@ -124,7 +153,8 @@ rest of that list leave bookings and budgets alone is only tested.
   holder's leave.
 - A new booking fits in its grant's budget at the lab's time, by a second sum of the saved bookings,
   and no cut leaves a grant over by more than its overruns. That holds for simultaneous writers if all
-  are serializable, as the server is, or all are at read committed, but not for a mix.
+  are serializable, as the server is, or all are at read committed, but not for a mix. While a session
+  has a time that's later than now, the sum for a new booking may come out too low.
 - No two bills share a minute. Each starts just when the sessions ahead of it had left, and agrees
   with its times.
 - A bill or a check-out changes only in a transaction that records a correction, and a check-out
@@ -150,6 +180,9 @@ rest of that list leave bookings and budgets alone is only tested.
   in a simulation, and a script checks in while 50,000 bookings are being canceled.
 - That every route refuses a token that was replaced while the request was arriving, and that a
   token can't renew itself in a race with its replacement.
+- Recovering from a clock that was set forward, and who gets `clock_behind`, against a minute-by-minute
+  model over random sessions and corrections while the clock jumps and is mended.
+- That every write refuses a body that it has no use for, and that a new name can't be blank.
 - Retries, a clock that's set back, and correcting a session or changing a budget from before the
   upgrade that allowed it.
 - That the routes on bookings and budgets still work after 50,000 bookings have piled up, whether they

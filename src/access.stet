@@ -227,6 +227,10 @@ pub fn spenders_of(grant: Grant) -> sql.Rows<Spenders> {
   Spenders.rows().where("grant_id = {grant.id}").read_only()
 }
 
+pub fn own_spending(caller: Caller) -> sql.Rows<Spenders> {
+  Spenders.rows().where("person_id = {caller.id}").read_only()
+}
+
 pub fn spenders_for_holder(holder: Holder) -> sql.Writable<Spenders, sql.Everyone> {
   Spenders.rows().restrict_to("grant_id = {holder.grant_id}")
 }

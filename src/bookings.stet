@@ -39,12 +39,8 @@ fn book(caller: Caller, edit tx: Tx, new: NewBooking) -> Created<BookingView> {
   request = admission.Request {
     starts_at: new.starts_at,
     ends_at: new.ends_at,
-    is_spender: tx.one<Int>(
-      "select 1 from {access.spenders_of(grant)} where person_id = {caller.id}"
-    ) is not none,
-    is_certified: tx.one<Int>(
-      "select 1 from {access.certifications_of(caller, caller.id)} where mode_id = {mode.id}"
-    ) is not none,
+    is_spender: is_spender(edit tx, caller, new.grant_id),
+    is_certified: is_certified(edit tx, caller, new.mode_id),
   }
 
   now = clock.read(edit tx)
@@ -55,6 +51,22 @@ fn book(caller: Caller, edit tx: Tx, new: NewBooking) -> Created<BookingView> {
   added = save_new(edit tx, caller, grant, mode, new.starts_at, new.ends_at, now)
     else fail error.conflict("Some of that time is booked.", code: "slot_taken")
   Created(view(added, now))
+}
+
+fn is_spender(edit tx: Tx, caller: Caller, grant_id: Int) -> Bool {
+  tx.one<Int>("select 1 from {access.own_spending(caller)} where grant_id = {grant_id}") is not none
+}
+
+fn is_certified(edit tx: Tx, caller: Caller, mode_id: Int) -> Bool {
+  certifications = access.certifications_of(caller, caller.id)
+  tx.one<Int>("select 1 from {certifications} where mode_id = {mode_id}") is not none
+}
+
+// Losing a right cancels the bookings that need it, but not one that a wrong clock showed as
+// missed.
+pub fn check_rights(edit tx: Tx, caller: Caller, booking: Booking) {
+  if not is_spender(edit tx, caller, booking.grant_id) { fail explain(:not_a_spender) }
+  if not is_certified(edit tx, caller, booking.mode_id) { fail explain(:not_certified) }
 }
 
 // Returns none if the slot is taken, since the only constraint that a new row can conflict with is

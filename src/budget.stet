@@ -1,6 +1,6 @@
 // Proves that only an overrun or a correction takes a grant past its budget, and that every saved
-// bill is right, whatever happens in the lab. Nothing here runs. The totals are those that
-// ledger.stet asks the database for.
+// bill is right, whatever happens in the lab while its clock isn't mended. Nothing here runs. The
+// totals are those that ledger.stet asks the database for.
 import ./admission { Balance, Minutes, Request }
 import ./billing { Session }
 import ./history { has_right_bill, session_of, sessions_of }
@@ -318,7 +318,7 @@ spec fn is_sound(booking: Booking, now: Minute) -> Bool {
 
 spec fn is_in_order(lab: Lab) -> Bool {
   every booking in lab.bookings {
-    is_sound(booking, lab.now) and has_right_bill(booking, lab.bookings, lab.now)
+    is_sound(booking, lab.now) and has_right_bill(booking, lab.bookings)
   }
 }
 
@@ -371,8 +371,7 @@ proof fn step_is_covered(before: Lab, after: Lab, grant: Int, extra: Int) {
   spec count = before.bookings.size
   shares_never_grow(before, after, grant, count)
   prove every i in 0..count {
-    is_sound(after.bookings[i], after.now)
-      and has_right_bill(after.bookings[i], after.bookings, after.now)
+    is_sound(after.bookings[i], after.now) and has_right_bill(after.bookings[i], after.bookings)
   } by {
     bill_stays_right(before, after, i)
   }
@@ -425,7 +424,7 @@ proof fn bill_stays_right(before: Lab, after: Lab, at: Int) {
   require goes_on(before, after) and is_in_order(before) and 0 <= at < before.bookings.size
 
   claim is_sound(after.bookings[at], after.now)
-  claim has_right_bill(after.bookings[at], after.bookings, after.now)
+  claim has_right_bill(after.bookings[at], after.bookings)
 
   prove if after.bookings[at].checked_out_at is not none {
     billed_from(after, after.bookings[at]) == billed_from(before, before.bookings[at])
@@ -438,8 +437,7 @@ proof fn correction_keeps_order(before: Lab, after: Lab) {
   claim is_in_order(after)
 
   prove every i in 0..after.bookings.size {
-    is_sound(after.bookings[i], after.now)
-      and has_right_bill(after.bookings[i], after.bookings, after.now)
+    is_sound(after.bookings[i], after.now) and has_right_bill(after.bookings[i], after.bookings)
   } by {
     unaffected_bill_stays_right(before, after, i)
   }
@@ -450,7 +448,7 @@ proof fn unaffected_bill_stays_right(before: Lab, after: Lab, at: Int) {
   require 0 <= at < before.bookings.size
 
   claim is_sound(after.bookings[at], after.now)
-  claim has_right_bill(after.bookings[at], after.bookings, after.now)
+  claim has_right_bill(after.bookings[at], after.bookings)
 }
 
 proof fn shares_grow_by_what_is_added(before: Lab, after: Lab, grant: Int, count: Int) {

@@ -36,7 +36,7 @@ fn add_correction(staff: Staff, edit tx: Tx, id: Int, new: NewCorrection) -> Boo
     fail explain(refusal, booking.status(now))
   }
 
-  found = ledger.sessions_to_rebill(edit tx, booking, new.checked_out_at, now)
+  found = ledger.sessions_to_rebill(edit tx, booking, new.checked_out_at)
   rebilled = rebilling.rebill(found, booking, new.checked_out_at, now)
   corrected = save_correction(edit tx, staff, booking, new, found, rebilled, now)
   bookings.view(corrected, now)
@@ -81,7 +81,7 @@ fn save_correction(
 
   // Whoever gives up minutes is saved first, since `billed_once` is checked at each write.
   rows = access.bookings_for_staff(staff)
-  leaves_sooner = new.checked_out_at < (target.checked_out_at else now)
+  leaves_sooner = new.checked_out_at < (target.checked_out_at else minute.end_of_time)
   if not leaves_sooner { save_bills(edit tx, rows, others) }
   tx.save(rows, target, corrected)
   if leaves_sooner { save_bills(edit tx, rows, others) }

@@ -661,5 +661,48 @@ pub Migrations is db.Schema {
         end $$
         """,
     ),
+
+    // Once the clock has been mended, a session's times may be later than its correction's. One in
+    // use is then closed at its check-in, and no close stays later than it has to. Only the test of
+    // `closed_at` is new.
+    db.step(
+      "correct_sessions_later_than_now",
+      """
+        create or replace function record_adjustment() returns trigger language plpgsql as $$
+        declare
+          cause correction;
+          corrected booking;
+        begin
+          select * into cause from correction
+          where made_in = pg_current_xact_id() order by id desc limit 1;
+          select * into corrected from booking where id = cause.booking_id;
+
+          if (case when new.id = corrected.id then
+              new.checked_out_at = cause.checked_out_at
+              and new.closed_at = least(
+                coalesce(old.closed_at, old.checked_out_at, greatest(cause.made_at, old.checked_in_at)),
+                greatest(cause.made_at, new.checked_out_at))
+            else
+              new.instrument_id = corrected.instrument_id
+              and new.checked_in_at >= corrected.checked_in_at
+              and (new.checked_out_at, new.closed_at) is not distinct from (old.checked_out_at, old.closed_at)
+            end) is not true
+          then
+            raise check_violation using constraint = 'bill_changes_by_correction',
+              message = 'the update would break the rule bill_changes_by_correction';
+          end if;
+
+          if old.checked_out_at is not null
+            and (new.billed_minutes, new.overrun_minutes) <> (old.billed_minutes, old.overrun_minutes)
+          then
+            insert into adjustment
+              (correction_id, booking_id, grant_id, made_at, billed_minutes_change, overrun_minutes_change)
+            values (cause.id, new.id, new.grant_id, cause.made_at,
+              new.billed_minutes - old.billed_minutes, new.overrun_minutes - old.overrun_minutes);
+          end if;
+          return null;
+        end $$
+        """,
+    ),
   ]
 }

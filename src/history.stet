@@ -2,7 +2,7 @@
 // they overlap. Nothing here runs.
 import ./billing { Session, is_there, pays_for }
 import ./lifecycle { Booking }
-import ./minute { Minute }
+import ./minute { Minute, end_of_time }
 
 // A booking that hasn't been checked in to is there for no minute at all.
 pub spec fn session_of(booking: Booking, now: Minute) -> Session {
@@ -33,10 +33,11 @@ pub spec fn billed_from(booking: Booking, bookings: [Booking], now: Minute) -> I
   min(billing.handover_to(session, sessions_of(bookings, now)), Int(session.until))
 }
 
-// Its saved bill is the one that all the sessions' times call for, as those now stand.
-pub spec fn has_right_bill(booking: Booking, bookings: [Booking], now: Minute) -> Bool {
+// Its saved bill is the one that all the sessions' times call for, as those now stand. That doesn't
+// depend on the clock, since a session in use outlasts every check-out.
+pub spec fn has_right_bill(booking: Booking, bookings: [Booking]) -> Bool {
   left = booking.checked_out_at else return true
-  start = billed_from(booking, bookings, now)
+  start = billed_from(booking, bookings, end_of_time)
   booking.billed_minutes is some(minutes)
     and minutes == Int(left) - start
     and booking.overrun_minutes is some(over)
@@ -44,8 +45,8 @@ pub spec fn has_right_bill(booking: Booking, bookings: [Booking], now: Minute) -
 }
 
 // It's the target, or it came no sooner and was there for a minute between the target's two times.
-spec fn is_affected(booking: Booking, target: Booking, to: Minute, now: Minute) -> Bool {
-  (session, was) = (session_of(booking, now), session_of(target, now))
+spec fn is_affected(booking: Booking, target: Booking, to: Minute) -> Bool {
+  (session, was) = (session_of(booking, end_of_time), session_of(target, end_of_time))
   booking == target
     or (session.instrument_id == was.instrument_id
       and session.checked_in_at >= was.checked_in_at
@@ -63,8 +64,8 @@ pub spec fn is_corrected(
 ) -> Bool {
   after.size == before.size and every i in 0..before.size {
     is_moved(before[i], after[i], target, to, now)
-      and if after[i] != before[i] or is_affected(before[i], target, to, now) {
-        has_right_bill(after[i], after, now)
+      and if after[i] != before[i] or is_affected(before[i], target, to) {
+        has_right_bill(after[i], after)
       }
   }
 }

@@ -6,6 +6,7 @@ import server/row
 import ./access { Grant }
 import ./admission { Balance, Minutes }
 import ./billing { Bill, Session }
+import ./clock
 import ./lifecycle { Booking }
 import ./minute { Minute }
 
@@ -76,9 +77,27 @@ fn running(edit tx: Tx, grant: Grant, now: Minute) -> List<(Booking, Bill)> {
     order by instrument_id, checked_in_at, id
     """)
   in_use.map(booking => {
-    session = booking.running_session(now) else panic("it's in use")
+    session = session_so_far(booking, now) else panic("it's in use")
     (booking, bill_so_far(edit tx, session))
   })
+}
+
+// Returns none unless it's in use.
+pub fn session_so_far(booking: Booking, now: Minute) -> Session? {
+  if booking.is_in_use_too_soon(now) { fail clock.behind() }
+  booking.running_session(now)
+}
+
+// Returns whether a session behind this one has been billed for a time that's later than now. A
+// check-in or a check-out could then make that bill wrong, and only a correction may change it.
+pub fn is_ahead_of_later_bill(edit tx: Tx, booking: Booking, now: Minute) -> Bool {
+  row.required(tx.one<Int>("""
+    select count(*) from {access.bookings_on(booking.instrument_id)}
+    where coalesce(checked_out_at, 'infinity') > {now}
+      and coalesce(checked_out_at, 'infinity') < 'infinity' and checked_in_at < checked_out_at
+      and (checked_in_at, id) > ({booking.checked_in_at}, {booking.id}) and checked_in_at is not null
+    """))
+    > 0
 }
 
 // Returns the bill that a running session would get if it checked out at its `until`, which is now.
@@ -98,8 +117,8 @@ pub fn bill_so_far(edit tx: Tx, session: Session) -> Bill {
 // they checked in. That's the booking, the sessions that were there when it came, and those that
 // were there between its two times, since only those minutes change hands. A session that lasted no
 // time has no part in any bill, and nothing limits how many there are, so they're left out.
-pub fn sessions_to_rebill(edit tx: Tx, booking: Booking, to: Minute, now: Minute) -> List<Booking> {
-  until = booking.checked_out_at else now
+pub fn sessions_to_rebill(edit tx: Tx, booking: Booking, to: Minute) -> List<Booking> {
+  until = booking.checked_out_at else minute.end_of_time
   (earlier, later) = if to < until { (to, until) } else { (until, to) }
   tx.all<Booking>("""
     select * from {access.bookings_on(booking.instrument_id)}

@@ -71,9 +71,14 @@ pub spec fn Booking.may_become(self, after: Booking, now: Minute) -> Bool {
   is_canceled or is_checked_in or is_checked_out
 }
 
+// Only a clock that has been mended can be behind a check-in.
+pub fn Booking.is_in_use_too_soon(self, now: Minute) -> Bool {
+  @status(now) is :in_use and (@checked_in_at else now) > now
+}
+
 // Returns the session so far, or none unless it's in use.
 pub fn Booking.running_session(self, now: Minute) -> Session? {
-  proved require (@checked_in_at else now) <= now
+  proved require not @is_in_use_too_soon(now)
 
   // A session can always be checked out, and only once.
   claim (result is not none)
@@ -102,7 +107,7 @@ pub fn Booking.with_bill(self, bill: Bill) -> Booking {
 
 // Returns the latest time that the session's check-out can be corrected to.
 pub fn Booking.really_closed_at(self, now: Minute) -> Minute {
-  @closed_at else @checked_out_at else now
+  @closed_at else @checked_out_at else max(now, @checked_in_at else now)
 }
 
 pub type CorrectionRefusal = never_started | out_of_range | unchanged
@@ -110,20 +115,32 @@ pub type CorrectionRefusal = never_started | out_of_range | unchanged
 pub fn Booking.correction_refusal(self, to: Minute, now: Minute) -> CorrectionRefusal? {
   claim (result is none)
     == (@checked_in_at is some(at)
-      and at <= to <= (@closed_at else @checked_out_at else now)
+      and at <= to <= (@closed_at else @checked_out_at else max(now, at))
       and @checked_out_at != to)
+
+  // Whatever the time is, a session in use can be ended.
+  claim if @checked_in_at == to and @checked_out_at is none and @closed_at is none {
+    result is none
+  }
 
   checked_in_at = @checked_in_at else return :never_started
   if not checked_in_at <= to <= @really_closed_at(now) { return :out_of_range }
   if @checked_out_at == to { :unchanged } else { none }
 }
 
-// Its bill is left to rebilling.stet.
+// Its bill is left to rebilling.stet. A close that's later than now came from a wrong clock, and
+// would keep the slot taken, so it's brought back as far as the new check-out allows.
 pub fn Booking.corrected(self, to: Minute, now: Minute) -> Booking {
   claim result == Booking { ..self, checked_out_at: to, closed_at: result.closed_at }
 
-  // The bounds stay as they were, however much later it's corrected again.
-  claim every later: Minute { result.really_closed_at(later) == @really_closed_at(now) }
+  // Any other bounds stay as they were, however much later it's corrected again.
+  claim every later: Minute {
+    if @really_closed_at(now) <= now {
+      result.really_closed_at(later) == @really_closed_at(now)
+    } else {
+      result.really_closed_at(later) <= min(@really_closed_at(now), max(now, to))
+    }
+  }
 
-  Booking { ..self, checked_out_at: to, closed_at: @really_closed_at(now) }
+  Booking { ..self, checked_out_at: to, closed_at: min(@really_closed_at(now), max(now, to)) }
 }

@@ -8,6 +8,9 @@ const micros_in_minute = 60_000_000
 // A minute of the clock, counted from the start of 1970. In JSON and SQL it's the time it begins.
 pub type Minute = distinct Int where 0 <= Int(it) <= last_minute
 
+// No time is later than this.
+pub const end_of_time = Minute(last_minute)
+
 pub Minute is StandIn {
   is_lossless = true
   rejection = "must be a whole minute, in the years 1970 to 9999"

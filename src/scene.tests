@@ -76,8 +76,8 @@ pub fn User.allow(self, spender: User, grant: Int) {
   expect @client.put("/grants/{grant}/spenders/{spender.id}", "").status() == 204
 }
 
-// Returns a time such as "10:30" on the scene's first day, which is a Monday, or "Tue 10:30". A year
-// after the first day is "2028 10:30".
+// Returns a time such as "10:30" on the scene's first day, which is a Monday, or "Tue 10:30". A
+// year after the first day is "2028 10:30".
 pub fn today(time_of_day: Str) -> Text {
   year = if time_of_day.starts_with("2028") { 2028 } else { 2027 }
   day = if time_of_day.starts_with("Tue") {
@@ -91,7 +91,9 @@ pub fn today(time_of_day: Str) -> Text {
   "{year}-03-0{day}T{time_of_day.last_bytes(5)}:00.000Z"
 }
 
-pub fn time_of_day(minute: Int) -> Text { "{(minute / 60).zero_pad(2)}:{(minute % 60).zero_pad(2)}" }
+pub fn time_of_day(minute: Int) -> Text {
+  "{(minute / 60).zero_pad(2)}:{(minute % 60).zero_pad(2)}"
+}
 
 // Sets the wall clock, forward or back, to ten seconds into that minute.
 pub fn set_clock(time_of_day: Str) {

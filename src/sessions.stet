@@ -17,8 +17,7 @@ pub fn add_routes(edit router: http.Router<Login>) {
   router.change("POST /bookings/:id/check-out", check_out)
 }
 
-// This doesn't wait for the last session to check out. Nor does it look at the researcher's rights
-// again, because losing one cancels the booking.
+// This doesn't wait for the last session to check out.
 fn check_in(caller: Caller, edit tx: Tx, _: NoBody, id: Int) -> BookingView {
   booking = error.found(tx.find<Booking>(access.visible_bookings(caller), id))
   rows = access.for_check_in(caller, booking)
@@ -29,6 +28,7 @@ fn check_in(caller: Caller, edit tx: Tx, _: NoBody, id: Int) -> BookingView {
     fail error.conflict("The booking hasn't started yet.", code: "too_early")
   }
 
+  bookings.check_rights(edit tx, caller, booking)
   started = Booking { ..booking, checked_in_at: now }
   save_session(edit tx, rows, booking, started, now)
   bookings.view(started, now)
@@ -39,7 +39,7 @@ fn check_out(caller: Caller, edit tx: Tx, _: NoBody, id: Int) -> BookingView {
   rows = access.visible_bookings(caller)
   booking = error.found(tx.find<Booking>(rows, id))
   now = clock.read(edit tx)
-  session = booking.running_session(now) else fail bookings.wrong_status(booking.status(now))
+  session = ledger.session_so_far(booking, now) else fail bookings.wrong_status(booking.status(now))
 
   bill = ledger.bill_so_far(edit tx, session)
   finished = Booking { ..booking, checked_out_at: now }.with_bill(bill)
@@ -58,6 +58,7 @@ fn save_session(
 
   claim if succeeds { clock.advance(_, now) returned _ }
 
+  if ledger.is_ahead_of_later_bill(edit tx, after, now) { fail clock.behind() }
   tx.save(rows, before, after)
   clock.advance(edit tx, now)
 }
