@@ -139,6 +139,9 @@ The rules:
   rule lets any session in use be corrected to no length (src/lifecycle.stet). A correction moves
   no other check-out (src/rebilling.stet). After any corrections, every finished session has the bill
   that it would have had if the corrected times had been the real ones (src/budget.stet).
+- **A mended clock.** If every saved bill was right before a correction, each is right after it, even
+  with sessions that are later than now (src/budget.stet). That check-ins and check-outs keep them right
+  while there are such sessions is checked by the database, and tested.
 - **Checking in and canceling.** A booking can be checked in to only during its slot, and canceled
   only before the slot ends. Neither is possible once it's been started or canceled
   (src/lifecycle.stet). Withdrawing a certification or removing a spender cancels every booking that

@@ -224,6 +224,26 @@ pub proof fn bills_are_as_if_corrected_times_were_real(
   history_is_covered(labs, grant)
 }
 
+// This takes nothing for granted about the clock, so it covers recovering from a wrong one.
+pub proof fn a_correction_keeps_every_bill_right_at_any_time(before: Lab, after: Lab) {
+  require check_out_is_corrected(before, after)
+  require every booking in before.bookings {
+    has_right_bill(booking, before.bookings) and has_times_in_order(booking)
+  }
+
+  claim every booking in after.bookings { has_right_bill(booking, after.bookings) }
+
+  prove every i in 0..after.bookings.size { has_right_bill(after.bookings[i], after.bookings) } by {
+    unaffected_bill_stays_right(before, after, i)
+  }
+}
+
+// The database's `bill_adds_up` and `checked_out_by_close`.
+spec fn has_times_in_order(booking: Booking) -> Bool {
+  left = booking.checked_out_at else return booking.closed_at is none
+  booking.checked_in_at is some(came) and came <= left <= (booking.closed_at else left)
+}
+
 // So the steps above bill a session as the code does.
 pub proof fn a_bill_is_what_was_used(lab: Lab, booking: Booking, session: Session, all: [Session]) {
   require booking.checked_in_at is some(at) and at <= lab.now
@@ -436,18 +456,16 @@ proof fn correction_keeps_order(before: Lab, after: Lab) {
 
   claim is_in_order(after)
 
-  prove every i in 0..after.bookings.size {
-    is_sound(after.bookings[i], after.now) and has_right_bill(after.bookings[i], after.bookings)
-  } by {
-    unaffected_bill_stays_right(before, after, i)
-  }
+  a_correction_keeps_every_bill_right_at_any_time(before, after)
+  prove every i in 0..after.bookings.size { is_sound(after.bookings[i], after.now) }
 }
 
 proof fn unaffected_bill_stays_right(before: Lab, after: Lab, at: Int) {
-  require is_in_order(before) and check_out_is_corrected(before, after)
-  require 0 <= at < before.bookings.size
+  require check_out_is_corrected(before, after) and 0 <= at < before.bookings.size
+  require every booking in before.bookings {
+    has_right_bill(booking, before.bookings) and has_times_in_order(booking)
+  }
 
-  claim is_sound(after.bookings[at], after.now)
   claim has_right_bill(after.bookings[at], after.bookings)
 }
 
