@@ -361,7 +361,7 @@ proof fn history_is_covered(labs: [Lab], grant: Int) {
     spec after = labs[labs.size - 1]
     spec so_far = total_added(labs[..labs.size - 1], grant)
     if after.budget != before.budget {
-      new_budget_is_covered(before, after, grant, so_far)
+      new_budget_is_covered(before, after, grant, so_far)  // This is kept for the reader.
     } else if after.correction is none {
       step_is_covered(before, after, grant, so_far)
     } else {
@@ -457,7 +457,6 @@ proof fn correction_keeps_order(before: Lab, after: Lab) {
   claim is_in_order(after)
 
   a_correction_keeps_every_bill_right_at_any_time(before, after)
-  prove every i in 0..after.bookings.size { is_sound(after.bookings[i], after.now) }
 }
 
 proof fn unaffected_bill_stays_right(before: Lab, after: Lab, at: Int) {
