@@ -597,8 +597,6 @@ pub Migrations is db.Schema {
     db.step(
       "check_budgets_before_the_clock_is_set",
       """
-        create view lab_now as
-          select greatest(latest, date_trunc('minute', now())) as latest from lab_clock;
         create or replace function check_budget() returns trigger language plpgsql set jit = off as $$
         declare
           budget interval;
@@ -609,7 +607,7 @@ pub Migrations is db.Schema {
         begin
           select budget_hours * interval '1 hour' into strict budget
           from research_grant where id = new.grant_id for no key update;
-          select latest into strict lab_time from lab_now;
+          select greatest(latest, date_trunc('minute', now())) into strict lab_time from lab_clock;
 
           select coalesce(sum(billed_minutes), 0) * interval '1 minute',
             coalesce(sum(ends_at - greatest(starts_at, lab_time)) filter (
@@ -637,7 +635,8 @@ pub Migrations is db.Schema {
         create or replace function check_cut() returns trigger language plpgsql set jit = off as $$
         begin
           if (
-            with saved as (
+            with lab_now as (select greatest(latest, date_trunc('minute', now())) as latest from lab_clock),
+            saved as (
               select coalesce(sum(billed_minutes - overrun_minutes), 0) * interval '1 minute'
                 + coalesce(sum(ends_at - greatest(starts_at, latest)) filter (
                   where canceled_at is null and checked_out_at is null and ends_at > latest), '0') as total

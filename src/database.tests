@@ -404,3 +404,15 @@ test "the database has a cut cover what corrections added" {
     expect (cut_to(1), cut_to(2)) == ("cut_covers_commitments", "saved")
   })
 }
+
+test "the database checks a budget as of the present, before any change has recorded that" {
+  with_lab(lab => {
+    _ = lab.book_ann("09:00", "13:00")
+    scene.set_clock("11:00")
+    if each(true, false) {
+      expect (spend(121), spend(120)) == ("booked_within_budget", "saved")
+    } else {
+      expect (cut_to(1), cut_to(2)) == ("cut_covers_commitments", "saved")
+    }
+  })
+}
