@@ -100,6 +100,6 @@
   commit, for up to a quarter of a second while one that keeps conflicting runs alone, or for a
   connection if slow requests have taken all 16. A read waits only for a connection.
 - It's the slow change that gives way. It may have to start again when any other is saved, and always
-  does if both began as the first of their minute. So it can take twice as long, or more. If the lab is never
-  quiet for as long as it needs, it gets 503 after 30 s and changes nothing, and can be sent again.
-  Canceling 50,000 bookings needs about 3 s.
+  does if both began as the first of their minute. So it can take twice as long, or more, which lowers
+  the limits above. If the lab is never quiet for as long as it needs, it gets 503 after 30 s, changes
+  nothing and can be sent again. Canceling 50,000 bookings needs about 3 s.
