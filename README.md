@@ -70,7 +70,7 @@ comes after a 401 and the 403 of a route for staff, and before its other refusal
 | `POST /bookings/:id/corrections` | staff | `checked_out_at`, and a `reason` of 1 to 500 characters. Returns the booking |
 | `GET /bookings/:id/corrections` | researcher, holder, staff | Newest first: `made_at`, `staff_id`, `reason`, `previous_checked_out_at` unless it was in use, and `checked_out_at` |
 
-A `name` is 1 to 200 characters, and not all white space.
+A new `name` is 1 to 200 characters, and not all white space.
 
 A list has up to 100 `items`. If it has a `next`, pass that as `?after=` for more. A write that's
 sent again with the same `Idempotency-Key` header gets its first reply, apart from a new token.
@@ -103,7 +103,8 @@ Its limits:
 - A session that was last corrected before step 2 keeps its slot in the same way, until its booked end
   or the wrong time at which it was closed. Correcting it again frees that.
 - Bookings that seemed missed come back, even if their hours have since been booked again or cut, which
-  is why step 5 is needed. One whose right was taken away meanwhile can't be checked in to, so cancel it.
+  is why step 5 is needed. If one's right was taken away meanwhile, its check-in gets 403 as a booking
+  would, so cancel it.
 - Bookings for the wrong dates stay until they're canceled. Cancellations, corrections and adjustments
   keep the wrong times at which they were made, so those adjustments are listed as the newest.
 - If time catches up with a session before it's corrected, it counts as real, and is billed.
