@@ -1,8 +1,8 @@
 import tasks
 import server/scenarios
 import ./scene {
-  Lab, User, admin, balance_of, new_grant, new_instrument, new_mode, new_user, outcome, path_of,
-  set_clock, status_of, today, with_lab,
+  User, admin, balance_of, new_grant, new_mode, new_user, outcome, path_of, set_clock, status_of,
+  today, with_lab,
 }
 
 with scenarios
@@ -35,9 +35,8 @@ test "a booking needs the holder's leave, even for staff" {
 
 test "slots on one instrument may touch but not overlap, whatever their modes" {
   with_lab(lab => {
-    (tirf, elsewhere) =
-      (new_mode(lab.instrument, "TIRF"), new_mode(new_instrument("Leica"), "STED"))
-    for mode in [tirf, elsewhere] { lab.bo.certify(mode) }
+    (tirf, elsewhere) = (new_mode(lab.instrument, "TIRF"), lab.add_leica())
+    lab.bo.certify(tirf)
     _ = lab.book_ann("10:00", "11:00")
 
     for (start, end) in [
@@ -238,10 +237,7 @@ test "the loss of a right cancels a booking up to its last minute, and changes n
     canceled = lab.book_ann("13:00", "14:00")
     _ = lab.ann.client.post("{canceled}/cancel", "")
     (missed, due) = (lab.book_ann("09:10", "10:00"), lab.book_ann("10:00", "10:01"))
-    sted = new_mode(new_instrument("Leica"), "STED")
-    lab.ann.certify(sted)
-    in_use = path_of(lab.ann.book(sted, lab.anns_grant, "10:00", "11:00"))
-    _ = lab.ann.check_in(in_use, "10:00")
+    in_use = lab.ann.begin(lab.add_leica(), lab.anns_grant, "10:00", "11:00")
 
     others = [finished, canceled, missed, in_use]
     before = others.map(booking => admin().get(booking).body)

@@ -3,68 +3,47 @@ import json
 import random
 import server/scenarios { Reply }
 import ./scene {
-  User, adjustments_of, admin, balance_of, bill_of, correct, mend_clock, new_grant, new_instrument,
-  new_mode, new_user, outcome, path_of, saved_rows, set_budget, set_clock, status_of, time_of_day,
-  with_server,
+  Lab, User, adjustments_of, admin, balance_of, bill_of, correct, mend_clock, new_grant, outcome,
+  path_of, saved_rows, set_budget, set_clock, status_of, time_of_day, with_lab,
 }
 
 with scenarios
 
-// Holds a grant of ten hours, and is certified on both instruments.
-data Researcher { user: User, grant: Int }
-
-fn Researcher.book(self, mode: Int, start: Str, end: Str) -> Text {
-  path_of(@user.book(mode, @grant, start, end))
-}
-
-// Books that slot, and checks in at its start.
-fn Researcher.begin(self, mode: Int, start: Str, end: Str) -> Text {
-  booking = @book(mode, start, end)
-  expect @user.check_in(booking, start).status() == 200
-  booking
-}
-
-data Cast { x: Int, y: Int, ann: Researcher, bo: Researcher, cy: Researcher }
-
-fn with_cast(scene: fn(Cast)) {
-  with_server(() => {
-    (x, y) = (new_mode(new_instrument("X"), "confocal"), new_mode(new_instrument("Y"), "STED"))
-    people = ["Ann", "Bo", "Cy"].map(name => {
-      user = new_user(name)
-      for mode in [x, y] { user.certify(mode) }
-      Researcher { user, grant: new_grant(user, hours: 10) }
-    })
-
-    scene(Cast { x, y, ann: people[0], bo: people[1], cy: people[2] })
-  })
-}
-
-// With the clock a year ahead, Ann checks in on X, and Bo uses Y for half an hour. It's then
-// mended. Returns her booking and his.
-fn use_a_year_early(cast: Cast) -> (Text, Text) {
+// With the clock a year ahead, Ann checks in on the Zeiss, and Bo uses the Leica for half an hour.
+// It's then mended. Returns her booking and his.
+fn use_a_year_early(lab: Lab, leica: Int) -> (Text, Text) {
   set_clock("2028 09:00")
-  anns = cast.ann.begin(cast.x, "2028 09:00", "2028 10:00")
-  bos = cast.bo.begin(cast.y, "2028 09:00", "2028 10:00")
-  _ = cast.bo.user.check_out(bos, "2028 09:30")
+  anns = lab.ann.begin(lab.mode, lab.anns_grant, "2028 09:00", "2028 10:00")
+  bos = lab.bo.begin(leica, lab.bos_grant, "2028 09:00", "2028 10:00")
+  _ = lab.bo.check_out(bos, "2028 09:30")
   mend_clock("09:00")
   (anns, bos)
 }
 
+// Adds Cy, who is certified on both instruments, and returns him with a grant of his own.
+fn newcomer(lab: Lab, leica: Int) -> (User, Int) {
+  cy = lab.add_cy()
+  cy.certify(leica)
+  (cy, new_grant(cy, hours: 10))
+}
+
 test "what can't be answered because of a session that's later than now gets clock_behind" {
-  with_cast(cast => {
-    (anns, bos) = use_a_year_early(cast)
+  with_lab(hours: 10, lab => {
+    leica = lab.add_leica()
+    (cy, cys_grant) = newcomer(lab, leica)
+    (anns, bos) = use_a_year_early(lab, leica)
     listed = admin().get("/bookings")
     expect (listed.text_at("items.0.status"), listed.text_at("items.1.status"))
       == ("finished", "in_use")
     expect (status_of(anns), status_of(bos)) == ("in_use", "finished")
 
-    cys = cast.cy.book(cast.y, "09:00", "10:00")
-    (ann, grant, before) = (cast.ann.user, cast.ann.grant, saved_rows())
+    cys = path_of(cy.book(leica, cys_grant, "09:00", "10:00"))
+    (ann, grant, before) = (lab.ann, lab.anns_grant, saved_rows())
     for reply in [
-      cast.cy.user.check_in(cys, "09:01"),
+      cy.check_in(cys, "09:01"),
       ann.client.get("/grants/{grant}/balance"),
       ann.client.get("/grants/{grant}/usage"),
-      ann.book(cast.x, grant, "11:00", "12:00"),
+      ann.book(lab.mode, grant, "11:00", "12:00"),
       set_budget(grant, 9),
       ann.check_out(anns, "09:01"),
     ] {
@@ -74,15 +53,17 @@ test "what can't be answered because of a session that's later than now gets clo
     expect saved_rows() == before
 
     // These don't depend on either session's time.
-    expect set_budget(grant, 11).status() == 200 and balance_of(cast.bo.grant) == (30, 0, 570)
-    on_x = cast.cy.begin(cast.x, "09:01", "10:00")
-    expect bill_of(cast.cy.user.check_out(on_x, "09:21")) == (20, 0)
+    expect set_budget(grant, 11).status() == 200 and balance_of(lab.bos_grant) == (30, 0, 570)
+    on_zeiss = cy.begin(lab.mode, cys_grant, "09:01", "10:00")
+    expect bill_of(cy.check_out(on_zeiss, "09:21")) == (20, 0)
   })
 }
 
 test "once sessions that are later than now have no length, everything works as usual" {
-  with_cast(cast => {
-    (anns, bos) = use_a_year_early(cast)
+  with_lab(hours: 10, lab => {
+    leica = lab.add_leica()
+    (cy, cys_grant) = newcomer(lab, leica)
+    (anns, bos) = use_a_year_early(lab, leica)
     expect outcome(correct(anns, each("09:00", "2028 09:01"))) == "409 out_of_range"
     for booking in [anns, bos] {
       corrected = correct(booking, "2028 09:00")
@@ -90,55 +71,57 @@ test "once sessions that are later than now have no length, everything works as 
       expect admin().get("{booking}/corrections").int_at("items.size") == 1
     }
 
-    expect (adjustments_of(cast.ann.grant), adjustments_of(cast.bo.grant)) == ([], [(-30, 0)])
-    expect balance_of(cast.ann.grant) == (0, 0, 600) and balance_of(cast.bo.grant) == (0, 0, 600)
+    expect (adjustments_of(lab.anns_grant), adjustments_of(lab.bos_grant)) == ([], [(-30, 0)])
+    expect balance_of(lab.anns_grant) == (0, 0, 600) and balance_of(lab.bos_grant) == (0, 0, 600)
 
-    (on_x, on_y) =
-      (cast.ann.begin(cast.x, "09:00", "10:00"), cast.cy.begin(cast.y, "09:00", "10:00"))
-    expect bill_of(cast.ann.user.check_out(on_x, "09:40")) == (40, 0)
-    expect bill_of(cast.cy.user.check_out(on_y, "09:40")) == (40, 0)
+    (on_zeiss, on_leica) = (
+      lab.ann.begin(lab.mode, lab.anns_grant, "09:00", "10:00"),
+      cy.begin(leica, cys_grant, "09:00", "10:00"),
+    )
+    expect bill_of(lab.ann.check_out(on_zeiss, "09:40")) == (40, 0)
+    expect bill_of(cy.check_out(on_leica, "09:40")) == (40, 0)
 
-    a_year_on = cast.cy.begin(cast.y, "2028 08:00", "2028 09:00")
-    expect bill_of(cast.cy.user.check_out(a_year_on, "2028 10:00")) == (120, 60)
+    a_year_on = cy.begin(leica, cys_grant, "2028 08:00", "2028 09:00")
+    expect bill_of(cy.check_out(a_year_on, "2028 10:00")) == (120, 60)
   })
 }
 
 test "a check-out can't take back minutes from a bill that's later than now, but a correction can" {
-  with_cast(cast => {
-    anns = cast.ann.begin(cast.x, "09:00", "10:00")
-    bos = cast.bo.begin(cast.x, "2028 09:00", "2028 10:00")
-    expect bill_of(cast.bo.user.check_out(bos, "2028 09:30")) == (0, 0)
+  with_lab(hours: 10, lab => {
+    anns = lab.ann.begin(lab.mode, lab.anns_grant, "09:00", "10:00")
+    bos = lab.bo.begin(lab.mode, lab.bos_grant, "2028 09:00", "2028 10:00")
+    expect bill_of(lab.bo.check_out(bos, "2028 09:30")) == (0, 0)
     mend_clock("09:45")
 
-    expect outcome(cast.ann.user.check_out(anns, "09:45")) == "409 clock_behind"
+    expect outcome(lab.ann.check_out(anns, "09:45")) == "409 clock_behind"
     expect bill_of(correct(anns, "09:45")) == (45, 0)
     expect bill_of(correct(bos, "2028 09:00")) == (0, 0)
-    expect adjustments_of(cast.bo.grant) == [(-30, 0), (30, 0)]
+    expect adjustments_of(lab.bos_grant) == [(-30, 0), (30, 0)]
   })
 }
 
 test "correcting a check-out that's later than now frees the rest of its slot" {
-  with_cast(cast => {
-    anns = cast.ann.begin(cast.x, "09:00", "17:00")
-    _ = cast.ann.user.check_out(anns, "2028 09:00")
+  with_lab(hours: 10, lab => {
+    anns = lab.ann.begin(lab.mode, lab.anns_grant, "09:00", "17:00")
+    _ = lab.ann.check_out(anns, "2028 09:00")
     mend_clock("10:00")
     expect bill_of(correct(anns, "09:30")) == (30, 0)
 
-    bos = cast.bo.begin(cast.x, "10:00", "11:00")
-    expect bill_of(cast.bo.user.check_out(bos, "11:00")) == (60, 0)
+    bos = lab.bo.begin(lab.mode, lab.bos_grant, "10:00", "11:00")
+    expect bill_of(lab.bo.check_out(bos, "11:00")) == (60, 0)
     expect outcome(correct(anns, "10:01")) == "409 out_of_range"
     expect bill_of(correct(anns, "10:00")) == (60, 0)
   })
 }
 
 test "a booking that seemed missed when its right was taken away can't be checked in to" {
-  with_cast(cast => {
-    (ann, bo) = (cast.ann.user, cast.bo.user)
-    ann.allow(bo, cast.ann.grant)
-    booking = path_of(bo.book(cast.x, cast.ann.grant, "10:00", "11:00"))
+  with_lab(hours: 10, lab => {
+    (ann, bo) = (lab.ann, lab.bo)
+    ann.allow(bo, lab.anns_grant)
+    booking = path_of(bo.book(lab.mode, lab.anns_grant, "10:00", "11:00"))
     (client, right, refusal) = each(
-      (admin(), "/people/{bo.id}/certifications/{cast.x}", "403 not_certified"),
-      (ann.client, "/grants/{cast.ann.grant}/spenders/{bo.id}", "403 not_a_spender"),
+      (admin(), "/people/{bo.id}/certifications/{lab.mode}", "403 not_certified"),
+      (ann.client, "/grants/{lab.anns_grant}/spenders/{bo.id}", "403 not_a_spender"),
     )
 
     set_clock("2028 09:00")
@@ -200,17 +183,17 @@ fn Day.is_answered(edit self, reply: Reply, before: [List<Text?>], grant: Int, m
   false
 }
 
-fn Day.arrive(edit self, who: Researcher, mode: Int, length: Int) {
+fn Day.arrive(edit self, user: User, grant: Int, mode: Int, length: Int) {
   (start, booked_end) = (time_of_day(@now), @now + length)
   unbooked = saved_rows()
-  booked = who.user.book(mode, who.grant, start, time_of_day(booked_end))
-  if not @is_answered(booked, unbooked, who.grant, none) { return }
+  booked = user.book(mode, grant, start, time_of_day(booked_end))
+  if not @is_answered(booked, unbooked, grant, none) { return }
   if outcome(booked) == "409 slot_taken" { return }
 
   unstarted = saved_rows()
-  started = who.user.client.post("{path_of(booked)}/check-in", "")
-  if not @is_answered(started, unstarted, who.grant, mode) { return }
-  @stays.push(Stay { id: started.int_at("id"), mode, grant: who.grant, came: @now, booked_end })
+  started = user.client.post("{path_of(booked)}/check-in", "")
+  if not @is_answered(started, unstarted, grant, mode) { return }
+  @stays.push(Stay { id: started.int_at("id"), mode, grant, came: @now, booked_end })
 }
 
 fn Day.leave(edit self, at: Int) {
@@ -254,9 +237,10 @@ fn Day.compare(edit self, grant: Int) {
   }
 }
 
-fn Day.act(edit self, cast: Cast, edit rng: random.Rng) {
-  who = [cast.ann, cast.bo, cast.cy][rng.below(3)]
-  @arrive(who, mode: [cast.x, cast.x, cast.y][rng.below(3)], length: [1, 5, 20][rng.below(3)])
+// Each of `people` comes with their own grant.
+fn Day.act(edit self, people: [(User, Int)], modes: [Int], edit rng: random.Rng) {
+  (user, grant) = people[rng.below(people.size)]
+  @arrive(user, grant, mode: modes[rng.below(modes.size)], length: [1, 5, 20][rng.below(3)])
   for at in 0..@stays.size {
     stay = copy @stays[at]
     if stay.left is none and rng.below(3) == 0 {
@@ -266,21 +250,24 @@ fn Day.act(edit self, cast: Cast, edit rng: random.Rng) {
     }
   }
 
-  @compare(who.grant)
+  @compare(grant)
 }
 
 test "however the clock jumps and is mended, each minute is billed once and staff can recover" {
   set_time_limit(5m)
   var refusals = 0
   for seed in 0..8 {
-    with_cast(cast => {
+    with_lab(hours: 10, lab => {
+      leica = lab.add_leica()
+      people = [(lab.ann, lab.anns_grant), (lab.bo, lab.bos_grant), newcomer(lab, leica)]
+      modes = [lab.mode, lab.mode, leica]
       var day = Day {}, rng = random.new(u64(seed))
       for _ in 0..4 {
         true_time = day.now + rng.below(20)
         for pause in [rng.below(60), 1, 5, 10] {
           day.now += pause
           set_clock(time_of_day(day.now))
-          day.act(cast, edit rng)
+          day.act(people, modes, edit rng)
         }
 
         day.now = min(true_time, day.now)
@@ -288,7 +275,7 @@ test "however the clock jumps and is mended, each minute is billed once and staf
         for pause in [0, 1, 10] {
           day.now += pause
           set_clock(time_of_day(day.now))
-          day.act(cast, edit rng)
+          day.act(people, modes, edit rng)
         }
 
         // Staff take the sessions in any order, and sometimes leave them for time to catch up with.
@@ -303,7 +290,7 @@ test "however the clock jumps and is mended, each minute is billed once and staf
         }
 
         expect not day.stays.any(stay => stay.needs_correcting(day.now))
-        for who in [cast.ann, cast.bo, cast.cy] { day.compare(who.grant) }
+        for (_, grant) in people { day.compare(grant) }
       }
 
       refusals += day.refusals

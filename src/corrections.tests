@@ -1,20 +1,11 @@
 import server/scenarios
 import server/test_db
 import ./scene {
-  Lab, adjustments_of, admin, balance_of, bill_of, correct, correction_to, new_grant, new_lab,
-  new_user, outcome, path_of, set_clock, today, with_server,
+  Lab, adjustments_of, admin, balance_of, bill_of, correct, correction_to, new_grant, new_user,
+  outcome, path_of, set_budget, set_clock, today, with_lab,
 }
 
 with scenarios
-
-// Ann's grant has ten hours, and so has Bo's unless this says otherwise.
-fn with_grants(scene: fn(Lab), bos_hours: Int = 10) {
-  with_server(() => {
-    lab = new_lab()
-    (anns_grant, bos_grant) = (new_grant(lab.ann, hours: 10), new_grant(lab.bo, bos_hours))
-    scene(Lab { ..lab, anns_grant, bos_grant })
-  })
-}
 
 fn bill(booking: Str) -> (Int, Int) { bill_of(admin().get(booking)) }
 
@@ -44,7 +35,7 @@ fn put_right(lab: Lab, anns: Str) {
 }
 
 test "correcting a forgotten check-out bills that session and the next as they really were" {
-  with_grants(lab => {
+  with_lab(hours: 10, lab => {
     (anns, bos) = forget_overnight(lab)
     put_right(lab, anns)
     expect (bill(anns), bill(bos)) == ((130, 10), (120, 0))
@@ -64,7 +55,7 @@ test "correcting a forgotten check-out bills that session and the next as they r
 }
 
 test "a session can be corrected again, up to when it was really closed" {
-  with_grants(lab => {
+  with_lab(hours: 10, lab => {
     (anns, bos) = forget_overnight(lab)
     put_right(lab, anns)
     set_clock("Wed 09:00")
@@ -81,9 +72,8 @@ test "a session can be corrected again, up to when it was really closed" {
 }
 
 test "a correction ends a session in use, and its minutes go to whoever was there next" {
-  with_grants(lab => {
-    cy = new_user("Cy")
-    cy.certify(lab.mode)
+  with_lab(hours: 10, lab => {
+    cy = lab.add_cy()
     cys_grant = new_grant(cy, hours: 10)
     (anns, bos) = (lab.book_ann("09:00", "10:00"), lab.book_bo("10:00", "11:00"))
     cys = path_of(cy.book(lab.mode, cys_grant, "11:00", "12:00"))
@@ -107,7 +97,8 @@ test "a correction ends a session in use, and its minutes go to whoever was ther
 }
 
 test "a correction may take a grant past its budget, and its bookings stand" {
-  with_grants(bos_hours: 2, scene: lab => {
+  with_lab(hours: 10, lab => {
+    expect set_budget(lab.bos_grant, 2).status() == 200
     (anns, _) = forget_overnight(lab)
     set_clock("Tue 11:30")
     accepted = lab.book_bo("Wed 09:00", "Wed 11:00")
@@ -121,7 +112,7 @@ test "a correction may take a grant past its budget, and its bookings stand" {
 }
 
 test "ending a session frees the rest of its slot, which no later correction takes back" {
-  with_grants(lab => {
+  with_lab(hours: 10, lab => {
     anns = lab.book_ann("09:00", "17:00")
     _ = lab.ann.check_in(anns, "09:00")
     set_clock("12:00")
@@ -141,7 +132,7 @@ test "ending a session frees the rest of its slot, which no later correction tak
 }
 
 test "a session in use can be ended at the present minute, even the one that it began in" {
-  with_grants(lab => {
+  with_lab(hours: 10, lab => {
     anns = lab.book_ann("09:00", "10:00")
     _ = lab.ann.check_in(anns, "09:00")
     (now, minutes) = each(("09:00", 0), ("09:30", 30))
@@ -154,7 +145,7 @@ test "a session in use can be ended at the present minute, even the one that it 
 fn corrections_saved() -> Int { test_db.rows("select id from correction").size }
 
 test "a correction is refused for its caller, then its body, then its booking, and leaves no record" {
-  with_grants(lab => {
+  with_lab(hours: 10, lab => {
     (missed, running) = (lab.book_ann("09:00", "10:00"), lab.book_ann("10:00", "11:00"))
     (canceled, booked) = (lab.book_ann("11:00", "12:00"), lab.book_ann("12:00", "13:00"))
     _ = lab.ann.client.post("{canceled}/cancel", "")
@@ -191,7 +182,7 @@ test "a correction is refused for its caller, then its body, then its booking, a
 }
 
 test "a correction that's sent twice with one key gets the same reply, and is recorded once" {
-  with_grants(lab => {
+  with_lab(hours: 10, lab => {
     (anns, _) = forget_overnight(lab)
     client = admin().with_header("idempotency-key", "correction-1")
     first = client.post("{anns}/corrections", correction_to("17:10"))
@@ -202,7 +193,7 @@ test "a correction that's sent twice with one key gets the same reply, and is re
 }
 
 test "a correction is read by those who see its booking, and an adjustment by the grant's holder" {
-  with_grants(lab => {
+  with_lab(hours: 10, lab => {
     (anns_holder, bos_holder, stranger) = (new_user("Hal"), new_user("Ida"), new_user("Cy"))
     (anns_grant, bos_grant) = (new_grant(anns_holder, hours: 10), new_grant(bos_holder, hours: 10))
     anns_holder.allow(lab.ann, anns_grant)
@@ -246,7 +237,7 @@ fn read_one_by_one(list: Str, field: Str) -> List<Text> {
 }
 
 test "both lists are newest first and come in pages, even within one minute" {
-  with_grants(lab => {
+  with_lab(hours: 10, lab => {
     (anns, _) = forget_overnight(lab)
     put_right(lab, anns)
     set_clock("Wed 09:00")

@@ -3,9 +3,7 @@ import sql
 import server/db
 import server/scenarios
 import server/test_db
-import ./scene {
-  Lab, admin, balance_of, correct, new_instrument, new_mode, path_of, today, with_lab,
-}
+import ./scene { Lab, admin, balance_of, correct, new_mode, path_of, today, with_lab }
 
 with scenarios
 
@@ -205,8 +203,7 @@ test "the database lets a booking take what's left of a budget, and not a minute
 
 test "the database counts a grant's running sessions on every instrument, and no minute twice" {
   with_lab(lab => {
-    sted = new_mode(new_instrument("Leica"), "STED")
-    lab.ann.certify(sted)
+    sted = lab.add_leica()
 
     // The one that checks in first was booked last.
     (second, first) = (lab.book_ann("10:30", "11:00"), lab.book_ann("10:00", "10:30"))

@@ -1,8 +1,8 @@
 import server/scenarios
 import server/test_db
 import ./scene {
-  Lab, User, adjustments_of, admin, bill_of, correct, new_grant, new_lab, new_user, outcome,
-  path_of, set_budget, set_clock, with_server,
+  Lab, adjustments_of, admin, bill_of, correct, new_grant, new_user, outcome, set_budget, set_clock,
+  with_lab, with_server,
 }
 
 with scenarios
@@ -58,16 +58,6 @@ test "removing a spender from one grant leaves them on the holder's others" {
 
 // ## Changing a budget
 
-// The lab's `anns_grant` is one that Hal holds, and lets her spend.
-fn with_grant(hours: Int, scene: fn(Lab, User)) {
-  with_server(() => {
-    (lab, hal) = (new_lab(), new_user("Hal"))
-    grant = new_grant(hal, hours)
-    hal.allow(lab.ann, grant)
-    scene(Lab { ..lab, anns_grant: grant }, hal)
-  })
-}
-
 // Returns a grant's minutes as "budget/used/reserved/available".
 fn balance(grant: Int) -> Text {
   reply = admin().get("/grants/{grant}/balance")
@@ -89,15 +79,15 @@ fn use_slot(lab: Lab, start: Str, end: Str, left: Str) -> Text {
 }
 
 test "a raised budget counts at once, and for that grant alone" {
-  with_grant(10, (lab, hal) => {
-    (grant, other) = (lab.anns_grant, new_grant(hal, hours: 10))
+  with_lab(hours: 10, holder: "Hal", lab => {
+    (grant, other) = (lab.anns_grant, new_grant(lab.holder, hours: 10))
     _ = lab.book_ann("Tue 08:00", "Tue 18:00")
     expect try_to_book(lab, "Tue 18:00", "Tue 19:00") == "409 over_budget"
 
     raised = set_budget(grant, 15)
     expect raised.status() == 200
-    expect raised.body == `{"id":3,"name":"Hal's grant","holder_id":4,"budget_hours":15}`
-    expect lab.ann.client.get("/grants").json_at("items.1") == raised.body
+    expect raised.body == `{"id":1,"name":"Hal's grant","holder_id":4,"budget_hours":15}`
+    expect lab.ann.client.get("/grants").json_at("items.0") == raised.body
     expect balance(grant) == "900/0/600/300"
     expect try_to_book(lab, "Tue 18:00", "Tue 23:00") == "201"
     expect try_to_book(lab, "Tue 23:00", "Tue 23:01") == "409 over_budget"
@@ -106,7 +96,7 @@ test "a raised budget counts at once, and for that grant alone" {
 }
 
 test "a budget that was mistyped can be cut, and its bookings stand" {
-  with_grant(400, (lab, _) => {
+  with_lab(hours: 400, holder: "Hal", lab => {
     _ = use_slot(lab, "09:00", "11:00", left: "11:00")
     coming = lab.book_ann("Tue 09:00", "Tue 12:00")
     expect set_budget(lab.anns_grant, 40).status() == 200
@@ -116,7 +106,7 @@ test "a budget that was mistyped can be cut, and its bookings stand" {
 }
 
 test "a grant that has run over can be raised in steps, and its bill stays as it was" {
-  with_grant(2, (lab, _) => {
+  with_lab(hours: 2, holder: "Hal", lab => {
     grant = lab.anns_grant
     session = use_slot(lab, "09:00", "11:00", left: "14:00")
     expect balance(grant) == "120/300/0/-180"
@@ -130,7 +120,7 @@ test "a grant that has run over can be raised in steps, and its bill stays as it
 }
 
 test "a new budget is whole hours from none to a million, and is all that the body may have" {
-  with_grant(10, (lab, _) => {
+  with_lab(hours: 10, holder: "Hal", lab => {
     for hours in [0, 1_000_000, 1_000_000] {
       reply = set_budget(lab.anns_grant, hours)
       expect (reply.status(), reply.int_at("budget_hours")) == (200, hours)
@@ -152,8 +142,8 @@ test "a new budget is whole hours from none to a million, and is all that the bo
 }
 
 test "a change of budget is refused for its caller, then its body, and then its grant" {
-  with_grant(10, (lab, hal) => {
-    for user in [hal, lab.ann, lab.bo] {
+  with_lab(hours: 10, holder: "Hal", lab => {
+    for user in [lab.holder, lab.ann, lab.bo] {
       for grant in [lab.anns_grant, 99] {
         for hours in [20, -1] {
           expect set_budget(grant, hours, by: user.client).status() == 403
@@ -167,7 +157,7 @@ test "a change of budget is refused for its caller, then its body, and then its 
 }
 
 test "a change of budget that's sent again gets its first reply, and doesn't undo a later one" {
-  with_grant(10, (lab, _) => {
+  with_lab(hours: 10, holder: "Hal", lab => {
     client = admin().with_header("idempotency-key", "budget-1")
     first = set_budget(lab.anns_grant, 20, by: client)
     expect set_budget(lab.anns_grant, 30).status() == 200
@@ -191,7 +181,7 @@ fn cut_to_lowest(grant: Int, hours: Int) {
 }
 
 test "a budget can't be cut below what's booked, until that's canceled or has passed unused" {
-  with_grant(10, (lab, _) => {
+  with_lab(hours: 10, holder: "Hal", lab => {
     (_, unwanted) = (lab.book_ann("10:00", "13:00"), lab.book_ann("14:00", "14:01"))
     cut_to_lowest(lab.anns_grant, 4)
     _ = admin().post("{unwanted}/cancel", "")
@@ -203,7 +193,7 @@ test "a budget can't be cut below what's booked, until that's canceled or has pa
 }
 
 test "a cut may leave a grant over by its overruns, even one that's still going on" {
-  with_grant(10, (lab, _) => {
+  with_lab(hours: 10, holder: "Hal", lab => {
     session = lab.book_ann("09:00", "11:00")
     _ = lab.ann.check_in(session, "09:00")
     set_clock("14:00")
@@ -214,7 +204,7 @@ test "a cut may leave a grant over by its overruns, even one that's still going 
 }
 
 test "the lowest budget is rounded up to whole hours" {
-  with_grant(10, (lab, _) => {
+  with_lab(hours: 10, holder: "Hal", lab => {
     _ = use_slot(lab, "09:00", "10:30", left: "14:00")
     expect balance(lab.anns_grant) == "600/300/0/300"
     cut_to_lowest(lab.anns_grant, 2)
@@ -223,7 +213,7 @@ test "the lowest budget is rounded up to whole hours" {
 }
 
 test "correcting a check-out and undoing that earns no room for a cut" {
-  with_grant(10, (lab, _) => {
+  with_lab(hours: 10, holder: "Hal", lab => {
     _ = lab.book_ann("Wed 09:00", "Wed 17:00")
     session = use_slot(lab, "09:00", "11:00", left: "Tue 06:00")
     for _ in 0..2 {
@@ -238,7 +228,7 @@ test "correcting a check-out and undoing that earns no room for a cut" {
 }
 
 test "a grant that a correction has taken past its budget can keep that budget, but not be cut" {
-  with_grant(10, (lab, _) => {
+  with_lab(hours: 10, holder: "Hal", lab => {
     (grant, late) = (lab.anns_grant, lab.book_bo("09:00", "10:00"))
     (next, _) = (lab.book_ann("10:00", "13:00"), lab.book_ann("Tue 09:00", "Tue 16:00"))
     _ = (lab.bo.check_in(late, "09:00"), lab.ann.check_in(next, "10:00"))
@@ -257,7 +247,7 @@ test "a grant that a correction has taken past its budget can keep that budget, 
 }
 
 test "a cut has to cover what a correction added, even to a session in use" {
-  with_grant(10, (lab, _) => {
+  with_lab(hours: 10, holder: "Hal", lab => {
     (late, next) = (lab.book_bo("09:00", "10:00"), lab.book_ann("10:00", "13:00"))
     _ = lab.bo.check_in(late, "09:00")
     _ = lab.ann.check_in(next, "10:00")
@@ -280,14 +270,15 @@ fn all_but_the_budget() -> List<List<Text?>> {
     select booking::text from booking
     union all select spender::text from spender
     union all select adjustment::text from adjustment
-    union all select (id, name, holder_id, case when id <> 3 then budget_hours end)::text
+    union all select (id, name, holder_id, case when id <> 1 then budget_hours end)::text
       from research_grant
     order by 1
     """)
 }
 
 test "changing a budget alters no bill, no list of spenders and no other grant" {
-  with_grant(10, (lab, _) => {
+  with_lab(hours: 10, holder: "Hal", lab => {
+    _ = new_grant(lab.ann, hours: 4)
     _ = correct(use_slot(lab, "09:00", "10:00", left: "12:00"), "11:00")
     _ = (lab.book_ann("13:00", "14:00"), lab.book_bo("14:00", "15:00"))
     before = all_but_the_budget()

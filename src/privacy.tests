@@ -13,8 +13,7 @@ with scenarios
 // researcher, who may spend Ann's grant.
 fn set_up(edit worlds: two_worlds.Worlds) -> (Lab, User) {
   lab = new_lab()
-  cy = new_user("Cy")
-  cy.certify(lab.mode)
+  cy = lab.add_cy()
   lab.ann.allow(cy, lab.anns_grant)
   try_to_change(lab, lab.book_bo("09:00", "10:00"))
   _ = lab.book_bo("20:00", "21:00")

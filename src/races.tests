@@ -8,8 +8,8 @@ import server/db
 import server/scenarios { Reply }
 import server/test_db
 import ./scene {
-  Lab, adjustments_of, admin, balance_of, bill_of, correct, new_grant, new_instrument, new_mode,
-  outcome, path_of, set_budget, set_clock, status_of, today, with_lab,
+  Lab, adjustments_of, admin, balance_of, bill_of, correct, new_grant, outcome, path_of, set_budget,
+  set_clock, status_of, today, with_lab,
 }
 
 with scenarios
@@ -324,8 +324,7 @@ test "no slow change keeps a check-in elsewhere waiting, even if it's the first 
   with_lab(lab => {
     _ = lab.ann.check_in(lab.book_ann("09:00", "10:00"), "09:00")
     _ = (lab.book_ann("10:00", "11:00"), lab.book_ann("11:00", "12:00"))
-    sted = new_mode(new_instrument("Leica"), "STED")
-    lab.bo.certify(sted)
+    sted = lab.add_leica()
     bos = path_of(lab.bo.book(sted, lab.bos_grant, "10:00", "11:00"))
 
     change = each("book", "check out", "correct", "check in", "cancel", "cut", "remove", "withdraw")

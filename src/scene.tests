@@ -128,20 +128,50 @@ pub fn User.book(self, mode: Int, grant: Int, start: Str, end: Str) -> Reply {
   @client.post("/bookings", body.finish())
 }
 
-// Ann and Bo are both certified for the one mode, and each holds a grant of four hours.
-pub data Lab { instrument: Int, mode: Int, ann: User, bo: User, anns_grant: Int, bos_grant: Int }
+// ## The lab
 
-pub fn new_lab() -> Lab {
+// Ann and Bo are both certified for the one mode, and each has a grant to spend. Bo holds his, and
+// `holder` holds Ann's.
+pub data Lab {
+  instrument: Int,
+  mode: Int,
+  ann: User,
+  bo: User,
+  holder: User,
+  anns_grant: Int,
+  bos_grant: Int,
+}
+
+// Each grant has that many hours. Ann holds hers, unless `holder` names someone else.
+pub fn new_lab(hours: Int = 4, holder: Str? = none) -> Lab {
   instrument = new_instrument("Zeiss")
   mode = new_mode(instrument, "confocal")
   (ann, bo) = (new_user("Ann"), new_user("Bo"))
-  ann.certify(mode)
-  bo.certify(mode)
-  (anns_grant, bos_grant) = (new_grant(ann, hours: 4), new_grant(bo, hours: 4))
-  Lab { instrument, mode, ann, bo, anns_grant, bos_grant }
+  for user in [ann, bo] { user.certify(mode) }
+
+  anns_holder = if holder is some(name) { new_user(name) } else { copy ann }
+  (anns_grant, bos_grant) = (new_grant(anns_holder, hours), new_grant(bo, hours))
+  if holder is not none { anns_holder.allow(ann, anns_grant) }
+  Lab { instrument, mode, ann, bo, holder: anns_holder, anns_grant, bos_grant }
 }
 
-pub fn with_lab(scene: fn(Lab)) { with_server(() => scene(new_lab())) }
+pub fn with_lab(hours: Int = 4, holder: Str? = none, scene: fn(Lab)) {
+  with_server(() => scene(new_lab(hours, holder)))
+}
+
+// Adds a second instrument, and returns its mode, for which Ann and Bo are both certified.
+pub fn Lab.add_leica(self) -> Int {
+  mode = new_mode(new_instrument("Leica"), "STED")
+  for user in [@ann, @bo] { user.certify(mode) }
+  mode
+}
+
+// Adds a third researcher, who is certified for the lab's mode.
+pub fn Lab.add_cy(self) -> User {
+  cy = new_user("Cy")
+  cy.certify(@mode)
+  cy
+}
 
 // These book on the person's own grant, and return the booking's path.
 pub fn Lab.book_ann(self, start: Str, end: Str) -> Text {
@@ -171,6 +201,13 @@ pub fn User.check_in(self, booking: Str, at: Str) -> Reply {
 pub fn User.check_out(self, booking: Str, at: Str) -> Reply {
   set_clock(at)
   @client.post("{booking}/check-out", "")
+}
+
+// Books that slot, and checks in at its start. Returns the booking's path.
+pub fn User.begin(self, mode: Int, grant: Int, start: Str, end: Str) -> Text {
+  booking = path_of(@book(mode, grant, start, end))
+  expect @check_in(booking, start).status() == 200
+  booking
 }
 
 // Returns a finished booking's (billed minutes, overrun minutes).

@@ -1,7 +1,5 @@
 import server/scenarios { Reply }
-import ./scene {
-  admin, balance_of, new_instrument, new_mode, outcome, path_of, set_clock, with_lab,
-}
+import ./scene { admin, balance_of, outcome, path_of, set_clock, with_lab }
 
 with scenarios
 
@@ -14,8 +12,7 @@ fn lines_of(reply: Reply) -> List<Text> {
 test "the report has a line for each researcher on each instrument, with sessions still running" {
   with_lab(lab => {
     (ann, bo, grant) = (lab.ann, lab.bo, lab.anns_grant)
-    sted = new_mode(new_instrument("Leica"), "STED")
-    bo.certify(sted)
+    sted = lab.add_leica()
     ann.allow(bo, grant)
     (first, again) = (lab.book_ann("10:00", "10:30"), lab.book_ann("11:00", "11:30"))
     between = path_of(bo.book(lab.mode, grant, "10:30", "11:00"))
