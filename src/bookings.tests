@@ -142,13 +142,13 @@ test "an instrument's schedule has the times that are still taken, and no names"
 test "booked time that passes unused goes back to the grant" {
   with_lab(lab => {
     _ = lab.book_ann("10:00", "11:00")
-    expect balance_of(lab.anns_grant) == (0, 60, 180)
+    expect balance_of(lab.anns_grant) == "240/0/60/180"
     expect lab.bo.client.get("/grants/{lab.anns_grant}/balance").status() == 404
 
     set_clock("10:20")
-    expect balance_of(lab.anns_grant) == (0, 40, 200)
+    expect balance_of(lab.anns_grant) == "240/0/40/200"
     set_clock("11:30")
-    expect balance_of(lab.anns_grant) == (0, 0, 240)
+    expect balance_of(lab.anns_grant) == "240/0/0/240"
   })
 }
 
@@ -159,7 +159,7 @@ test "setting the clock back doesn't bring back time that was given to another b
     _ = lab.book_ann("12:00", "16:00")
 
     set_clock("09:30")
-    expect balance_of(lab.anns_grant) == (0, 240, 0)
+    expect balance_of(lab.anns_grant) == "240/0/240/0"
     expect outcome(lab.bo.book(lab.mode, lab.bos_grant, "09:30", "10:00")) == "409 in_the_past"
   })
 }
@@ -181,7 +181,7 @@ test "canceling frees the slot and the hours" {
     expect lab.ann.client.post("{booking}/cancel", "").text_at("status") == "canceled"
     expect outcome(lab.ann.client.post("{booking}/cancel", "")) == "409 canceled"
 
-    expect balance_of(lab.anns_grant) == (0, 0, 240)
+    expect balance_of(lab.anns_grant) == "240/0/0/240"
     expect admin().get("/instruments/{lab.instrument}/schedule").int_at("items.size") == 0
     expect outcome(lab.bo.book(lab.mode, lab.bos_grant, "10:00", "11:00")) == "201"
   })

@@ -4,7 +4,7 @@ import random
 import server/scenarios { Reply }
 import ./scene {
   Lab, User, adjustments_of, admin, balance_of, bill_of, correct, mend_clock, new_grant, outcome,
-  path_of, saved_rows, set_budget, set_clock, status_of, time_of_day, with_lab,
+  path_of, saved_bill, saved_rows, set_budget, set_clock, status_of, time_of_day, with_lab,
 }
 
 with scenarios
@@ -53,7 +53,7 @@ test "what can't be answered because of a session that's later than now gets clo
     expect saved_rows() == before
 
     // These don't depend on either session's time.
-    expect set_budget(grant, 11).status() == 200 and balance_of(lab.bos_grant) == (30, 0, 570)
+    expect set_budget(grant, 11).status() == 200 and balance_of(lab.bos_grant) == "600/30/0/570"
     on_zeiss = cy.begin(lab.mode, cys_grant, "09:01", "10:00")
     expect bill_of(cy.check_out(on_zeiss, "09:21")) == (20, 0)
   })
@@ -72,7 +72,8 @@ test "once sessions that are later than now have no length, everything works as 
     }
 
     expect (adjustments_of(lab.anns_grant), adjustments_of(lab.bos_grant)) == ([], [(-30, 0)])
-    expect balance_of(lab.anns_grant) == (0, 0, 600) and balance_of(lab.bos_grant) == (0, 0, 600)
+    expect balance_of(lab.anns_grant) == "600/0/0/600"
+      and balance_of(lab.bos_grant) == "600/0/0/600"
 
     (on_zeiss, on_leica) = (
       lab.ann.begin(lab.mode, lab.anns_grant, "09:00", "10:00"),
@@ -226,7 +227,7 @@ fn Day.compare(edit self, grant: Int) {
       }
     }
 
-    expect bill_of(admin().get(stay.path())) == @bill(stay) and recorded == @bill(stay).0
+    expect saved_bill(stay.path()) == @bill(stay) and recorded == @bill(stay).0
   }
 
   for total in ["balance", "usage"] {

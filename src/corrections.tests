@@ -2,18 +2,10 @@ import server/scenarios
 import server/test_db
 import ./scene {
   Lab, adjustments_of, admin, balance_of, bill_of, correct, correction_to, new_grant, new_user,
-  outcome, path_of, set_budget, set_clock, today, with_lab,
+  outcome, path_of, report_of, saved_bill, set_budget, set_clock, today, with_lab,
 }
 
 with scenarios
-
-fn bill(booking: Str) -> (Int, Int) { bill_of(admin().get(booking)) }
-
-// Returns a report's (used minutes, overrun minutes).
-fn report(grant: Int) -> (Int, Int) {
-  reply = admin().get("/grants/{grant}/usage")
-  (reply.int_at("used_minutes"), reply.int_at("overrun_minutes"))
-}
 
 // Ann stays checked in from Monday afternoon, through all of Bo's session on Tuesday morning.
 // Returns her booking and his.
@@ -38,9 +30,9 @@ test "correcting a forgotten check-out bills that session and the next as they r
   with_lab(hours: 10, lab => {
     (anns, bos) = forget_overnight(lab)
     put_right(lab, anns)
-    expect (bill(anns), bill(bos)) == ((130, 10), (120, 0))
-    expect (report(lab.anns_grant), report(lab.bos_grant)) == ((130, 10), (120, 0))
-    expect balance_of(lab.anns_grant) == (130, 0, 470)
+    expect (saved_bill(anns), saved_bill(bos)) == ((130, 10), (120, 0))
+    expect (report_of(lab.anns_grant), report_of(lab.bos_grant)) == ((130, 10), (120, 0))
+    expect balance_of(lab.anns_grant) == "600/130/0/470"
 
     expect adjustments_of(lab.anns_grant) == [(-1130, -1130)]
     expect adjustments_of(lab.bos_grant) == [(120, 0)]
@@ -59,12 +51,12 @@ test "a session can be corrected again, up to when it was really closed" {
     (anns, bos) = forget_overnight(lab)
     put_right(lab, anns)
     set_clock("Wed 09:00")
-    expect (bill_of(correct(anns, "Tue 09:30")), bill(bos)) == ((1110, 990), (90, 0))
+    expect (bill_of(correct(anns, "Tue 09:30")), saved_bill(bos)) == ((1110, 990), (90, 0))
 
     expect outcome(correct(anns, "Tue 09:30")) == "409 unchanged"
     expect outcome(correct(anns, "Tue 12:01")) == "409 out_of_range"
     expect outcome(correct(anns, "14:59")) == "409 out_of_range"
-    expect (bill_of(correct(anns, "Tue 12:00")), bill(bos)) == ((1260, 1140), (0, 0))
+    expect (bill_of(correct(anns, "Tue 12:00")), saved_bill(bos)) == ((1260, 1140), (0, 0))
 
     expect adjustments_of(lab.anns_grant) == [(150, 150), (980, 980), (-1130, -1130)]
     expect adjustments_of(lab.bos_grant) == [(-90, 0), (-30, 0), (120, 0)]
@@ -85,13 +77,13 @@ test "a correction ends a session in use, and its minutes go to whoever was ther
     set_clock("13:00")
     ended = correct(anns, "10:15")
     expect ended.text_at("status") == "finished" and bill_of(ended) == (75, 15)
-    expect (report(lab.bos_grant), bill(cys)) == ((165, 120), (0, 0))
+    expect (report_of(lab.bos_grant), saved_bill(cys)) == ((165, 120), (0, 0))
     grants = [lab.anns_grant, lab.bos_grant, cys_grant]
     expect grants.all(grant => adjustments_of(grant).is_empty())
     record = admin().get("{anns}/corrections")
     expect record.int_at("items.size") == 1 and not record.contains("previous_checked_out_at")
 
-    expect (bill_of(correct(bos, "11:20")), bill(cys)) == ((65, 20), (40, 0))
+    expect (bill_of(correct(bos, "11:20")), saved_bill(cys)) == ((65, 20), (40, 0))
     expect grants.map(grant => adjustments_of(grant)) == [[], [], [(40, 0)]]
   })
 }
@@ -104,7 +96,7 @@ test "a correction may take a grant past its budget, and its bookings stand" {
     accepted = lab.book_bo("Wed 09:00", "Wed 11:00")
     put_right(lab, anns)
 
-    expect balance_of(lab.bos_grant) == (120, 120, -120)
+    expect balance_of(lab.bos_grant) == "120/120/120/-120"
     expect outcome(lab.bo.book(lab.mode, lab.bos_grant, "Wed 12:00", "Wed 12:01"))
       == "409 over_budget"
     expect outcome(lab.bo.check_in(accepted, "Wed 09:00")) == "200"
@@ -118,15 +110,15 @@ test "ending a session frees the rest of its slot, which no later correction tak
     set_clock("12:00")
     expect outcome(correct(anns, "12:01")) == "409 out_of_range"
     expect bill_of(correct(anns, "10:00")) == (60, 0)
-    expect balance_of(lab.anns_grant) == (60, 0, 540)
+    expect balance_of(lab.anns_grant) == "600/60/0/540"
     expect outcome(lab.ann.check_out(anns, "12:00")) == "409 finished"
     _ = lab.bo.check_in(lab.book_bo("12:00", "13:00"), "12:00")
 
     set_clock("12:30")
     expect outcome(correct(anns, "12:01")) == "409 out_of_range"
-      and report(lab.bos_grant) == (30, 0)
-    expect bill_of(correct(anns, "12:00")) == (180, 0) and report(lab.bos_grant) == (30, 0)
-    expect bill_of(correct(anns, "09:00")) == (0, 0) and report(lab.bos_grant) == (30, 0)
+      and report_of(lab.bos_grant) == (30, 0)
+    expect bill_of(correct(anns, "12:00")) == (180, 0) and report_of(lab.bos_grant) == (30, 0)
+    expect bill_of(correct(anns, "09:00")) == (0, 0) and report_of(lab.bos_grant) == (30, 0)
     expect bill_of(correct(anns, "11:00")) == (120, 0)
   })
 }

@@ -213,7 +213,7 @@ test "the database counts a grant's running sessions on every instrument, and no
     }
 
     lab.advance_clock("11:00")
-    expect balance_of(lab.anns_grant) == (80, 0, 160)
+    expect balance_of(lab.anns_grant) == "240/80/0/160"
     expect spend(161) == "booked_within_budget"
     expect spend(160) == "saved"
   })

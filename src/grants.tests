@@ -1,8 +1,8 @@
 import server/scenarios
 import server/test_db
 import ./scene {
-  Lab, adjustments_of, admin, bill_of, correct, new_grant, new_user, outcome, set_budget, set_clock,
-  with_lab, with_server,
+  Lab, adjustments_of, admin, balance_of, correct, new_grant, new_user, outcome, saved_bill,
+  set_budget, set_clock, with_lab, with_server,
 }
 
 with scenarios
@@ -58,24 +58,8 @@ test "removing a spender from one grant leaves them on the holder's others" {
 
 // ## Changing a budget
 
-// Returns a grant's minutes as "budget/used/reserved/available".
-fn balance(grant: Int) -> Text {
-  reply = admin().get("/grants/{grant}/balance")
-  ["budget", "used", "reserved", "available"]
-    .map(part => "{reply.int_at("{part}_minutes")}")
-    .join("/")
-}
-
 fn try_to_book(lab: Lab, start: Str, end: Str) -> Text {
   outcome(lab.ann.book(lab.mode, lab.anns_grant, start, end))
-}
-
-// Ann books a slot, and stays from its start until `left`. Returns the booking's path.
-fn use_slot(lab: Lab, start: Str, end: Str, left: Str) -> Text {
-  booking = lab.book_ann(start, end)
-  _ = lab.ann.check_in(booking, start)
-  expect lab.ann.check_out(booking, left).status() == 200
-  booking
 }
 
 test "a raised budget counts at once, and for that grant alone" {
@@ -88,19 +72,19 @@ test "a raised budget counts at once, and for that grant alone" {
     expect raised.status() == 200
     expect raised.body == `{"id":1,"name":"Hal's grant","holder_id":4,"budget_hours":15}`
     expect lab.ann.client.get("/grants").json_at("items.0") == raised.body
-    expect balance(grant) == "900/0/600/300"
+    expect balance_of(grant) == "900/0/600/300"
     expect try_to_book(lab, "Tue 18:00", "Tue 23:00") == "201"
     expect try_to_book(lab, "Tue 23:00", "Tue 23:01") == "409 over_budget"
-    expect balance(other) == "600/0/0/600"
+    expect balance_of(other) == "600/0/0/600"
   })
 }
 
 test "a budget that was mistyped can be cut, and its bookings stand" {
   with_lab(hours: 400, holder: "Hal", lab => {
-    _ = use_slot(lab, "09:00", "11:00", left: "11:00")
+    _ = lab.ann.use_slot(lab.mode, lab.anns_grant, "09:00", "11:00", left: "11:00")
     coming = lab.book_ann("Tue 09:00", "Tue 12:00")
     expect set_budget(lab.anns_grant, 40).status() == 200
-    expect balance(lab.anns_grant) == "2400/120/180/2100"
+    expect balance_of(lab.anns_grant) == "2400/120/180/2100"
     expect lab.ann.check_in(coming, "Tue 09:00").status() == 200
   })
 }
@@ -108,14 +92,14 @@ test "a budget that was mistyped can be cut, and its bookings stand" {
 test "a grant that has run over can be raised in steps, and its bill stays as it was" {
   with_lab(hours: 2, holder: "Hal", lab => {
     grant = lab.anns_grant
-    session = use_slot(lab, "09:00", "11:00", left: "14:00")
-    expect balance(grant) == "120/300/0/-180"
+    session = lab.ann.use_slot(lab.mode, lab.anns_grant, "09:00", "11:00", left: "14:00")
+    expect balance_of(grant) == "120/300/0/-180"
 
-    expect set_budget(grant, 4).status() == 200 and balance(grant) == "240/300/0/-60"
+    expect set_budget(grant, 4).status() == 200 and balance_of(grant) == "240/300/0/-60"
     expect try_to_book(lab, "15:00", "16:00") == "409 over_budget"
-    expect set_budget(grant, 6).status() == 200 and balance(grant) == "360/300/0/60"
+    expect set_budget(grant, 6).status() == 200 and balance_of(grant) == "360/300/0/60"
     expect try_to_book(lab, "15:00", "16:00") == "201"
-    expect bill_of(admin().get(session)) == (300, 180) and adjustments_of(grant) == []
+    expect saved_bill(session) == (300, 180) and adjustments_of(grant) == []
   })
 }
 
@@ -137,7 +121,7 @@ test "a new budget is whole hours from none to a million, and is all that the bo
       expect admin().put("/grants/{lab.anns_grant}/budget", body).status() == 400
     }
 
-    expect balance(lab.anns_grant) == "60000000/0/0/60000000"
+    expect balance_of(lab.anns_grant) == "60000000/0/0/60000000"
   })
 }
 
@@ -152,7 +136,7 @@ test "a change of budget is refused for its caller, then its body, and then its 
     }
 
     expect (set_budget(99, 20).status(), set_budget(99, -1).status()) == (404, 400)
-    expect balance(lab.anns_grant) == "600/0/0/600"
+    expect balance_of(lab.anns_grant) == "600/0/0/600"
   })
 }
 
@@ -163,14 +147,14 @@ test "a change of budget that's sent again gets its first reply, and doesn't und
     expect set_budget(lab.anns_grant, 30).status() == 200
     again = set_budget(lab.anns_grant, 20, by: client)
     expect (again.status(), again.body, again.int_at("budget_hours")) == (200, first.body, 20)
-    expect balance(lab.anns_grant) == "1800/0/0/1800"
+    expect balance_of(lab.anns_grant) == "1800/0/0/1800"
   })
 }
 
 fn expect_refused(grant: Int, hours: Int, lowest: Int) {
-  before = balance(grant)
+  before = balance_of(grant)
   refused = set_budget(grant, hours)
-  expect outcome(refused) == "409 below_commitments" and balance(grant) == before
+  expect outcome(refused) == "409 below_commitments" and balance_of(grant) == before
   expect refused.text_at("error").ends_with("at least {lowest}.")
 }
 
@@ -199,28 +183,28 @@ test "a cut may leave a grant over by its overruns, even one that's still going 
     set_clock("14:00")
     if each(true, false) { _ = lab.ann.check_out(session, "14:00") }
     cut_to_lowest(lab.anns_grant, 2)
-    expect balance(lab.anns_grant) == "120/300/0/-180"
+    expect balance_of(lab.anns_grant) == "120/300/0/-180"
   })
 }
 
 test "the lowest budget is rounded up to whole hours" {
   with_lab(hours: 10, holder: "Hal", lab => {
-    _ = use_slot(lab, "09:00", "10:30", left: "14:00")
-    expect balance(lab.anns_grant) == "600/300/0/300"
+    _ = lab.ann.use_slot(lab.mode, lab.anns_grant, "09:00", "10:30", left: "14:00")
+    expect balance_of(lab.anns_grant) == "600/300/0/300"
     cut_to_lowest(lab.anns_grant, 2)
-    expect balance(lab.anns_grant) == "120/300/0/-180"
+    expect balance_of(lab.anns_grant) == "120/300/0/-180"
   })
 }
 
 test "correcting a check-out and undoing that earns no room for a cut" {
   with_lab(hours: 10, holder: "Hal", lab => {
     _ = lab.book_ann("Wed 09:00", "Wed 17:00")
-    session = use_slot(lab, "09:00", "11:00", left: "Tue 06:00")
+    session = lab.ann.use_slot(lab.mode, lab.anns_grant, "09:00", "11:00", left: "Tue 06:00")
     for _ in 0..2 {
-      expect balance(lab.anns_grant) == "600/1260/480/-1140"
+      expect balance_of(lab.anns_grant) == "600/1260/480/-1140"
       for hours in [9, 0] { expect_refused(lab.anns_grant, hours, lowest: 10) }
       expect correct(session, "11:00").status() == 200
-      expect balance(lab.anns_grant) == "600/120/480/0"
+      expect balance_of(lab.anns_grant) == "600/120/480/0"
       for hours in [9, 0] { expect_refused(lab.anns_grant, hours, lowest: 10) }
       expect correct(session, "Tue 06:00").status() == 200
     }
@@ -233,14 +217,14 @@ test "a grant that a correction has taken past its budget can keep that budget, 
     (next, _) = (lab.book_ann("10:00", "13:00"), lab.book_ann("Tue 09:00", "Tue 16:00"))
     _ = (lab.bo.check_in(late, "09:00"), lab.ann.check_in(next, "10:00"))
     _ = (lab.bo.check_out(late, "12:00"), lab.ann.check_out(next, "13:00"))
-    expect balance(grant) == "600/60/420/120"
+    expect balance_of(grant) == "600/60/420/120"
 
-    expect correct(late, "10:00").status() == 200 and balance(grant) == "600/180/420/0"
+    expect correct(late, "10:00").status() == 200 and balance_of(grant) == "600/180/420/0"
     expect_refused(grant, 9, lowest: 10)
     expect correct(late, "12:00").status() == 200
     cut_to_lowest(grant, 8)
 
-    expect correct(late, "10:00").status() == 200 and balance(grant) == "480/180/420/-120"
+    expect correct(late, "10:00").status() == 200 and balance_of(grant) == "480/180/420/-120"
     expect_refused(grant, 7, lowest: 8)
     for hours in [8, 9] { expect set_budget(grant, hours).status() == 200 }
   })
@@ -261,7 +245,7 @@ test "a cut has to cover what a correction added, even to a session in use" {
     if leaves == "after" { _ = lab.ann.check_out(next, "13:00") }
 
     cut_to_lowest(lab.anns_grant, 3)
-    expect balance(lab.anns_grant) == "180/180/0/0"
+    expect balance_of(lab.anns_grant) == "180/180/0/0"
   })
 }
 
@@ -279,7 +263,10 @@ fn all_but_the_budget() -> List<List<Text?>> {
 test "changing a budget alters no bill, no list of spenders and no other grant" {
   with_lab(hours: 10, holder: "Hal", lab => {
     _ = new_grant(lab.ann, hours: 4)
-    _ = correct(use_slot(lab, "09:00", "10:00", left: "12:00"), "11:00")
+    _ = correct(
+      lab.ann.use_slot(lab.mode, lab.anns_grant, "09:00", "10:00", left: "12:00"),
+      "11:00",
+    )
     _ = (lab.book_ann("13:00", "14:00"), lab.book_bo("14:00", "15:00"))
     before = all_but_the_budget()
     for (hours, status) in [(20, 200), (20, 200), (5, 200), (2, 200), (1, 409)] {
@@ -314,7 +301,7 @@ const old_grant: Sql = """
 test "a grant from before budgets could change can be cut, and raised" {
   scene.with_upgrade(steps: 34, inserts: [old_grant], scene: () => {
     cut_to_lowest(1, 3)
-    expect set_budget(1, 40).status() == 200 and balance(1) == "2400/180/0/2220"
+    expect set_budget(1, 40).status() == 200 and balance_of(1) == "2400/180/0/2220"
   })
 }
 
@@ -325,7 +312,7 @@ const old_cut: Sql = """
 
 test "a budget that was cut while corrections earned room for that stands" {
   scene.with_upgrade(steps: 37, inserts: [old_grant, old_cut], scene: () => {
-    expect balance(1) == "120/180/0/-60"
+    expect balance_of(1) == "120/180/0/-60"
     expect_refused(1, 1, lowest: 2)
     for hours in [2, 3] { expect set_budget(1, hours).status() == 200 }
   })

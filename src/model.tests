@@ -238,7 +238,7 @@ fn compare_bills(cast: Cast, model: Model, grant: Int) {
   adjustments = json.parse(admin().get("/grants/{id}/adjustments").body)
   for entry in model.entries.filter(entry => entry.grant == grant) {
     if entry.state is :finished {
-      expect scene.bill_of(admin().get(entry.path)) == (entry.billed, entry.overrun)
+      expect scene.saved_bill(entry.path) == (entry.billed, entry.overrun)
     }
 
     var changes = List<(Int, Int)>()
@@ -308,7 +308,7 @@ fn change_rights(cast: Cast, edit model: Model, edit rng: random.Rng) {
 fn compare_grant(cast: Cast, model: Model, grant: Int) {
   (used, reserved, budget) =
     (model.used(grant), model.reserved(grant), model.budget_hours[grant] * 60)
-  expect balance_of(cast.grants[grant]) == (used, reserved, budget - used - reserved)
+  expect balance_of(cast.grants[grant]) == "{budget}/{used}/{reserved}/{budget - used - reserved}"
 
   report = json.parse(admin().get("/grants/{cast.grants[grant]}/usage").body)
   expect report.at("used_minutes").int() == used

@@ -56,13 +56,11 @@ test "a stranger to a grant can't tell that it exists" {
   })
 }
 
-// Returns the reply to the booking.
-fn use_instrument(user: User, mode: Int, grant: Int, until: Str) -> Reply {
-  booked = user.book(mode, grant, "10:00", "11:00")
-  _ = user.check_in(path_of(booked), "10:00")
-  _ = user.check_out(path_of(booked), until)
+// The user has the 10:00 slot on Ann's grant. It's then noon, so that both worlds have one time.
+fn spend_the_morning(lab: Lab, user: User, left: Str) -> Reply {
+  booking = user.use_slot(lab.mode, lab.anns_grant, "10:00", "11:00", left)
   set_clock("12:00")
-  booked
+  user.client.get(booking)
 }
 
 test "a stranger to a grant can't tell how much of it was used, or by whom, even if he once spent it" {
@@ -75,8 +73,8 @@ test "a stranger to a grant can't tell how much of it was used, or by whom, even
     booking = worlds.secretly_either(
       owner: lab.ann.client,
       outsiders: [lab.bo.client, anonymous()],
-      () => use_instrument(lab.ann, lab.mode, lab.anns_grant, until: "10:05"),
-      () => use_instrument(cy, lab.mode, lab.anns_grant, until: "11:55"),
+      () => spend_the_morning(lab, lab.ann, left: "10:05"),
+      () => spend_the_morning(lab, cy, left: "11:55"),
     )
     try_to_change(lab, path_of(booking))
     try_to_spend(lab, lab.anns_grant)
@@ -109,8 +107,8 @@ test "a spender sees his grant's totals, and not which of the others used it" {
     booking = worlds.secretly_either(
       owner: lab.ann.client,
       outsiders: [lab.bo.client],
-      () => use_instrument(lab.ann, lab.mode, lab.anns_grant, until: "11:30"),
-      () => use_instrument(cy, lab.mode, lab.anns_grant, until: "11:30"),
+      () => spend_the_morning(lab, lab.ann, left: "11:30"),
+      () => spend_the_morning(lab, cy, left: "11:30"),
     )
     try_to_change(lab, path_of(booking))
     try_to_spend(lab, lab.anns_grant)
@@ -140,7 +138,7 @@ test "a correction that changes none of someone's bills doesn't show to them at 
   set_time_limit(5m)
   two_worlds.run(with_server, worlds => {
     (lab, _) = set_up(edit worlds)
-    anns = path_of(use_instrument(lab.ann, lab.mode, lab.anns_grant, until: "11:30"))
+    anns = path_of(spend_the_morning(lab, lab.ann, left: "11:30"))
     _ = worlds.secretly(
       owner: lab.ann.client,
       outsiders: [lab.bo.client, anonymous()],

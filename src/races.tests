@@ -8,8 +8,8 @@ import server/db
 import server/scenarios { Reply }
 import server/test_db
 import ./scene {
-  Lab, adjustments_of, admin, balance_of, bill_of, correct, new_grant, outcome, path_of, set_budget,
-  set_clock, status_of, today, with_lab,
+  Lab, adjustments_of, admin, balance_of, bill_of, correct, new_grant, outcome, path_of, saved_bill,
+  set_budget, set_clock, status_of, today, with_lab,
 }
 
 with scenarios
@@ -31,10 +31,10 @@ test "when a check-in races a cancellation, just one of them succeeds" {
     ending = (outcome(checked_in), outcome(canceled), status_of(booking))
     if checked_in.status() == 200 {
       expect ending == ("200", "409 in_use", "in_use")
-      expect balance_of(lab.anns_grant) == (30, 30, 180)
+      expect balance_of(lab.anns_grant) == "240/30/30/180"
     } else {
       expect ending == ("409 canceled", "200", "canceled")
-      expect balance_of(lab.anns_grant) == (0, 0, 240)
+      expect balance_of(lab.anns_grant) == "240/0/0/240"
     }
   })
 }
@@ -126,7 +126,7 @@ test "a slow check-in doesn't use a minute that has gone back to the grant and b
     )
 
     expect (outcome(checked_in), outcome(booked)) == ("409 missed", "201")
-    expect balance_of(grant) == (0, 60, 0)
+    expect balance_of(grant) == "60/0/60/0"
   })
 }
 
@@ -175,15 +175,13 @@ fn both_in(lab: Lab) -> (Text, Text) {
   (anns, bos)
 }
 
-fn bills(bookings: [Str]) -> List<(Int, Int)> { bookings.map(path => bill_of(admin().get(path))) }
-
 test "a check-out that races a correction ahead of it is either billed by it, or adjusted" {
   with_lab(lab => {
     (anns, bos) = both_in(lab)
     (checked_out, corrected) =
       race(() => lab.bo.client.post("{bos}/check-out", ""), () => correct(anns, "10:15"))
 
-    expect corrected.status() == 200 and bills([anns, bos]) == [(75, 15), (45, 0)]
+    expect corrected.status() == 200 and [anns, bos].map(saved_bill) == [(75, 15), (45, 0)]
     if bill_of(checked_out) == (45, 0) {
       expect adjustments_of(lab.bos_grant) == []
     } else {
@@ -198,7 +196,7 @@ test "a check-out that races its own correction is either refused, or adjusted" 
     (checked_out, corrected) =
       race(() => lab.ann.client.post("{anns}/check-out", ""), () => correct(anns, "10:15"))
 
-    expect bill_of(corrected) == (75, 15) and bills([anns]) == [(75, 15)]
+    expect bill_of(corrected) == (75, 15) and saved_bill(anns) == (75, 15)
     if checked_out.status() == 200 {
       expect bill_of(checked_out) == (120, 60) and adjustments_of(lab.anns_grant) == [(-45, -45)]
     } else {
@@ -213,7 +211,7 @@ test "corrections of two sessions that arrive together leave the bills that both
     for booking in [anns, bos] { _ = admin().post("{booking}/check-out", "") }
     (first, second) = race(() => correct(anns, "10:15"), () => correct(bos, "10:40"))
 
-    expect first.status() == 200 and bills([anns, bos]) == [(75, 15), (25, 0)]
+    expect first.status() == 200 and [anns, bos].map(saved_bill) == [(75, 15), (25, 0)]
     if bill_of(second) == (25, 0) {
       expect adjustments_of(lab.bos_grant) == [(-20, 0), (45, 0)]
     } else {
@@ -251,7 +249,7 @@ test "a slow correction adjusts a bill that was saved meanwhile, and closes its 
       overtake(anns, () => correct(anns, "10:15"), () => lab.bo.check_out(bos, "11:01"))
 
     expect (bill_of(corrected), bill_of(checked_out)) == ((75, 15), (0, 0))
-    expect bills([bos]) == [(46, 1)] and adjustments_of(lab.bos_grant) == [(46, 1)]
+    expect saved_bill(bos) == (46, 1) and adjustments_of(lab.bos_grant) == [(46, 1)]
     expect bill_of(correct(anns, "11:01")) == (121, 61)
   })
 }
@@ -268,9 +266,9 @@ test "when a cut races a booking that it would leave uncovered, just one of them
 
     ending = (outcome(cut), outcome(booked), balance_of(lab.anns_grant))
     if cut.status() == 200 {
-      expect ending == ("200", "409 over_budget", (0, 0, 60))
+      expect ending == ("200", "409 over_budget", "60/0/0/60")
     } else {
-      expect ending == ("409 below_commitments", "201", (0, 120, 120))
+      expect ending == ("409 below_commitments", "201", "240/0/120/120")
     }
   })
 }
@@ -280,7 +278,7 @@ test "when two budgets arrive together, both succeed and one of them stands" {
     lab.advance_clock("09:00")
     (cut, raised) = race(() => set_budget(lab.anns_grant, 1), () => set_budget(lab.anns_grant, 9))
     expect (cut.int_at("budget_hours"), raised.int_at("budget_hours")) == (1, 9)
-    expect balance_of(lab.anns_grant) is (0, 0, 60) | (0, 0, 540)
+    expect balance_of(lab.anns_grant) is "60/0/0/60" | "540/0/0/540"
   })
 }
 
@@ -298,7 +296,7 @@ test "a slow check-in doesn't use a minute that has gone back to the grant and b
     )
 
     expect (outcome(checked_in), outcome(cut)) == ("409 missed", "200")
-    expect balance_of(lab.anns_grant) == (0, 0, 0)
+    expect balance_of(lab.anns_grant) == "0/0/0/0"
   })
 }
 

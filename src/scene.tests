@@ -109,14 +109,18 @@ pub fn mend_clock(time_of_day: Str) {
   }
 }
 
-// Returns a grant's minutes as (used, reserved, available).
-pub fn balance_of(grant: Int) -> (Int, Int, Int) {
+// Returns a grant's minutes as "budget/used/reserved/available".
+pub fn balance_of(grant: Int) -> Text {
   reply = admin().get("/grants/{grant}/balance")
-  (
-    reply.int_at("used_minutes"),
-    reply.int_at("reserved_minutes"),
-    reply.int_at("available_minutes"),
-  )
+  ["budget", "used", "reserved", "available"]
+    .map(part => "{reply.int_at("{part}_minutes")}")
+    .join("/")
+}
+
+// Returns a grant's report as (used minutes, overrun minutes).
+pub fn report_of(grant: Int) -> (Int, Int) {
+  reply = admin().get("/grants/{grant}/usage")
+  (reply.int_at("used_minutes"), reply.int_at("overrun_minutes"))
 }
 
 pub fn User.book(self, mode: Int, grant: Int, start: Str, end: Str) -> Reply {
@@ -210,10 +214,19 @@ pub fn User.begin(self, mode: Int, grant: Int, start: Str, end: Str) -> Text {
   booking
 }
 
+// Like `begin`, and then checks out at `left`.
+pub fn User.use_slot(self, mode: Int, grant: Int, start: Str, end: Str, left: Str) -> Text {
+  booking = @begin(mode, grant, start, end)
+  expect @check_out(booking, left).status() == 200
+  booking
+}
+
 // Returns a finished booking's (billed minutes, overrun minutes).
 pub fn bill_of(booking: Reply) -> (Int, Int) {
   (booking.int_at("billed_minutes"), booking.int_at("overrun_minutes"))
 }
+
+pub fn saved_bill(booking: Str) -> (Int, Int) { bill_of(admin().get(booking)) }
 
 pub fn correction_to(time_of_day: Str, reason: Str = "Forgot to check out.") -> Text {
   json.object().text("checked_out_at", today(time_of_day)).text("reason", reason).finish()

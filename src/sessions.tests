@@ -36,7 +36,7 @@ test "only the time that's used is billed, and an early check-out frees the rest
 
     expect outcome(lab.ann.check_out(booking, "11:00")) == "409 finished"
     expect outcome(lab.ann.check_in(booking, "11:00")) == "409 finished"
-    expect balance_of(lab.anns_grant) == (45, 0, 195)
+    expect balance_of(lab.anns_grant) == "240/45/0/195"
     expect admin().get("/instruments/{lab.instrument}/schedule").int_at("items.size") == 0
     expect outcome(lab.bo.book(lab.mode, lab.bos_grant, "11:00", "12:00")) == "201"
   })
@@ -50,11 +50,11 @@ test "an overrun is charged past the budget, and counts against new bookings as 
     _ = lab.ann.check_in(booking, "10:00")
 
     set_clock("11:01")
-    expect balance_of(grant) == (61, 30, 29)
+    expect balance_of(grant) == "120/61/30/29"
     expect outcome(lab.ann.book(lab.mode, grant, "15:00", "15:30")) == "409 over_budget"
 
     expect bill_of(lab.ann.check_out(booking, "12:30")) == (150, 90)
-    expect balance_of(grant) == (150, 30, -60)
+    expect balance_of(grant) == "120/150/30/-60"
     expect outcome(lab.ann.check_in(accepted, "14:00")) == "200"
   })
 }
@@ -65,11 +65,13 @@ test "minutes that a late check-out shares with the next session are billed once
     _ = lab.ann.check_in(late, "10:00")
     _ = lab.bo.check_in(next, "11:00")
     set_clock("11:05")
-    expect balance_of(lab.anns_grant) == (65, 0, 175) and balance_of(lab.bos_grant) == (0, 55, 185)
+    expect balance_of(lab.anns_grant) == "240/65/0/175"
+      and balance_of(lab.bos_grant) == "240/0/55/185"
 
     expect bill_of(lab.ann.check_out(late, "11:10")) == (70, 10)
     expect bill_of(lab.bo.check_out(next, "12:05")) == (55, 5)
-    expect balance_of(lab.anns_grant) == (70, 0, 170) and balance_of(lab.bos_grant) == (55, 0, 185)
+    expect balance_of(lab.anns_grant) == "240/70/0/170"
+      and balance_of(lab.bos_grant) == "240/55/0/185"
   })
 }
 
@@ -119,6 +121,7 @@ test "check-outs that arrive together bill each session once" {
     }))
 
     expect outcomes.sorted() == ["200", "200", "409 finished"]
-    expect balance_of(lab.anns_grant).0 == 80 and balance_of(lab.bos_grant).0 == 0
+    expect balance_of(lab.anns_grant) == "240/80/0/160"
+      and balance_of(lab.bos_grant) == "240/0/0/240"
   })
 }

@@ -35,7 +35,7 @@ test "the report has a line for each researcher on each instrument, with session
     expect lines_of(reply)
       == ["Ann on Zeiss: 73, 13 over", "Bo on Zeiss: 20, 0 over", "Bo on Leica: 28, 13 over"]
     expect reply.int_at("used_minutes") == 121 and reply.int_at("overrun_minutes") == 26
-    expect balance_of(grant).0 == 121
+    expect balance_of(grant) == "240/121/0/119"
 
     for booking in [again, elsewhere] { _ = admin().post("{booking}/check-out", "") }
     expect ann.client.get("/grants/{grant}/usage").body == reply.body
