@@ -1,8 +1,7 @@
-import tasks
 import server/scenarios
 import ./scene {
-  User, admin, balance_of, new_grant, new_mode, new_user, outcome, path_of, set_clock, status_of,
-  today, with_lab,
+  User, admin, advance_clock, balance_of, new_grant, new_mode, new_user, outcome, path_of, race,
+  race_many, set_clock, status_of, today, with_lab,
 }
 
 with scenarios
@@ -82,26 +81,20 @@ test "a grant covers all of its spenders' bookings, to the minute" {
 
 test "when two people ask for overlapping slots at once, one gets it" {
   with_lab(lab => {
-    (ann, bo) = simulate(
-      only: [],
-      () => tasks.all(
-        () => outcome(lab.ann.book(lab.mode, lab.anns_grant, "10:00", "11:00")),
-        () => outcome(lab.bo.book(lab.mode, lab.bos_grant, "10:30", "11:30")),
-      ),
+    (anns, bos) = race(
+      () => lab.ann.book(lab.mode, lab.anns_grant, "10:00", "11:00"),
+      () => lab.bo.book(lab.mode, lab.bos_grant, "10:30", "11:30"),
     )
-    expect [ann, bo].sorted() == ["201", "409 slot_taken"]
+    expect [outcome(anns), outcome(bos)].sorted() == ["201", "409 slot_taken"]
   })
 }
 
 test "when four bookings arrive at once on a grant that covers two, two are accepted" {
   with_lab(lab => {
     grant = new_grant(lab.ann, hours: 2)
-    _ = lab.book_bo("15:00", "16:00")  // So that the four don't conflict over the clock's row.
-    outcomes = simulate(only: [], () => tasks.map_index(4, i => {
-      outcome(lab.ann.book(lab.mode, grant, "1{i}:00", "1{i + 1}:00"))
-    }))
-
-    expect outcomes.sorted() == ["201", "201", "409 over_budget", "409 over_budget"]
+    advance_clock("09:00")
+    replies = race_many(4, i => lab.ann.book(lab.mode, grant, "1{i}:00", "1{i + 1}:00"))
+    expect replies.map(outcome).sorted() == ["201", "201", "409 over_budget", "409 over_budget"]
   })
 }
 
@@ -255,14 +248,10 @@ test "a booking that races the loss of a right doesn't outlive it" {
       (lab.ann.client, "/grants/{lab.anns_grant}/spenders/{lab.bo.id}"),
     )
 
-    // Now the clock's row is up to date, so it isn't what the two requests conflict over.
-    _ = lab.book_ann("12:00", "13:00")
-    (booked, removed) = simulate(
-      only: [],
-      () => tasks.all(
-        () => lab.bo.book(lab.mode, lab.anns_grant, "10:00", "11:00"),
-        () => client.delete(right),
-      ),
+    advance_clock("09:00")
+    (booked, removed) = race(
+      () => lab.bo.book(lab.mode, lab.anns_grant, "10:00", "11:00"),
+      () => client.delete(right),
     )
     expect removed.status() == 204
     expect booked.status() == 403 or status_of(path_of(booked)) == "canceled"

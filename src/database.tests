@@ -3,7 +3,9 @@ import sql
 import server/db
 import server/scenarios
 import server/test_db
-import ./scene { Lab, admin, balance_of, correct, new_mode, path_of, today, with_lab }
+import ./scene {
+  Lab, admin, advance_clock, balance_of, correct, new_mode, path_of, today, with_lab,
+}
 
 with scenarios
 
@@ -193,7 +195,7 @@ test "the database lets a booking take what's left of a budget, and not a minute
     (bo_leaves, paid) = each(("11:00", 30), ("11:10", 20), ("11:30", 0), ("never", 0))
     _ = lab.ann.check_in(running, "11:00")
     if bo_leaves != "never" { _ = lab.bo.check_out(late, bo_leaves) }
-    lab.advance_clock("11:30")
+    advance_clock("11:30")
 
     left = 240 - 20 - 30 - 30 - paid
     expect spend(left + 1) == "booked_within_budget"
@@ -212,7 +214,7 @@ test "the database counts a grant's running sessions on every instrument, and no
       expect lab.ann.check_in(booking, at).status() == 200
     }
 
-    lab.advance_clock("11:00")
+    advance_clock("11:00")
     expect balance_of(lab.anns_grant) == "240/80/0/160"
     expect spend(161) == "booked_within_budget"
     expect spend(160) == "saved"
@@ -227,7 +229,7 @@ test "the database counts an overrun against new bookings, and not against a cut
   with_lab(lab => {
     booking = lab.book_ann("09:00", "10:00")
     _ = lab.ann.check_in(booking, "09:00")
-    lab.advance_clock("12:59")
+    advance_clock("12:59")
     if each(true, false) { _ = lab.ann.check_out(booking, "12:59") }
     expect spend(2) == "booked_within_budget"
     expect spend(1) == "saved"
@@ -252,7 +254,7 @@ test "the database lets a budget be cut to what's used and reserved, and not a m
     (bo_leaves, paid) = each(("11:10", 20), ("never", 0))
     _ = lab.ann.check_in(running, "11:00")
     if bo_leaves != "never" { _ = lab.bo.check_out(late, bo_leaves) }
-    lab.advance_clock("11:30")
+    advance_clock("11:30")
 
     (over, answer) = each((0, "saved"), (1, "cut_covers_commitments"))
     expect spend(120 - 20 - 30 - paid + over) == "saved"

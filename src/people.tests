@@ -1,6 +1,6 @@
 import tasks
 import server/scenarios { Reply, anonymous, fill_in_path, served_routes }
-import ./scene { User, new_user, admin, with_server, with_token }
+import ./scene { User, admin, new_user, race, with_server, with_token }
 
 with scenarios
 
@@ -88,11 +88,7 @@ test "a stolen token that races its replacement never ends up as the one that wo
   with_server(() => {
     stolen = new_user("Sam", "staff")
     path = "/people/{stolen.id}/token"
-    (thiefs, admins) = simulate(
-      only: [],
-      () => tasks.all(() => stolen.client.post(path, ""), () => admin().post(path, "")),
-    )
-
+    (thiefs, admins) = race(() => stolen.client.post(path, ""), () => admin().post(path, ""))
     expect with_token("Sam", admins.text_at("token")).get("/me").status() == 200
     if thiefs.status() != 401 {
       expect with_token("thief", thiefs.text_at("token")).get("/me").status() == 401

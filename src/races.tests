@@ -8,20 +8,16 @@ import server/db
 import server/scenarios { Reply }
 import server/test_db
 import ./scene {
-  Lab, adjustments_of, admin, balance_of, bill_of, correct, new_grant, outcome, path_of, saved_bill,
-  set_budget, set_clock, status_of, today, with_lab,
+  Lab, adjustments_of, admin, advance_clock, balance_of, bill_of, correct, new_grant, outcome,
+  path_of, race, saved_bill, set_budget, set_clock, status_of, today, with_lab,
 }
 
 with scenarios
 
-fn race(first: fn() -> Reply, second: fn() -> Reply) -> (Reply, Reply) {
-  simulate(only: [], () => tasks.all(() => first(), () => second()))
-}
-
 test "when a check-in races a cancellation, just one of them succeeds" {
   with_lab(lab => {
     booking = lab.book_ann("10:00", "11:00")
-    lab.advance_clock("10:00")
+    advance_clock("10:00")
     (checked_in, canceled) = race(
       () => lab.ann.client.post("{booking}/check-in", ""),
       () => lab.ann.client.post("{booking}/cancel", ""),
@@ -48,7 +44,7 @@ test "a check-in that races the loss of a right either starts first, or is cance
     )
 
     booking = path_of(lab.bo.book(lab.mode, lab.anns_grant, "10:00", "11:00"))
-    lab.advance_clock("10:00")
+    advance_clock("10:00")
     (checked_in, removed) =
       race(() => lab.bo.client.post("{booking}/check-in", ""), () => client.delete(right))
     expect removed.status() == 204
@@ -64,7 +60,7 @@ test "a check-in that races the last check-out pays for none of its overrun" {
   with_lab(lab => {
     (late, next) = (lab.book_ann("10:00", "11:00"), lab.book_bo("11:00", "12:00"))
     _ = lab.ann.check_in(late, "10:00")
-    lab.advance_clock("11:10")
+    advance_clock("11:10")
     (checked_in, checked_out) = race(
       () => lab.bo.client.post("{next}/check-in", ""),
       () => lab.ann.client.post("{late}/check-out", ""),
@@ -115,7 +111,7 @@ test "a slow check-in doesn't use a minute that has gone back to the grant and b
   with_lab(lab => {
     grant = new_grant(lab.ann, hours: 1)
     booking = path_of(lab.ann.book(lab.mode, grant, "10:00", "11:00"))
-    lab.advance_clock("10:59")
+    advance_clock("10:59")
     (checked_in, booked) = overtake(
       booking,
       () => lab.ann.client.post("{booking}/check-in", ""),
@@ -134,7 +130,7 @@ test "a slow check-out pays for the minutes that the next session was let off me
   with_lab(lab => {
     (late, next) = (lab.book_ann("10:00", "11:00"), lab.book_bo("11:00", "12:00"))
     _ = lab.ann.check_in(late, "10:00")
-    lab.advance_clock("11:10")
+    advance_clock("11:10")
     (late_bill, next_bill) = overtake(
       late,
       () => lab.ann.client.post("{late}/check-out", ""),
@@ -152,7 +148,7 @@ test "a slow check-in pays for nothing that the last session was billed for mean
   with_lab(lab => {
     (late, next) = (lab.book_ann("10:00", "11:00"), lab.book_bo("11:00", "12:00"))
     _ = lab.ann.check_in(late, "10:00")
-    lab.advance_clock("11:10")
+    advance_clock("11:10")
     (checked_in, checked_out) = overtake(
       next,
       () => lab.bo.client.post("{next}/check-in", ""),
@@ -171,7 +167,7 @@ fn both_in(lab: Lab) -> (Text, Text) {
   (anns, bos) = (lab.book_ann("09:00", "10:00"), lab.book_bo("10:00", "11:00"))
   _ = lab.ann.check_in(anns, "09:00")
   _ = lab.bo.check_in(bos, "10:00")
-  lab.advance_clock("11:00")
+  advance_clock("11:00")
   (anns, bos)
 }
 
@@ -233,7 +229,7 @@ test "a check-in that races a correction pays from its own arrival" {
   with_lab(lab => {
     (late, next) = (lab.book_ann("10:00", "11:00"), lab.book_bo("11:00", "12:00"))
     _ = lab.ann.check_in(late, "10:00")
-    lab.advance_clock("11:10")
+    advance_clock("11:10")
     (checked_in, corrected) =
       race(() => lab.bo.client.post("{next}/check-in", ""), () => correct(late, "10:50"))
 
@@ -258,7 +254,7 @@ test "a slow correction adjusts a bill that was saved meanwhile, and closes its 
 
 test "when a cut races a booking that it would leave uncovered, just one of them succeeds" {
   with_lab(lab => {
-    lab.advance_clock("09:00")
+    advance_clock("09:00")
     (cut, booked) = race(
       () => set_budget(lab.anns_grant, 1),
       () => lab.ann.book(lab.mode, lab.anns_grant, "10:00", "12:00"),
@@ -275,7 +271,7 @@ test "when a cut races a booking that it would leave uncovered, just one of them
 
 test "when two budgets arrive together, both succeed and one of them stands" {
   with_lab(lab => {
-    lab.advance_clock("09:00")
+    advance_clock("09:00")
     (cut, raised) = race(() => set_budget(lab.anns_grant, 1), () => set_budget(lab.anns_grant, 9))
     expect (cut.int_at("budget_hours"), raised.int_at("budget_hours")) == (1, 9)
     expect balance_of(lab.anns_grant) is "60/0/0/60" | "540/0/0/540"
@@ -285,7 +281,7 @@ test "when two budgets arrive together, both succeed and one of them stands" {
 test "a slow check-in doesn't use a minute that has gone back to the grant and been cut" {
   with_lab(lab => {
     booking = lab.book_ann("10:00", "11:00")
-    lab.advance_clock("10:59")
+    advance_clock("10:59")
     (checked_in, cut) = overtake(
       booking,
       () => lab.ann.client.post("{booking}/check-in", ""),

@@ -2,6 +2,7 @@
 // and clock. Each scene starts on 2027-03-01, just after 09:00 UTC.
 import json
 import sql
+import tasks
 import time
 import server/db { Schema }
 import server/scenarios { Reply, TestClient, as_user, checkpoint, move_clock }
@@ -101,12 +102,30 @@ pub fn set_clock(time_of_day: Str) {
   move_clock(wanted + 10s - Moment.from_ms(checkpoint().at))
 }
 
+// Sets the wall clock forward, and records that time as the first change of a minute would.
+pub fn advance_clock(time_of_day: Str) {
+  set_clock(time_of_day)
+  run_sql("update lab_clock set latest = greatest(latest, date_trunc('minute', now()))")
+}
+
 // Puts a wrong clock right, and mends the lab's by hand as README.md says.
 pub fn mend_clock(time_of_day: Str) {
   set_clock(time_of_day)
-  with db.Pool = db.new_pool(), db.Db = test_db.of_scene() {
-    _ = db.must_change("update lab_clock set latest = date_trunc('minute', now())")
-  }
+  run_sql("update lab_clock set latest = date_trunc('minute', now())")
+}
+
+fn run_sql(statement: sql.Statement) {
+  with db.Pool = db.new_pool(), db.Db = test_db.of_scene() { _ = db.must_change(statement) }
+}
+
+// These send requests together, and the test is run again for each of a sample of orders. Call
+// `advance_clock` first, or it may only be the clock's row that the requests conflict over.
+pub fn race(first: fn() -> Reply, second: fn() -> Reply) -> (Reply, Reply) {
+  simulate(only: [], () => tasks.all(() => first(), () => second()))
+}
+
+pub fn race_many(count: Int, request: concurrent fn(Int) -> Reply) -> List<Reply> {
+  simulate(only: [], () => tasks.map_index(count, i => request(i)))
 }
 
 // Returns a grant's minutes as "budget/used/reserved/available".
@@ -184,12 +203,6 @@ pub fn Lab.book_ann(self, start: Str, end: Str) -> Text {
 
 pub fn Lab.book_bo(self, start: Str, end: Str) -> Text {
   path_of(@bo.book(@mode, @bos_grant, start, end))
-}
-
-// Sets the clock, and makes a change so that the table `lab_clock` has that time too.
-pub fn Lab.advance_clock(self, time_of_day: Str) {
-  set_clock(time_of_day)
-  _ = @book_bo("20:00", "20:01")
 }
 
 pub fn path_of(booked: Reply) -> Text { "/bookings/{booked.int_at("id")}" }

@@ -1,7 +1,6 @@
-import tasks
 import server/scenarios
 import ./scene {
-  admin, balance_of, bill_of, new_grant, outcome, path_of, set_clock, today, with_lab,
+  admin, balance_of, bill_of, new_grant, outcome, path_of, race_many, set_clock, today, with_lab,
 }
 
 with scenarios
@@ -116,11 +115,9 @@ test "check-outs that arrive together bill each session once" {
     _ = lab.ann.check_in(late, "10:00")
     _ = lab.bo.check_in(next, "11:00")
     set_clock("11:20")
-    outcomes = simulate(only: [], () => tasks.map([late, late, next], booking => {
-      outcome(admin().post("{booking}/check-out", ""))
-    }))
-
-    expect outcomes.sorted() == ["200", "200", "409 finished"]
+    bookings = [late, late, next]
+    replies = race_many(3, i => admin().post("{bookings[i]}/check-out", ""))
+    expect replies.map(outcome).sorted() == ["200", "200", "409 finished"]
     expect balance_of(lab.anns_grant) == "240/80/0/160"
       and balance_of(lab.bos_grant) == "240/0/0/240"
   })
