@@ -2,7 +2,7 @@ import json
 import sql
 import server/scenarios { BodyType, Reply, anonymous, fill_in_path, served_routes }
 import ./scene {
-  User, admin, bill_of, outcome, saved_rows, set_budget, set_clock, status_of, today, with_lab,
+  User, admin, bill_of, outcome, saved_rows, set_budget, set_clock, status_of, timestamp, with_lab,
   with_token,
 }
 
@@ -67,7 +67,7 @@ test "a check-out that says when it happened is refused, before its booking is l
     _ = lab.bo.check_in(booking, "09:00")
     set_clock("Tue 05:00")
 
-    backdated = json.object().text("checked_out_at", today("10:00")).finish()
+    backdated = json.object().text("checked_out_at", timestamp("10:00")).finish()
     for body in [backdated[..], "[]", "null", "["] {
       expect lab.bo.client.post("{booking}/check-out", body).status() == 400
     }
@@ -97,7 +97,7 @@ test "a limit or a time that a write would ignore is refused, and it works witho
       (admin(), "POST", "/people/{lab.bo.id}/token", "expires_at", 201),
     ] {
       before = saved_rows()
-      body = json.object().text(field, today("09:00")).finish()
+      body = json.object().text(field, timestamp("09:00")).finish()
       expect client.call(method, path, body).status() == 400 and saved_rows() == before
       expect client.call(method, path, nothing, kind).status() == status
     }

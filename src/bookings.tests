@@ -1,7 +1,7 @@
 import server/scenarios
 import ./scene {
   User, admin, advance_clock, balance_of, new_grant, new_mode, new_user, outcome, path_of, race,
-  race_many, set_clock, status_of, today, with_lab,
+  race_many, set_clock, status_of, timestamp, with_lab,
 }
 
 with scenarios
@@ -106,7 +106,7 @@ test "a booking is seen by its researcher, its grant's holder and staff, and by 
     own = lab.book_bo("11:00", "12:00")
 
     for client in [lab.bo.client, lab.ann.client, admin()] {
-      expect client.get(booking).text_at("starts_at") == today("10:00")
+      expect client.get(booking).text_at("starts_at") == timestamp("10:00")
       expect client.get("/bookings?grant_id={lab.anns_grant}").int_at("items.size") == 1
     }
 
@@ -235,7 +235,7 @@ test "the loss of a right cancels a booking up to its last minute, and changes n
     others = [finished, canceled, missed, in_use]
     before = others.map(booking => admin().get(booking).body)
     expect lab.ann.client.delete("/grants/{lab.anns_grant}/spenders/{lab.ann.id}").status() == 204
-    expect admin().get(due).text_at("canceled_at") == today("10:00")
+    expect admin().get(due).text_at("canceled_at") == timestamp("10:00")
     expect others.map(booking => admin().get(booking).body) == before
   })
 }

@@ -2,7 +2,7 @@ import server/scenarios
 import server/test_db
 import ./scene {
   Lab, adjustments_of, admin, balance_of, bill_of, correct, correction_to, new_grant, new_user,
-  outcome, path_of, report_of, saved_bill, set_budget, set_clock, today, with_lab,
+  outcome, path_of, report_of, saved_bill, set_budget, set_clock, timestamp, with_lab,
 }
 
 with scenarios
@@ -22,7 +22,7 @@ fn put_right(lab: Lab, anns: Str) {
   expect bill_of(lab.ann.check_out(anns, "Tue 12:00")) == (1260, 1140)
   corrected = correct(anns, "17:10")
   expect corrected.status() == 200 and corrected.body == admin().get(anns).body
-  expect corrected.text_at("checked_out_at") == today("17:10")
+  expect corrected.text_at("checked_out_at") == timestamp("17:10")
     and not corrected.contains("closed_at")
 }
 
@@ -37,11 +37,11 @@ test "correcting a forgotten check-out bills that session and the next as they r
     expect adjustments_of(lab.anns_grant) == [(-1130, -1130)]
     expect adjustments_of(lab.bos_grant) == [(120, 0)]
     record = json.object()
-      .text("made_at", today("Tue 12:00"))
+      .text("made_at", timestamp("Tue 12:00"))
       .int("staff_id", 1)
       .text("reason", "Forgot to check out.")
-      .text("previous_checked_out_at", today("Tue 12:00"))
-      .text("checked_out_at", today("17:10"))
+      .text("previous_checked_out_at", timestamp("Tue 12:00"))
+      .text("checked_out_at", timestamp("17:10"))
     expect admin().get("{anns}/corrections").json_at("items") == "[{record.finish()}]"
   })
 }
@@ -208,7 +208,7 @@ test "a correction is read by those who see its booking, and an adjustment by th
     path = "/grants/{bos_grant}/adjustments"
     adjustment = json.object()
       .int("booking_id", admin().get(bos).int_at("id"))
-      .text("made_at", today("Tue 12:00"))
+      .text("made_at", timestamp("Tue 12:00"))
       .int("billed_minutes_change", 120)
       .int("overrun_minutes_change", 0)
     expect bos_holder.client.get(path).json_at("items") == "[{adjustment.finish()}]"
@@ -236,7 +236,7 @@ test "both lists are newest first and come in pages, even within one minute" {
     for to in ["17:30", "17:00", "17:01"] { _ = correct(anns, to) }
 
     expect read_one_by_one("{anns}/corrections", "checked_out_at")
-      == ["17:01", "17:00", "17:30", "17:10"].map(to => json.quote(today(to)))
+      == ["17:01", "17:00", "17:30", "17:10"].map(to => json.quote(timestamp(to)))
     expect read_one_by_one("/grants/{lab.anns_grant}/adjustments", "billed_minutes_change")
       == ["1", "-30", "20", "-1130"]
   })

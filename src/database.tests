@@ -4,7 +4,7 @@ import server/db
 import server/scenarios
 import server/test_db
 import ./scene {
-  Lab, admin, advance_clock, balance_of, correct, new_mode, path_of, today, with_lab,
+  Lab, admin, advance_clock, balance_of, correct, new_mode, path_of, timestamp, with_lab,
 }
 
 with scenarios
@@ -43,7 +43,7 @@ test "the database refuses a booking without its rights or its slot" {
 }
 
 fn check_in_first(at: Str) -> Text {
-  attempt("update booking set checked_in_at = {today(at)}::text::timestamptz where id = 1")
+  attempt("update booking set checked_in_at = {timestamp(at)}::text::timestamptz where id = 1")
 }
 
 test "the database refuses a check-in outside the slot, or without its rights" {
@@ -59,7 +59,7 @@ test "the database refuses a check-in outside the slot, or without its rights" {
 fn bill_second(billed_from: Str, minutes: Int, overrun: Int) -> Text {
   attempt("""
     update booking set checked_out_at = '2027-03-01 12:05Z',
-      billed_from = {today(billed_from)}::text::timestamptz,
+      billed_from = {timestamp(billed_from)}::text::timestamptz,
       billed_minutes = {minutes}, overrun_minutes = {overrun}
     where id = 2
     """)
@@ -95,7 +95,7 @@ test "the database refuses a bill that starts too late, and leaves minutes unbil
 
 fn bill_first(checked_out_at: Str, minutes: Int) -> Text {
   attempt("""
-    update booking set checked_out_at = {today(checked_out_at)}::text::timestamptz,
+    update booking set checked_out_at = {timestamp(checked_out_at)}::text::timestamptz,
       billed_from = checked_in_at, billed_minutes = {minutes}, overrun_minutes = {minutes - 60}
     where id = 1
     """)
@@ -278,14 +278,14 @@ fn record(previous: Str, corrected: Str, id: Int = 1) -> sql.Statement {
     insert into correction
       (booking_id, made_at, staff_id, reason, previous_checked_out_at, checked_out_at)
     values ({id}, '2027-03-01 13:00Z', 1, 'She forgot.',
-      {today(previous)}::text::timestamptz, {today(corrected)}::text::timestamptz)
+      {timestamp(previous)}::text::timestamptz, {timestamp(corrected)}::text::timestamptz)
     """
 }
 
 fn move_first(to: Str, minutes: Int, closed_at: Str = "12:30") -> sql.Statement {
   """
-    update booking set checked_out_at = {today(to)}::text::timestamptz,
-      closed_at = {today(closed_at)}::text::timestamptz,
+    update booking set checked_out_at = {timestamp(to)}::text::timestamptz,
+      closed_at = {timestamp(closed_at)}::text::timestamptz,
       billed_minutes = {minutes}, overrun_minutes = {max(minutes - 60, 0)}
     where id = 1
     """

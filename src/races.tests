@@ -9,7 +9,7 @@ import server/scenarios { Reply }
 import server/test_db
 import ./scene {
   Lab, adjustments_of, admin, advance_clock, balance_of, bill_of, correct, new_grant, outcome,
-  path_of, race, saved_bill, set_budget, set_clock, status_of, today, with_lab,
+  path_of, race, saved_bill, set_budget, set_clock, status_of, timestamp, with_lab,
 }
 
 with scenarios
@@ -333,10 +333,10 @@ test "no slow change keeps a check-in elsewhere waiting, even if it's the first 
       () => lab.bo.check_in(bos, arrival),
     )
 
-    expect changed.status() < 300 and checked_in.text_at("checked_in_at") == today(arrival)
+    expect changed.status() < 300 and checked_in.text_at("checked_in_at") == timestamp(arrival)
 
     // The later of their times is kept, whichever was saved last.
     set_clock("09:00")
-    expect lab.bo.client.post("{bos}/check-out", "").text_at("checked_out_at") == today(arrival)
+    expect lab.bo.client.post("{bos}/check-out", "").text_at("checked_out_at") == timestamp(arrival)
   })
 }

@@ -28,6 +28,8 @@ pub fn with_upgrade(steps: Int, inserts: [Sql], scene: fn()) {
   )
 }
 
+// ## People, instruments and grants
+
 pub fn with_token(name: Str, token: Str) -> TestClient {
   as_user(name).with_header("authorization", "Bearer {token}")
 }
@@ -40,12 +42,6 @@ pub fn new_user(name: Str, role: Str = "researcher") -> User {
   body = json.object().text("name", name).text("role", role).finish()
   id = admin().post("/people", body).int_at("id")
   User { id, client: with_token(name, admin().post("/people/{id}/token", "").text_at("token")) }
-}
-
-// Returns a reply's status, followed by its error's code if it has one.
-pub fn outcome(reply: Reply) -> Text {
-  if not reply.body.contains(`"code":`) { return "{reply.status()}" }
-  "{reply.status()} {reply.text_at("code")}"
 }
 
 pub fn new_instrument(name: Str) -> Int {
@@ -77,19 +73,20 @@ pub fn User.allow(self, spender: User, grant: Int) {
   expect @client.put("/grants/{grant}/spenders/{spender.id}", "").status() == 204
 }
 
-// Returns a time such as "10:30" on the scene's first day, which is a Monday, or "Tue 10:30". A
-// year after the first day is "2028 10:30".
-pub fn today(time_of_day: Str) -> Text {
-  year = if time_of_day.starts_with("2028") { 2028 } else { 2027 }
-  day = if time_of_day.starts_with("Tue") {
-    2
-  } else if time_of_day.starts_with("Wed") {
-    3
-  } else {
-    1
+// ## Time
+
+// Returns the RFC 3339 form of a time as these helpers take it. "10:30" is on the scene's first
+// day, which is a Monday. "Tue 10:30" and "Wed 10:30" follow it, and "2028 10:30" is a year later.
+pub fn timestamp(when: Str) -> Text {
+  date = match when[..when.size - 5] {
+    "" => "2027-03-01"
+    "Tue " => "2027-03-02"
+    "Wed " => "2027-03-03"
+    "2028 " => "2028-03-01"
+    else => panic("the scenes have no such day")
   }
 
-  "{year}-03-0{day}T{time_of_day.last_bytes(5)}:00.000Z"
+  "{date}T{when.last_bytes(5)}:00.000Z"
 }
 
 pub fn time_of_day(minute: Int) -> Text {
@@ -97,58 +94,25 @@ pub fn time_of_day(minute: Int) -> Text {
 }
 
 // Sets the wall clock, forward or back, to ten seconds into that minute.
-pub fn set_clock(time_of_day: Str) {
-  wanted = time.parse(today(time_of_day)) else panic("that isn't a time of day")
+pub fn set_clock(when: Str) {
+  wanted = time.parse(timestamp(when)) else panic("that isn't a time of day")
   move_clock(wanted + 10s - Moment.from_ms(checkpoint().at))
 }
 
 // Sets the wall clock forward, and records that time as the first change of a minute would.
-pub fn advance_clock(time_of_day: Str) {
-  set_clock(time_of_day)
+pub fn advance_clock(when: Str) {
+  set_clock(when)
   run_sql("update lab_clock set latest = greatest(latest, date_trunc('minute', now()))")
 }
 
 // Puts a wrong clock right, and mends the lab's by hand as README.md says.
-pub fn mend_clock(time_of_day: Str) {
-  set_clock(time_of_day)
+pub fn mend_clock(when: Str) {
+  set_clock(when)
   run_sql("update lab_clock set latest = date_trunc('minute', now())")
 }
 
 fn run_sql(statement: sql.Statement) {
   with db.Pool = db.new_pool(), db.Db = test_db.of_scene() { _ = db.must_change(statement) }
-}
-
-// These send requests together, and the test is run again for each of a sample of orders. Call
-// `advance_clock` first, or it may only be the clock's row that the requests conflict over.
-pub fn race(first: fn() -> Reply, second: fn() -> Reply) -> (Reply, Reply) {
-  simulate(only: [], () => tasks.all(() => first(), () => second()))
-}
-
-pub fn race_many(count: Int, request: concurrent fn(Int) -> Reply) -> List<Reply> {
-  simulate(only: [], () => tasks.map_index(count, i => request(i)))
-}
-
-// Returns a grant's minutes as "budget/used/reserved/available".
-pub fn balance_of(grant: Int) -> Text {
-  reply = admin().get("/grants/{grant}/balance")
-  ["budget", "used", "reserved", "available"]
-    .map(part => "{reply.int_at("{part}_minutes")}")
-    .join("/")
-}
-
-// Returns a grant's report as (used minutes, overrun minutes).
-pub fn report_of(grant: Int) -> (Int, Int) {
-  reply = admin().get("/grants/{grant}/usage")
-  (reply.int_at("used_minutes"), reply.int_at("overrun_minutes"))
-}
-
-pub fn User.book(self, mode: Int, grant: Int, start: Str, end: Str) -> Reply {
-  body = json.object()
-    .int("mode_id", mode)
-    .int("grant_id", grant)
-    .text("starts_at", today(start))
-    .text("ends_at", today(end))
-  @client.post("/bookings", body.finish())
 }
 
 // ## The lab
@@ -196,7 +160,18 @@ pub fn Lab.add_cy(self) -> User {
   cy
 }
 
-// These book on the person's own grant, and return the booking's path.
+// ## Bookings and sessions
+
+pub fn User.book(self, mode: Int, grant: Int, start: Str, end: Str) -> Reply {
+  body = json.object()
+    .int("mode_id", mode)
+    .int("grant_id", grant)
+    .text("starts_at", timestamp(start))
+    .text("ends_at", timestamp(end))
+  @client.post("/bookings", body.finish())
+}
+
+// These book on that person's grant, and return the booking's path.
 pub fn Lab.book_ann(self, start: Str, end: Str) -> Text {
   path_of(@ann.book(@mode, @anns_grant, start, end))
 }
@@ -207,9 +182,7 @@ pub fn Lab.book_bo(self, start: Str, end: Str) -> Text {
 
 pub fn path_of(booked: Reply) -> Text { "/bookings/{booked.int_at("id")}" }
 
-pub fn status_of(booking: Str) -> Text { admin().get(booking).text_at("status") }
-
-// These first set the clock to that time of day.
+// These first set the clock to that time.
 pub fn User.check_in(self, booking: Str, at: Str) -> Reply {
   set_clock(at)
   @client.post("{booking}/check-in", "")
@@ -234,6 +207,25 @@ pub fn User.use_slot(self, mode: Int, grant: Int, start: Str, end: Str, left: St
   booking
 }
 
+pub fn correction_to(when: Str, reason: Str = "Forgot to check out.") -> Text {
+  json.object().text("checked_out_at", timestamp(when)).text("reason", reason).finish()
+}
+
+// The admin corrects the booking's check-out.
+pub fn correct(booking: Str, to: Str) -> Reply {
+  admin().post("{booking}/corrections", correction_to(to))
+}
+
+// ## Reading back
+
+// Returns a reply's status, followed by its error's code if it has one.
+pub fn outcome(reply: Reply) -> Text {
+  if not reply.body.contains(`"code":`) { return "{reply.status()}" }
+  "{reply.status()} {reply.text_at("code")}"
+}
+
+pub fn status_of(booking: Str) -> Text { admin().get(booking).text_at("status") }
+
 // Returns a finished booking's (billed minutes, overrun minutes).
 pub fn bill_of(booking: Reply) -> (Int, Int) {
   (booking.int_at("billed_minutes"), booking.int_at("overrun_minutes"))
@@ -241,13 +233,18 @@ pub fn bill_of(booking: Reply) -> (Int, Int) {
 
 pub fn saved_bill(booking: Str) -> (Int, Int) { bill_of(admin().get(booking)) }
 
-pub fn correction_to(time_of_day: Str, reason: Str = "Forgot to check out.") -> Text {
-  json.object().text("checked_out_at", today(time_of_day)).text("reason", reason).finish()
+// Returns a grant's minutes as "budget/used/reserved/available".
+pub fn balance_of(grant: Int) -> Text {
+  reply = admin().get("/grants/{grant}/balance")
+  ["budget", "used", "reserved", "available"]
+    .map(part => "{reply.int_at("{part}_minutes")}")
+    .join("/")
 }
 
-// The admin corrects the booking's check-out.
-pub fn correct(booking: Str, to: Str) -> Reply {
-  admin().post("{booking}/corrections", correction_to(to))
+// Returns a grant's report as (used minutes, overrun minutes).
+pub fn report_of(grant: Int) -> (Int, Int) {
+  reply = admin().get("/grants/{grant}/usage")
+  (reply.int_at("used_minutes"), reply.int_at("overrun_minutes"))
 }
 
 // Returns a grant's adjustments, newest first, as changes to (billed minutes, overrun minutes).
@@ -273,4 +270,16 @@ pub fn saved_rows() -> List<List<Text?>> {
     union all select latest::text from lab_clock
     order by 1
     """)
+}
+
+// ## Races
+
+// These send requests together, and the test is run again for each of a sample of orders. Call
+// `advance_clock` first, or it may only be the clock's row that the requests conflict over.
+pub fn race(first: fn() -> Reply, second: fn() -> Reply) -> (Reply, Reply) {
+  simulate(only: [], () => tasks.all(() => first(), () => second()))
+}
+
+pub fn race_many(count: Int, request: concurrent fn(Int) -> Reply) -> List<Reply> {
+  simulate(only: [], () => tasks.map_index(count, i => request(i)))
 }

@@ -1,6 +1,7 @@
 import server/scenarios
 import ./scene {
-  admin, balance_of, bill_of, new_grant, outcome, path_of, race_many, set_clock, today, with_lab,
+  admin, balance_of, bill_of, new_grant, outcome, path_of, race_many, set_clock, timestamp,
+  with_lab,
 }
 
 with scenarios
@@ -16,7 +17,7 @@ test "only its researcher checks in to a booking, once, and during its slot" {
     expect outcome(lab.bo.check_out(booking, "09:59")) == "409 booked"
     expect outcome(lab.ann.check_in(booking, "10:00")) == "403 not_the_researcher"
     expect outcome(admin().post("{booking}/check-in", "")) == "403 not_the_researcher"
-    expect lab.bo.check_in(booking, "10:00").text_at("checked_in_at") == today("10:00")
+    expect lab.bo.check_in(booking, "10:00").text_at("checked_in_at") == timestamp("10:00")
     expect outcome(lab.bo.check_in(booking, "10:01")) == "409 in_use"
     expect outcome(lab.bo.client.post("{booking}/cancel", "")) == "409 in_use"
 
