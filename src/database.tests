@@ -179,23 +179,24 @@ fn spend(minutes: Int) -> Text {
     """)
 }
 
+// Gives Ann's grant each kind of booking, and leaves the time at 11:30. She has used 20 minutes of
+// a finished session. Her running one has 30 to come, and has paid for those since Bo left.
+fn mix_anns_bookings(lab: Lab, bo_leaves: Str) {
+  _ = lab.ann.use_slot(lab.mode, lab.anns_grant, "09:00", "10:00", left: "09:20")
+  _ = lab.book_ann("09:20", "10:00")  // This one is missed.
+  _ = lab.ann.client.post("{lab.book_ann("12:00", "13:00")}/cancel", "")
+
+  late = lab.bo.begin(lab.mode, lab.bos_grant, "10:00", "11:00")
+  _ = lab.ann.begin(lab.mode, lab.anns_grant, "11:00", "12:00")
+  if bo_leaves != "never" { _ = lab.bo.check_out(late, bo_leaves) }
+  advance_clock("11:30")
+}
+
 test "the database lets a booking take what's left of a budget, and not a minute more" {
   with_lab(lab => {
-    // Of Ann's 240 minutes, these use 20 and reserve 30.
-    finished = lab.book_ann("09:00", "10:00")
-    _ = lab.ann.check_in(finished, "09:00")
-    _ = lab.ann.check_out(finished, "09:20")
-    _ = lab.book_ann("09:20", "10:00")  // This one is missed.
-    _ = lab.ann.client.post("{lab.book_ann("12:00", "13:00")}/cancel", "")
-    _ = lab.book_ann("13:00", "13:30")
-
-    // By 11:30 her running session has 30 minutes to come, and has paid for those that Bo's hasn't.
-    (late, running) = (lab.book_bo("10:00", "11:00"), lab.book_ann("11:00", "12:00"))
-    _ = lab.bo.check_in(late, "10:00")
     (bo_leaves, paid) = each(("11:00", 30), ("11:10", 20), ("11:30", 0), ("never", 0))
-    _ = lab.ann.check_in(running, "11:00")
-    if bo_leaves != "never" { _ = lab.bo.check_out(late, bo_leaves) }
-    advance_clock("11:30")
+    mix_anns_bookings(lab, bo_leaves)
+    _ = lab.book_ann("13:00", "13:30")
 
     left = 240 - 20 - 30 - 30 - paid
     expect spend(left + 1) == "booked_within_budget"
@@ -241,20 +242,8 @@ test "the database counts an overrun against new bookings, and not against a cut
 
 test "the database lets a budget be cut to what's used and reserved, and not a minute less" {
   with_lab(lab => {
-    // Of Ann's minutes, these use 20 and reserve none.
-    finished = lab.book_ann("09:00", "10:00")
-    _ = lab.ann.check_in(finished, "09:00")
-    _ = lab.ann.check_out(finished, "09:20")
-    _ = lab.book_ann("09:20", "10:00")  // This one is missed.
-    _ = lab.ann.client.post("{lab.book_ann("12:00", "13:00")}/cancel", "")
-
-    // By 11:30 her running session has 30 minutes to come, and has paid for those that Bo's hasn't.
-    (late, running) = (lab.book_bo("10:00", "11:00"), lab.book_ann("11:00", "12:00"))
-    _ = lab.bo.check_in(late, "10:00")
     (bo_leaves, paid) = each(("11:10", 20), ("never", 0))
-    _ = lab.ann.check_in(running, "11:00")
-    if bo_leaves != "never" { _ = lab.bo.check_out(late, bo_leaves) }
-    advance_clock("11:30")
+    mix_anns_bookings(lab, bo_leaves)
 
     (over, answer) = each((0, "saved"), (1, "cut_covers_commitments"))
     expect spend(120 - 20 - 30 - paid + over) == "saved"
