@@ -34,6 +34,17 @@ test "a name can't be all white space, and keeps any that's around it" {
   })
 }
 
+test "a name's limit is in characters, and not bytes" {
+  with_lab(_ => {
+    longest = "\u{1F52C}".repeat(200)
+    for reply in name_each_kind(longest) {
+      expect reply.status() == 201 and reply.text_at("name") == longest
+    }
+
+    for reply in name_each_kind("\u{1F52C}".repeat(201)) { expect reply.status() == 400 }
+  })
+}
+
 const blank_names: Sql = """
   insert into person (name, role) values (' ', 'researcher');
   insert into instrument (name) values (' ');

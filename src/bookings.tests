@@ -1,4 +1,4 @@
-import server/scenarios
+import server/scenarios { TestClient }
 import ./scene {
   User, admin, advance_clock, balance_of, new_grant, new_mode, new_user, outcome, path_of, race,
   race_many, set_clock, status_of, timestamp, with_lab,
@@ -118,6 +118,27 @@ test "a booking is seen by its researcher, its grant's holder and staff, and by 
   })
 }
 
+// Returns the paths of the bookings that the client is shown.
+fn listed(client: TestClient, query: Str) -> List<Text> {
+  page = client.get("/bookings?{query}")
+  List.filled_by(page.int_at("items.size"), i => "/bookings/{page.int_at("items.{i}.id")}")
+}
+
+test "the list's filters all apply at once, and only to the bookings that the caller may see" {
+  with_lab(hours: 10, lab => {
+    first = lab.ann.begin(lab.mode, lab.anns_grant, "09:00", "10:00")
+    _ = lab.ann.begin(lab.add_leica(), lab.anns_grant, "09:00", "10:00")
+    later = lab.book_ann("11:00", "12:00")
+    _ = lab.bo.begin(lab.mode, lab.bos_grant, "10:00", "11:00")
+    expect balance_of(lab.anns_grant) == "600/120/60/420"
+
+    both = "grant_id={lab.anns_grant}&instrument_id={lab.instrument}"
+    expect listed(admin(), "{both}&in_use=true") == [first]
+    expect listed(admin(), "{both}&in_use=false") == [later]
+    expect listed(lab.bo.client, "{both}&in_use=true") == []
+  })
+}
+
 test "an instrument's schedule has the times that are still taken, and no names" {
   with_lab(lab => {
     _ = lab.book_ann("12:00", "13:00")
@@ -157,13 +178,32 @@ test "setting the clock back doesn't bring back time that was given to another b
   })
 }
 
+fn with_key(user: User) -> User {
+  User { id: user.id, client: user.client.with_header("idempotency-key", "k") }
+}
+
 // This runs many times, and loses a different reply from the database each time.
 test "a retry doesn't book twice, even if a reply is lost" {
   with_lab(lab => {
-    ann = User { id: lab.ann.id, client: lab.ann.client.with_header("idempotency-key", "k") }
+    ann = with_key(lab.ann)
     _ = simulate(only: [:lost_reply], () => ann.book(lab.mode, lab.anns_grant, "10:00", "11:00"))
     expect outcome(ann.book(lab.mode, lab.anns_grant, "10:00", "11:00")) == "201"
     expect ann.client.get("/bookings").int_at("items.size") == 1
+  })
+}
+
+test "a key isn't used up by a refusal, and is then good for one request of one person" {
+  with_lab(hours: 10, lab => {
+    (anns, bo) = (lab.book_ann("10:00", "11:00"), with_key(lab.bo))
+    expect outcome(bo.book(lab.mode, lab.bos_grant, "10:00", "11:00")) == "409 slot_taken"
+    expect lab.ann.client.post("{anns}/cancel", "").status() == 200
+
+    first = bo.book(lab.mode, lab.bos_grant, "10:00", "11:00")
+    again = bo.book(lab.mode, lab.bos_grant, "10:00", "11:00")
+    expect (first.status(), again.status(), again.body) == (201, 201, first.body)
+    expect outcome(bo.book(lab.mode, lab.bos_grant, "11:00", "12:00")) == "409 key_reused"
+    expect lab.bo.client.get("/bookings").int_at("items.size") == 1
+    expect outcome(with_key(lab.ann).book(lab.mode, lab.anns_grant, "12:00", "13:00")) == "201"
   })
 }
 
@@ -219,6 +259,24 @@ test "removing a spender cancels just their coming bookings on that grant" {
     ]
     expect lab.ann.client.delete("/grants/{lab.anns_grant}/spenders/{lab.bo.id}").status() == 204
     expect bookings.map(status_of) == ["canceled", "booked", "booked"]
+  })
+}
+
+test "a holder who removes herself loses just her own bookings, and doesn't get them back" {
+  with_lab(hours: 10, lab => {
+    (ann, grant) = (lab.ann, lab.anns_grant)
+    ann.allow(lab.bo, grant)
+    (hers, his) =
+      (lab.book_ann("10:00", "11:00"), path_of(lab.bo.book(lab.mode, grant, "11:00", "12:00")))
+
+    expect ann.client.delete("/grants/{grant}/spenders/{ann.id}").status() == 204
+    expect [hers, his].map(path => ann.client.get(path).text_at("status")) == ["canceled", "booked"]
+    expect ann.client.get("/grants/{grant}/usage").status() == 200
+    expect outcome(ann.book(lab.mode, grant, "10:00", "11:00")) == "403 not_a_spender"
+
+    ann.allow(ann, grant)
+    expect status_of(hers) == "canceled"
+    expect outcome(ann.book(lab.mode, grant, "10:00", "11:00")) == "201"
   })
 }
 

@@ -134,6 +134,24 @@ test "a booking that seemed missed when its right was taken away can't be checke
   })
 }
 
+test "a booking that seemed missed comes back and stands, even if its hours were booked again" {
+  with_lab(hours: 10, lab => {
+    (grant, tomorrows) = (lab.anns_grant, lab.book_ann("Tue 09:00", "Tue 19:00"))
+    set_clock("2028 09:00")
+    next_years = lab.book_ann("2028 10:00", "2028 20:00")
+    mend_clock("09:00")
+    expect [tomorrows, next_years].map(status_of) == ["booked", "booked"]
+    expect balance_of(grant) == "600/0/1200/-600"
+
+    expect outcome(lab.ann.book(lab.mode, grant, "10:00", "10:01")) == "409 over_budget"
+    cut = set_budget(grant, 9)
+    expect outcome(cut) == "409 below_commitments"
+      and cut.text_at("error").ends_with("at least 10.")
+    expect admin().post("{next_years}/cancel", "").status() == 200
+    expect balance_of(grant) == "600/0/600/0"
+  })
+}
+
 // ## Any sessions, on a clock that keeps jumping
 
 // A session as the server's replies have told it. Times are minutes of the day.

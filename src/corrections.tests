@@ -88,6 +88,23 @@ test "a correction ends a session in use, and its minutes go to whoever was ther
   })
 }
 
+test "a correction can move minutes between two sessions of one grant, and adjusts both" {
+  with_lab(hours: 10, lab => {
+    (first, second) = (lab.book_ann("09:00", "10:00"), lab.book_ann("10:00", "11:00"))
+    _ = (lab.ann.check_in(first, "09:00"), lab.ann.check_in(second, "10:00"))
+    expect bill_of(lab.ann.check_out(first, "11:00")) == (120, 60)
+    expect bill_of(lab.ann.check_out(second, "11:00")) == (0, 0)
+    expect lab.ann.client.get("/grants/{lab.anns_grant}/usage").int_at("lines.size") == 1
+    expect report_of(lab.anns_grant) == (120, 60)
+
+    expect (bill_of(correct(first, "10:00")), saved_bill(second)) == ((60, 0), (60, 0))
+    expect report_of(lab.anns_grant) == (120, 0)
+    expect adjustments_of(lab.anns_grant) == [(60, 0), (-60, -60)]
+    listed = lab.ann.client.get("/grants/{lab.anns_grant}/adjustments")
+    expect [0, 1].map(i => "/bookings/{listed.int_at("items.{i}.booking_id")}") == [second, first]
+  })
+}
+
 test "a correction may take a grant past its budget, and its bookings stand" {
   with_lab(hours: 10, lab => {
     expect set_budget(lab.bos_grant, 2).status() == 200

@@ -31,6 +31,15 @@ test "only staff add people and hand out tokens, and a new token ends the last o
   })
 }
 
+test "a token that's issued to the admin works beside ADMIN_TOKEN, and ends only the last issued" {
+  with_server(() => {
+    first = with_token("first", admin().post("/people/1/token", "").text_at("token"))
+    expect first.get("/me").body == admin().get("/me").body
+    second = with_token("second", first.post("/people/1/token", "").text_at("token"))
+    expect [first, second, admin()].map(client => client.get("/me").status()) == [401, 200, 200]
+  })
+}
+
 test "the list of people comes in pages, and only to those who sign in" {
   with_server(() => {
     ann = new_user("Ann")

@@ -93,10 +93,10 @@ pub fn time_of_day(minute: Int) -> Text {
   "{(minute / 60).zero_pad(2)}:{(minute % 60).zero_pad(2)}"
 }
 
-// Sets the wall clock, forward or back, to ten seconds into that minute.
-pub fn set_clock(when: Str) {
+// Sets the wall clock, forward or back, to that far into the minute.
+pub fn set_clock(when: Str, plus: Duration = 10s) {
   wanted = time.parse(timestamp(when)) else panic("that isn't a time of day")
-  move_clock(wanted + 10s - Moment.from_ms(checkpoint().at))
+  move_clock(wanted + plus - Moment.from_ms(checkpoint().at))
 }
 
 // Sets the wall clock forward, and records that time as the first change of a minute would.

@@ -42,6 +42,16 @@ test "only the time that's used is billed, and an early check-out frees the rest
   })
 }
 
+test "seconds are dropped, so a short session that crosses a minute is billed for one" {
+  with_lab(hours: 10, lab => {
+    booking = lab.book_ann("09:00", "10:00")
+    set_clock("09:00", plus: 50s)
+    expect lab.ann.client.post("{booking}/check-in", "").status() == 200
+    set_clock("09:01", plus: 5s)
+    expect bill_of(lab.ann.client.post("{booking}/check-out", "")) == (1, 0)
+  })
+}
+
 test "an overrun is charged past the budget, and counts against new bookings as it happens" {
   with_lab(lab => {
     grant = new_grant(lab.ann, hours: 2)
