@@ -1,9 +1,10 @@
 import json
 import sql
 import server/scenarios { BodyType, Reply, anonymous, fill_in_path, served_routes }
+import ./database/replaced
 import ./scene {
   User, admin, bill_of, outcome, saved_rows, set_budget, set_clock, status_of, timestamp, with_lab,
-  with_token,
+  with_token, with_upgrade,
 }
 
 with scenarios
@@ -54,7 +55,7 @@ const blank_names: Sql = """
   """
 
 test "blank names that were already saved stay, and still work" {
-  scene.with_upgrade(steps: 37, inserts: [blank_names], scene: () => {
+  with_upgrade(before: replaced.cut_covers_corrections, inserts: [blank_names], scene: () => {
     client = with_token("nameless", admin().post("/people/2/token", "").text_at("token"))
     expect client.get("/me").text_at("name") == " "
     for list in ["/instruments", "/instruments/1/modes", "/grants"] {

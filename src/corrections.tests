@@ -1,8 +1,9 @@
 import server/scenarios
 import server/test_db
+import ./database/rules
 import ./scene {
   Lab, adjustments_of, admin, balance_of, bill_of, correct, correction_to, new_grant, new_user,
-  outcome, path_of, report_of, saved_bill, set_budget, set_clock, timestamp, with_lab,
+  outcome, path_of, report_of, saved_bill, set_budget, set_clock, timestamp, with_lab, with_upgrade,
 }
 
 with scenarios
@@ -277,7 +278,7 @@ const old_sessions: Sql = """
   """
 
 test "a session from before the upgrade can be corrected, up to its check-out" {
-  scene.with_upgrade(steps: 23, inserts: [old_sessions], scene: () => {
+  with_upgrade(before: rules.hold_slot_until_closed, inserts: [old_sessions], scene: () => {
     expect outcome(correct("/bookings/1", "08:31")) == "409 out_of_range"
     expect bill_of(correct("/bookings/1", "07:15")) == (75, 15)
     expect adjustments_of(1) == [(45, 0), (-75, -75)]

@@ -1,8 +1,9 @@
 import server/scenarios
 import server/test_db
+import ./database/replaced
 import ./scene {
   Lab, adjustments_of, admin, balance_of, correct, new_grant, new_user, outcome, saved_bill,
-  set_budget, set_clock, with_lab, with_server,
+  set_budget, set_clock, with_lab, with_server, with_upgrade,
 }
 
 with scenarios
@@ -263,10 +264,8 @@ fn all_but_the_budget() -> List<List<Text?>> {
 test "changing a budget alters no bill, no list of spenders and no other grant" {
   with_lab(hours: 10, holder: "Hal", lab => {
     _ = new_grant(lab.ann, hours: 4)
-    _ = correct(
-      lab.ann.use_slot(lab.mode, lab.anns_grant, "09:00", "10:00", left: "12:00"),
-      "11:00",
-    )
+    session = lab.ann.use_slot(lab.mode, lab.anns_grant, "09:00", "10:00", left: "12:00")
+    _ = correct(session, "11:00")
     _ = (lab.book_ann("13:00", "14:00"), lab.book_bo("14:00", "15:00"))
     before = all_but_the_budget()
     for (hours, status) in [(20, 200), (20, 200), (5, 200), (2, 200), (1, 409)] {
@@ -299,7 +298,7 @@ const old_grant: Sql = """
   """
 
 test "a grant from before budgets could change can be cut, and raised" {
-  scene.with_upgrade(steps: 34, inserts: [old_grant], scene: () => {
+  with_upgrade(before: replaced.create_correction_gain, inserts: [old_grant], scene: () => {
     cut_to_lowest(1, 3)
     expect set_budget(1, 40).status() == 200 and balance_of(1) == "2400/180/0/2220"
   })
@@ -311,7 +310,8 @@ const old_cut: Sql = """
   """
 
 test "a budget that was cut while corrections earned room for that stands" {
-  scene.with_upgrade(steps: 37, inserts: [old_grant, old_cut], scene: () => {
+  old_rows = [old_grant, old_cut]
+  with_upgrade(before: replaced.cut_covers_corrections, inserts: old_rows, scene: () => {
     expect balance_of(1) == "120/180/0/-60"
     expect_refused(1, 1, lowest: 2)
     for hours in [2, 3] { expect set_budget(1, hours).status() == 200 }

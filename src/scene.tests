@@ -12,20 +12,19 @@ import ./main
 
 const admin_token: Str = "the admin's token for tests"
 
-pub fn with_server(scene: fn()) {
-  test_db.run(main.main, database.Migrations.steps, settings: ["ADMIN_TOKEN={admin_token}"], scene)
+pub fn with_server(scene: fn()) { run(database.Migrations.steps, [], scene) }
+
+// The database starts as an older build left it, with these rows and only the migrations that come
+// before that one. The server runs the rest.
+pub fn with_upgrade(before: db.Step, inserts: [Sql], scene: fn()) {
+  steps = database.Migrations.steps
+  count = steps.find_where(step => step.statement() == before.statement())
+    else panic("that isn't one of the migrations")
+  run(steps[..count], inserts, scene)
 }
 
-// The database starts with just that many migrations and these rows, and the server runs the rest.
-pub fn with_upgrade(steps: Int, inserts: [Sql], scene: fn()) {
-  old_steps = database.Migrations.steps[..steps]
-  test_db.run(
-    main.main,
-    old_steps,
-    settings: ["ADMIN_TOKEN={admin_token}"],
-    inserts: inserts,
-    scene,
-  )
+fn run(steps: [db.Step], inserts: [Sql], scene: fn()) {
+  test_db.run(main.main, steps, settings: ["ADMIN_TOKEN={admin_token}"], inserts: inserts, scene)
 }
 
 // ## People, instruments and grants
