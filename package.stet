@@ -8,7 +8,8 @@ limits src/main.stet
   // One file says which rows a statement can reach. Plain SQL can reach any.
   only src/access may use server/tables
   only src/clock may use src/access.clock
-  only src/ledger may use src/access.bookings_of_grant, src/access.bookings_on
+  only src/ledger may use src/access.bookings_of_grant
+  only src/ledger, src/mended_clock may use src/access.bookings_on
   nobody may use db.unchecked
 
   // Handlers take typed inputs, which refuse what they have no use for.

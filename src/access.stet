@@ -295,7 +295,7 @@ pub fn bookings_of_grant(grant: Grant) -> sql.Rows<Bookings> {
   Bookings.rows().where("grant_id = {grant.id}").read_only()
 }
 
-// Everyone's, to find who was there first. package.stet lets only ledger.stet call this.
+// Everyone's, to find who was there first. package.stet says which modules may call this.
 pub fn bookings_on(instrument_id: Int) -> sql.Rows<Bookings> {
   Bookings.rows().where("instrument_id = {instrument_id}").read_only()
 }

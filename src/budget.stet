@@ -332,7 +332,7 @@ spec fn is_sound(booking: Booking, now: Minute) -> Bool {
     and booking.starts_at
       <= at
       <= (booking.checked_out_at else now)
-      <= booking.really_closed_at(now)
+      <= booking.correctable_until(now)
       <= now
 }
 

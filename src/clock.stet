@@ -1,10 +1,9 @@
-// The lab's time, which never runs backward unless it's mended by hand.
+// The lab's time, which never runs backward unless it's mended by hand (mended_clock.stet).
 //
 // Transactions don't commit in the order that they read the wall clock, and that can be set back.
 // Either could let someone check in during a minute whose hours had already gone back to the grant.
 // So the latest minute that any change acted on is stored, and no later change acts on an earlier
 // one. The row is written at most once a minute, so changes seldom conflict over it.
-import error
 import server/db { Tx }
 import server/row
 import ./access
@@ -22,13 +21,4 @@ pub fn read(edit tx: Tx) -> Minute {
 pub fn advance(edit tx: Tx, now: Minute) {
   tx.execute("set constraints all immediate")
   tx.execute("update {access.clock()} set latest = {now} where latest < {now}")
-}
-
-// Mending a clock that had been set forward can leave a session with a time that's later than now.
-// This refuses a request that can't be answered because of one.
-pub fn behind() -> error.Error {
-  error.conflict(
-    "A session has a time that's later than now, and staff have to correct it first.",
-    code: "clock_behind",
-  )
 }

@@ -1,4 +1,5 @@
-// Adds up a grant's time from its bookings. No total is stored, so none can drift.
+// Adds up a grant's time from its bookings. No total is stored, so none can drift. The balance and
+// the report both fail with `clock_behind` if they'd have to count a session from the future.
 import json { Json }
 import sql { Row }
 import server/db { Tx }
@@ -6,8 +7,8 @@ import server/row
 import ./access { Grant }
 import ./admission { Balance, Minutes }
 import ./billing { Bill, Session }
-import ./clock
 import ./lifecycle { Booking }
+import ./mended_clock
 import ./minute { Minute }
 
 pub fn balance(edit tx: Tx, grant: Grant, now: Minute) -> Balance {
@@ -77,27 +78,10 @@ fn running(edit tx: Tx, grant: Grant, now: Minute) -> List<(Booking, Bill)> {
     order by instrument_id, checked_in_at, id
     """)
   in_use.map(booking => {
-    session = session_so_far(booking, now) else panic("it's in use")
+    mended_clock.refuse_if_running_ahead(booking, now)
+    session = booking.running_session(now) else panic("it's in use")
     (booking, bill_so_far(edit tx, session))
   })
-}
-
-// Returns none unless it's in use.
-pub fn session_so_far(booking: Booking, now: Minute) -> Session? {
-  if booking.is_in_use_too_soon(now) { fail clock.behind() }
-  booking.running_session(now)
-}
-
-// Returns whether a session behind this one has been billed for a time that's later than now. A
-// check-in or a check-out could then make that bill wrong, and only a correction may change it.
-pub fn is_ahead_of_later_bill(edit tx: Tx, booking: Booking, now: Minute) -> Bool {
-  row.required(tx.one<Int>("""
-    select count(*) from {access.bookings_on(booking.instrument_id)}
-    where coalesce(checked_out_at, 'infinity') > {now}
-      and coalesce(checked_out_at, 'infinity') < 'infinity' and checked_in_at < checked_out_at
-      and (checked_in_at, id) > ({booking.checked_in_at}, {booking.id}) and checked_in_at is not null
-    """))
-    > 0
 }
 
 // Returns the bill that a running session would get if it checked out at its `until`, which is now.

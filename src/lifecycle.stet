@@ -18,7 +18,10 @@ pub data Booking is Row {
   billed_from: Minute?,  // These three are set at check-out.
   billed_minutes: Int?,
   overrun_minutes: Int?,
-  closed_at: Minute? = none,  // When it was really closed. The first correction sets this.
+
+  // Each correction sets this, and the slot is held until then. It's when the session was really
+  // closed, unless a mended clock has had that brought back (see `corrected`).
+  closed_at: Minute? = none,
 }
 
 pub Booking is Json { skip closed_at }
@@ -71,14 +74,14 @@ pub spec fn Booking.may_become(self, after: Booking, now: Minute) -> Bool {
   is_canceled or is_checked_in or is_checked_out
 }
 
-// Only a clock that has been mended can be behind a check-in.
-pub fn Booking.is_in_use_too_soon(self, now: Minute) -> Bool {
+// It's in use, and its check-in is later than now. That takes a clock that has been mended.
+pub fn Booking.is_running_ahead_of_clock(self, now: Minute) -> Bool {
   @status(now) is :in_use and (@checked_in_at else now) > now
 }
 
 // Returns the session so far, or none unless it's in use.
 pub fn Booking.running_session(self, now: Minute) -> Session? {
-  proved require not @is_in_use_too_soon(now)
+  proved require not @is_running_ahead_of_clock(now)
 
   // A session can always be checked out, and only once.
   claim (result is not none)
@@ -105,8 +108,9 @@ pub fn Booking.with_bill(self, bill: Bill) -> Booking {
 
 // ## Correcting a check-out
 
-// Returns the latest time that the session's check-out can be corrected to.
-pub fn Booking.really_closed_at(self, now: Minute) -> Minute {
+// Returns the latest time that the check-out can be corrected to, which is when the session was
+// closed. One in use hasn't been, so that's now, or its check-in if a mended clock is behind that.
+pub fn Booking.correctable_until(self, now: Minute) -> Minute {
   @closed_at else @checked_out_at else max(now, @checked_in_at else now)
 }
 
@@ -124,7 +128,7 @@ pub fn Booking.correction_refusal(self, to: Minute, now: Minute) -> CorrectionRe
   }
 
   checked_in_at = @checked_in_at else return :never_started
-  if not checked_in_at <= to <= @really_closed_at(now) { return :out_of_range }
+  if not checked_in_at <= to <= @correctable_until(now) { return :out_of_range }
   if @checked_out_at == to { :unchanged } else { none }
 }
 
@@ -135,12 +139,12 @@ pub fn Booking.corrected(self, to: Minute, now: Minute) -> Booking {
 
   // Any other bounds stay as they were, however much later it's corrected again.
   claim every later: Minute {
-    if @really_closed_at(now) <= now {
-      result.really_closed_at(later) == @really_closed_at(now)
+    if @correctable_until(now) <= now {
+      result.correctable_until(later) == @correctable_until(now)
     } else {
-      result.really_closed_at(later) <= min(@really_closed_at(now), max(now, to))
+      result.correctable_until(later) <= min(@correctable_until(now), max(now, to))
     }
   }
 
-  Booking { ..self, checked_out_at: to, closed_at: min(@really_closed_at(now), max(now, to)) }
+  Booking { ..self, checked_out_at: to, closed_at: min(@correctable_until(now), max(now, to)) }
 }

@@ -21,6 +21,7 @@ import ./grants
 import ./history
 import ./instruments
 import ./ledger
+import ./mended_clock
 import ./people
 import ./sessions
 import ./usage
@@ -43,6 +44,11 @@ claim before bookings.save_new(_, _, grant, _, starts_at, ends_at, at) inside db
 claim before bookings.save_canceled(_, _, _, now) inside db.change { clock.read returned now }
 claim before sessions.save_session(_, _, _, _, now) inside db.change { clock.read returned now }
 claim before corrections.save_correction(now: at) inside db.change { clock.read returned at }
+
+// No check-in or check-out is saved without looking for a bill that a wrong clock left behind it.
+claim before sessions.save_session(_, _, _, saved, now) inside db.change {
+  mended_clock.refuse_if_ahead_of_later_bill(_, saved, now) returned _
+}
 
 // A check-out saves the bill that billing.stet gave for that session, up to now.
 claim before sessions.save_session(_, _, was, saved, now) inside db.change {

@@ -10,6 +10,7 @@ import ./bookings { BookingView }
 import ./clock
 import ./ledger
 import ./lifecycle { Booking }
+import ./mended_clock
 import ./minute { Minute }
 
 pub fn add_routes(edit router: http.Router<Login>) {
@@ -30,6 +31,7 @@ fn check_in(caller: Caller, edit tx: Tx, _: NoBody, id: Int) -> BookingView {
 
   bookings.check_rights(edit tx, caller, booking)
   started = Booking { ..booking, checked_in_at: now }
+  mended_clock.refuse_if_ahead_of_later_bill(edit tx, started, now)
   save_session(edit tx, rows, booking, started, now)
   bookings.view(started, now)
 }
@@ -39,10 +41,12 @@ fn check_out(caller: Caller, edit tx: Tx, _: NoBody, id: Int) -> BookingView {
   rows = access.visible_bookings(caller)
   booking = error.found(tx.find<Booking>(rows, id))
   now = clock.read(edit tx)
-  session = ledger.session_so_far(booking, now) else fail bookings.wrong_status(booking.status(now))
+  mended_clock.refuse_if_running_ahead(booking, now)
+  session = booking.running_session(now) else fail bookings.wrong_status(booking.status(now))
 
   bill = ledger.bill_so_far(edit tx, session)
   finished = Booking { ..booking, checked_out_at: now }.with_bill(bill)
+  mended_clock.refuse_if_ahead_of_later_bill(edit tx, finished, now)
   save_session(edit tx, rows, booking, finished, now)
   bookings.view(finished, now)
 }
@@ -58,7 +62,6 @@ fn save_session(
 
   claim if succeeds { clock.advance(_, now) returned _ }
 
-  if ledger.is_ahead_of_later_bill(edit tx, after, now) { fail clock.behind() }
   tx.save(rows, before, after)
   clock.advance(edit tx, now)
 }
