@@ -9,7 +9,7 @@ limits src/main.stet
   only src/access may use server/tables
   only src/clock may use src/access.clock
   only src/ledger may use src/access.bookings_of_grant
-  only src/ledger, src/mended_clock may use src/access.bookings_on
+  only src/mended_clock, src/neighbors may use src/access.bookings_on
   nobody may use db.unchecked
 
   // Handlers take typed inputs, which refuse what they have no use for.

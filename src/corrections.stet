@@ -10,9 +10,9 @@ import ./access { Caller, Login, Staff }
 import ./api { Paging }
 import ./bookings { BookingView }
 import ./clock
-import ./ledger
 import ./lifecycle { Booking, CorrectionRefusal, Status }
 import ./minute { Minute }
+import ./neighbors
 import ./rebilling
 
 pub fn add_routes(edit router: http.Router<Login>) {
@@ -36,7 +36,7 @@ fn add_correction(staff: Staff, edit tx: Tx, id: Int, new: NewCorrection) -> Boo
     fail explain(refusal, booking.status(now))
   }
 
-  found = ledger.sessions_to_rebill(edit tx, booking, new.checked_out_at)
+  found = neighbors.sessions_to_rebill(edit tx, booking, new.checked_out_at)
   rebilled = rebilling.rebill(found, booking, new.checked_out_at, now)
   corrected = save_correction(edit tx, staff, booking, new, found, rebilled, now)
   bookings.view(corrected, now)

@@ -6,10 +6,11 @@ import server/db { Tx }
 import server/row
 import ./access { Grant }
 import ./admission { Balance, Minutes }
-import ./billing { Bill, Session }
+import ./billing { Bill }
 import ./lifecycle { Booking }
 import ./mended_clock
 import ./minute { Minute }
+import ./neighbors
 
 pub fn balance(edit tx: Tx, grant: Grant, now: Minute) -> Balance {
   Balance {
@@ -80,35 +81,6 @@ fn running(edit tx: Tx, grant: Grant, now: Minute) -> List<(Booking, Bill)> {
   in_use.map(booking => {
     mended_clock.refuse_if_running_ahead(booking, now)
     session = booking.running_session(now) else panic("it's in use")
-    (booking, bill_so_far(edit tx, session))
+    (booking, neighbors.bill_so_far(edit tx, session))
   })
-}
-
-// Returns the bill that a running session would get if it checked out at its `until`, which is now.
-pub fn bill_so_far(edit tx: Tx, session: Session) -> Bill {
-  // An earlier session only matters if it was still there when this one checked in.
-  earlier = tx.all<Session>("""
-    select id, instrument_id, checked_in_at, coalesce(checked_out_at, {session.until}) as until,
-      ends_at as booked_end
-    from {access.bookings_on(session.instrument_id)}
-    where checked_in_at <= {session.checked_in_at}
-      and coalesce(checked_out_at, 'infinity') > {session.checked_in_at}
-    """)
-  billing.bill(session, earlier)
-}
-
-// Returns what's needed to bill again as if the booking had checked out at `to`, in the order that
-// they checked in. That's the booking, the sessions that were there when it came, and those that
-// were there between its two times, since only those minutes change hands. A session that lasted no
-// time has no part in any bill, and nothing limits how many there are, so they're left out.
-pub fn sessions_to_rebill(edit tx: Tx, booking: Booking, to: Minute) -> List<Booking> {
-  until = booking.checked_out_at else minute.end_of_time
-  (earlier, later) = if to < until { (to, until) } else { (until, to) }
-  tx.all<Booking>("""
-    select * from {access.bookings_on(booking.instrument_id)}
-    where checked_in_at <= {later} and coalesce(checked_out_at, 'infinity') >= {booking.checked_in_at}
-      and (checked_in_at <= {booking.checked_in_at} or coalesce(checked_out_at, 'infinity') > {earlier})
-      and (id = {booking.id} or checked_out_at is distinct from checked_in_at)
-    order by checked_in_at, id
-    """)
 }

@@ -8,10 +8,10 @@ import ./access { Caller, Login }
 import ./api { NoBody }
 import ./bookings { BookingView }
 import ./clock
-import ./ledger
 import ./lifecycle { Booking }
 import ./mended_clock
 import ./minute { Minute }
+import ./neighbors
 
 pub fn add_routes(edit router: http.Router<Login>) {
   router.change("POST /bookings/:id/check-in", check_in)
@@ -44,7 +44,7 @@ fn check_out(caller: Caller, edit tx: Tx, _: NoBody, id: Int) -> BookingView {
   mended_clock.refuse_if_running_ahead(booking, now)
   session = booking.running_session(now) else fail bookings.wrong_status(booking.status(now))
 
-  bill = ledger.bill_so_far(edit tx, session)
+  bill = neighbors.bill_so_far(edit tx, session)
   finished = Booking { ..booking, checked_out_at: now }.with_bill(bill)
   mended_clock.refuse_if_ahead_of_later_bill(edit tx, finished, now)
   save_session(edit tx, rows, booking, finished, now)
