@@ -148,7 +148,7 @@ The rules:
   (src/lifecycle.stet). Withdrawing a certification or removing a spender cancels every booking that
   needed it and can still be canceled (src/bookings.stet). Finding those bookings is only tested.
 
-Five functions save bookings and budgets, and the rules for saving hold whichever route calls them.
+Six functions save bookings and budgets, and the rules for saving hold whichever route calls them.
 src/main.stet lists every function that may write, and the proof fails if there's another. That the
 rest of that list leave bookings and budgets alone is only tested.
 

@@ -15,12 +15,17 @@ pub fn Balance.available(self) -> Int {
   @budget - @used - @reserved
 }
 
-// Returns the smallest budget, in hours, that the grant would be over by at most its overrun.
-pub fn Balance.hours_needed(self, overrun: Minutes) -> Int {
-  claim result >= 0 and @used + @reserved <= result * 60 + overrun
-  claim result == 0 or @used + @reserved > (result - 1) * 60 + overrun
+// Returns the fewest hours that the budget can be set to. A booking that was accepted stands, so a
+// cut has to cover all that the grant has used and reserved, apart from its overruns. If the budget
+// is already short of that, it can stay as it is.
+pub fn Balance.lowest_hours(self, overrun: Minutes) -> Int {
+  claim result >= 0
+  claim every hours: Size {
+    (hours >= result) == (hours * 60 >= @budget or @used + @reserved <= hours * 60 + overrun)
+  }
 
-  max(@used + @reserved - overrun, 0).ceil_div(60)
+  within_slots = max(@used + @reserved - overrun, 0)
+  min(within_slots, @budget).ceil_div(60)
 }
 
 pub data Request { starts_at: Minute, ends_at: Minute, is_spender: Bool, is_certified: Bool }

@@ -21,3 +21,9 @@ test "each refusal names its reason" {
   ends_at = Minute(each(99, 100))
   expect refusal(Request { ..an_hour, ends_at }, an_hour_left, now) == :empty_slot
 }
+
+test "the lowest budget covers all but the overruns in whole hours, and is never a raise" {
+  balance = Balance { budget: 600, used: 300, reserved: 1 }
+  expect [0, 1, 300, 400].map(overrun => balance.lowest_hours(overrun)) == [6, 5, 1, 0]
+  expect Balance { ..balance, budget: 120 }.lowest_hours(overrun: 0) == 2
+}

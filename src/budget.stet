@@ -146,9 +146,10 @@ spec fn budget_changes(before: Lab, after: Lab, grant: Int) -> Bool {
 }
 
 spec fn is_cut_allowed(lab: Lab, grant: Int, to: Int, balance: Balance, overruns: Minutes) -> Bool {
-  balance.used == total_used(lab, grant)
+  balance.budget == lab.budget
+    and balance.used == total_used(lab, grant)
     and balance.reserved == total_reserved(lab, grant)
-    and to >= balance.hours_needed(overruns) * 60
+    and to >= balance.lowest_hours(overruns) * 60
 }
 
 spec fn is_step(before: Lab, after: Lab, grant: Int) -> Bool {

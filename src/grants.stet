@@ -44,25 +44,30 @@ fn list_grants(caller: Caller, paging: Paging) -> Page<Grant> {
 data NewBudget is Json { budget_hours: BudgetHours }
 
 fn change_budget(staff: Staff, edit tx: Tx, id: Int, new: NewBudget) -> Grant {
-  claim if succeeds { save_budget(hours: new.budget_hours) returned _ }
-  claim never uses Db.write except [save_budget]
+  claim if succeeds {
+    save_raise(hours: new.budget_hours) returned _ or save_cut(hours: new.budget_hours) returned _
+  }
+
+  claim never uses Db.write except [save_raise, save_cut]
 
   grant = error.found(tx.find<Grant>(access.grants_for_staff(staff), id))
-  cut_at = if new.budget_hours < grant.budget_hours { some(clock.read(edit tx)) } else { none }
-  if cut_at is some(now) { check_cut(edit tx, grant, new.budget_hours, now) }
-  save_budget(edit tx, staff, grant, new.budget_hours, cut_at)
+  hours = new.budget_hours
+  if hours >= grant.budget_hours { return save_raise(edit tx, staff, grant, hours) }
+
+  now = clock.read(edit tx)
+  check_cut(edit tx, grant, hours, now)
+  save_cut(edit tx, staff, grant, hours, now)
 }
 
-// A booking that was accepted stands, so a cut has to cover all that the grant has used and booked,
-// apart from its overruns. The report is slower to add up, and most cuts don't need it.
 fn check_cut(edit tx: Tx, grant: Grant, hours: BudgetHours, now: Minute) {
   claim never uses Db except [ledger.balance, ledger.usage]
 
+  // Overruns only lower the figure. They're slower to add up, and most cuts pass without them.
   balance = ledger.balance(edit tx, grant, now)
-  if hours >= balance.hours_needed(overrun: 0) { return }
+  if hours >= balance.lowest_hours(overrun: 0) { return }
 
   overrun = ledger.usage(edit tx, grant, now).sum(line => line.overrun_minutes)
-  lowest = min(balance.hours_needed(overrun), grant.budget_hours)
+  lowest = balance.lowest_hours(overrun)
   if hours < lowest {
     fail error.conflict(
       "What the grant has used and booked needs a budget_hours of at least {lowest}.",
@@ -71,20 +76,22 @@ fn check_cut(edit tx: Tx, grant: Grant, hours: BudgetHours, now: Minute) {
   }
 }
 
-// Only a cut depends on the time.
-fn save_budget(
-  edit tx: Tx,
-  staff: Staff,
-  grant: Grant,
-  hours: BudgetHours,
-  cut_at: Minute?,
-) -> Grant {
-  claim if succeeds and cut_at is some(now) { clock.advance(_, now) returned _ }
+// Setting the same figure again counts as a raise. Neither depends on the time.
+fn save_raise(edit tx: Tx, staff: Staff, grant: Grant, hours: BudgetHours) -> Grant {
+  proved require hours >= grant.budget_hours
 
-  changed = Grant { ..grant, budget_hours: hours }
-  tx.save(access.grants_for_staff(staff), grant, changed)
-  if cut_at is some(now) { clock.advance(edit tx, now) }
-  changed
+  raised = Grant { ..grant, budget_hours: hours }
+  tx.save(access.grants_for_staff(staff), grant, raised)
+  raised
+}
+
+fn save_cut(edit tx: Tx, staff: Staff, grant: Grant, hours: BudgetHours, now: Minute) -> Grant {
+  claim if succeeds { clock.advance(_, now) returned _ }
+
+  cut = Grant { ..grant, budget_hours: hours }
+  tx.save(access.grants_for_staff(staff), grant, cut)
+  clock.advance(edit tx, now)
+  cut
 }
 
 data BalanceView is Json {

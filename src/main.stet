@@ -68,8 +68,8 @@ claim before corrections.save_correction(_, _, target, new, found, saved, now) i
 
 // A budget is cut only if it still covers all but the overruns, by its own grant's balance and
 // report as they stand in the same transaction.
-claim before grants.save_budget(_, _, grant, hours, cut_at) inside db.change {
-  hours >= grant.budget_hours or any ledger.balance(_, counted, now) returned balance {
+claim before grants.save_cut(_, _, grant, hours, cut_at) inside db.change {
+  any ledger.balance(_, counted, now) returned balance {
     counted == grant
       and cut_at == now
       and clock.read returned now
@@ -83,13 +83,14 @@ claim before grants.save_budget(_, _, grant, hours, cut_at) inside db.change {
   }
 }
 
-// Only these write. Before you add one, see that it leaves bookings and budgets to the first five.
+// Only these write. Before you add one, see that it leaves bookings and budgets to the first six.
 claim never uses Db.write except [
   bookings.save_new,
   bookings.save_canceled,
   sessions.save_session,
   corrections.save_correction,
-  grants.save_budget,
+  grants.save_raise,
+  grants.save_cut,
   people.add_person,
   people.replace_token,
   instruments.add_instrument,
