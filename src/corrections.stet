@@ -13,7 +13,7 @@ import ./clock
 import ./lifecycle { Booking, CorrectionRefusal, Status }
 import ./minute { Minute }
 import ./neighbors
-import ./rebilling
+import ./rebilling { Writes }
 
 pub fn add_routes(edit router: http.Router<Login>) {
   router.change("POST /bookings/:id/corrections", add_correction)
@@ -38,8 +38,9 @@ fn add_correction(staff: Staff, edit tx: Tx, id: Int, new: NewCorrection) -> Boo
 
   found = neighbors.sessions_to_rebill(edit tx, booking, new.checked_out_at)
   rebilled = rebilling.rebill(found, booking, new.checked_out_at, now)
-  corrected = save_correction(edit tx, staff, booking, new, found, rebilled, now)
-  bookings.view(corrected, now)
+  writes = rebilling.plan_writes(found, rebilled, booking)
+  save_correction(edit tx, staff, new, writes, now)
+  bookings.view(writes.corrected, now)
 }
 
 fn explain(refusal: CorrectionRefusal, status: Status) -> error.Error {
@@ -53,19 +54,12 @@ fn explain(refusal: CorrectionRefusal, status: Status) -> error.Error {
   }
 }
 
-// Returns the target as it's saved. The database lets the bills change once it has the correction,
-// and adds their adjustments.
-fn save_correction(
-  edit tx: Tx,
-  staff: Staff,
-  target: Booking,
-  new: NewCorrection,
-  before: [Booking],
-  after: [Booking],
-  now: Minute,
-) -> Booking {
+// The record comes first. The database lets the bills change once it has that, and adds their
+// adjustments.
+fn save_correction(edit tx: Tx, staff: Staff, new: NewCorrection, writes: Writes, now: Minute) {
   claim if succeeds { clock.advance(_, now) returned _ }
 
+  target = writes.target
   tx.execute("""
     insert into {access.corrections_for_staff(staff)}
       (booking_id, made_at, staff_id, reason, previous_checked_out_at, checked_out_at)
@@ -73,20 +67,11 @@ fn save_correction(
       ({target.id}, {now}, {staff.id}, {new.reason}, {target.checked_out_at}, {new.checked_out_at})
     """)
 
-  corrected = after.first_where(booking => booking.id == target.id) else panic("it was found")
-  var others = List<Booking>()
-  for i, booking in after {
-    if booking.id != target.id and booking != before[i] { others.push(booking) }
-  }
-
-  // Whoever gives up minutes is saved first, since `billed_once` is checked at each write.
   rows = access.bookings_for_staff(staff)
-  leaves_sooner = new.checked_out_at < (target.checked_out_at else minute.end_of_time)
-  if not leaves_sooner { save_bills(edit tx, rows, others) }
-  tx.save(rows, target, corrected)
-  if leaves_sooner { save_bills(edit tx, rows, others) }
+  save_bills(edit tx, rows, writes.bills_before)
+  tx.save(rows, target, writes.corrected)
+  save_bills(edit tx, rows, writes.bills_after)
   clock.advance(edit tx, now)
-  corrected
 }
 
 // A statement for each bill would be slow, and so would looking each up in one long array.

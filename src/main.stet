@@ -23,6 +23,7 @@ import ./instruments
 import ./ledger
 import ./mended_clock
 import ./people
+import ./rebilling
 import ./sessions
 import ./usage
 
@@ -61,9 +62,12 @@ claim before sessions.save_session(_, _, was, saved, now) inside db.change {
 }
 
 // A correction is saved only within its bounds, and with the bills that rebilling.stet gave for it.
-claim before corrections.save_correction(_, _, target, new, found, saved, now) inside db.change {
-  target.correction_refusal(new.checked_out_at, now) is none
-    and history.is_corrected(found, saved, target, new.checked_out_at, now)
+claim before corrections.save_correction(_, _, new, writes, now) inside db.change {
+  any rebilling.plan_writes(found, rebilled, target) returned planned {
+    writes == planned
+      and target.correction_refusal(new.checked_out_at, now) is none
+      and history.is_corrected(found, rebilled, target, new.checked_out_at, now)
+  }
 }
 
 // A budget is cut only if it still covers all but the overruns, by its own grant's balance and
