@@ -133,7 +133,7 @@ The rules:
 - **Bills.** Each minute that an instrument is in use is billed to exactly one session. A session's
   overrun is its billed minutes past the booked end. A bill stays right however long the other
   sessions then go on (src/billing.stet), and a check-out saves that bill (src/main.stet).
-- **Handovers.** Whoever pays for a minute that two sessions share has run over (src/history.stet).
+- **Handovers.** Whoever pays for a minute that two sessions share has run over (src/saved_sessions.stet).
   That relies on the database's checks that slots don't overlap, and that a check-in is during its slot.
 - **Corrections.** A check-out can be corrected only to a different time, from the check-in to when
   the session was really closed, and those bounds never move unless that close is later than now. The

@@ -177,7 +177,12 @@ pub proof fn nothing_is_billed_behind_one_that_stays(
 
 // A bill is saved at check-out, while other sessions may still be running. It's still right once
 // they've gone on for longer.
-pub proof fn a_bill_is_final(session: Session, then: [Session], later: [Session], at: Minute) {
+pub proof fn a_bill_stays_right_as_others_go_on(
+  session: Session,
+  then: [Session],
+  later: [Session],
+  at: Minute,
+) {
   require then.size == later.size
   require every i in 0..then.size {
     later[i] == then[i]

@@ -3,7 +3,7 @@
 // totals are those that ledger.stet asks the database for.
 import ./admission { Balance, Minutes, Request }
 import ./billing { Session }
-import ./history { has_right_bill, session_of, sessions_of }
+import ./saved_sessions { has_right_bill, session_of, sessions_of }
 import ./lifecycle { Booking }
 import ./minute { Minute }
 
@@ -15,7 +15,7 @@ pub spec data Correction { target: Booking, to: Minute }
 // ## A grant's totals
 
 spec fn billed_from(lab: Lab, booking: Booking) -> Int {
-  history.billed_from(booking, lab.bookings, lab.now)
+  saved_sessions.billed_from(booking, lab.bookings, lab.now)
 }
 
 spec fn used(lab: Lab, booking: Booking) -> Int {
@@ -132,7 +132,7 @@ spec fn check_out_is_corrected(before: Lab, after: Lab) -> Bool {
   after.now == before.now
     and before.bookings.has(target)
     and target.correction_refusal(to, before.now) is none
-    and history.is_corrected(before.bookings, after.bookings, target, to, before.now)
+    and saved_sessions.is_corrected(before.bookings, after.bookings, target, to, before.now)
 }
 
 spec fn budget_changes(before: Lab, after: Lab, grant: Int) -> Bool {
@@ -235,7 +235,7 @@ pub proof fn a_correction_keeps_every_bill_right_at_any_time(before: Lab, after:
   claim every booking in after.bookings { has_right_bill(booking, after.bookings) }
 
   prove every i in 0..after.bookings.size { has_right_bill(after.bookings[i], after.bookings) } by {
-    unaffected_bill_stays_right(before, after, i)
+    bill_is_right_after_correction(before, after, i)
   }
 }
 
@@ -460,7 +460,7 @@ proof fn correction_keeps_order(before: Lab, after: Lab) {
   a_correction_keeps_every_bill_right_at_any_time(before, after)
 }
 
-proof fn unaffected_bill_stays_right(before: Lab, after: Lab, at: Int) {
+proof fn bill_is_right_after_correction(before: Lab, after: Lab, at: Int) {
   require check_out_is_corrected(before, after) and 0 <= at < before.bookings.size
   require every booking in before.bookings {
     has_right_bill(booking, before.bookings) and has_times_in_order(booking)

@@ -18,12 +18,12 @@ import ./clock
 import ./corrections
 import ./database
 import ./grants
-import ./history
 import ./instruments
 import ./ledger
 import ./mended_clock
 import ./people
 import ./rebilling
+import ./saved_sessions
 import ./sessions
 import ./usage
 
@@ -66,7 +66,7 @@ claim before corrections.save_correction(_, _, new, writes, now) inside db.chang
   any rebilling.plan_writes(found, rebilled, target) returned planned {
     writes == planned
       and target.correction_refusal(new.checked_out_at, now) is none
-      and history.is_corrected(found, rebilled, target, new.checked_out_at, now)
+      and saved_sessions.is_corrected(found, rebilled, target, new.checked_out_at, now)
   }
 }
 

@@ -1,13 +1,13 @@
 // Works out what a correction makes of the sessions on its instrument, and what it has to write.
 import ./billing { Session }
-import ./history { sessions_of }
 import ./lifecycle { Booking }
 import ./minute { Minute, end_of_time }
+import ./saved_sessions { sessions_of }
 
 // Returns each of `found` as it stands once `target` has checked out at `to`. They have to be one
 // instrument's sessions, in the order that they checked in.
 pub fn rebill(found: [Booking], target: Booking, to: Minute, now: Minute) -> List<Booking> {
-  claim history.is_corrected(found, result, target, to, now)
+  claim saved_sessions.is_corrected(found, result, target, to, now)
 
   moved = found.map(booking => if booking == target { booking.corrected(to, now) } else { booking })
   sessions = moved.map(booking => session(booking))
