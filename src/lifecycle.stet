@@ -31,7 +31,7 @@ pub Status is Json
 
 // It isn't stored, since a booking is missed just by time passing.
 pub fn Booking.status(self, now: Minute) -> Status {
-  // budget.stet counts a saved bill by this.
+  // history.stet counts a saved bill by this.
   claim (result is :finished) == (@checked_out_at is not none and @canceled_at is none)
 
   if @canceled_at is not none { return :canceled }

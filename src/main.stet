@@ -27,7 +27,7 @@ import ./saved_sessions
 import ./sessions
 import ./usage
 
-// These have every route take just the steps that budget.stet's proof allows.
+// These have every route take just the steps that history.stet allows.
 
 // A booking is saved only once it's been admitted, on its own grant's balance as that stands in the
 // same transaction.
