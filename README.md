@@ -115,7 +115,7 @@ time that the server read, and of what it passes to the function that saves. The
 - that it reads the right ones, and that each of those functions writes just what it was given
 - that a route accepts everything that its rule allows
 
-The rules about whole histories, in src/budget.stet, take it that `lab_clock` is never mended.
+The rules about whole histories, in src/history.stet, take it that `lab_clock` is never mended.
 
 The rules:
 - **Booking.** A request passes the rule exactly when the researcher is certified and may spend the
@@ -139,9 +139,9 @@ The rules:
   the session was really closed, and those bounds never move unless that close is later than now. The
   rule lets any session in use be corrected to no length (src/lifecycle.stet). A correction moves
   no other check-out (src/rebilling.stet). After any corrections, every finished session has the bill
-  that it would have had if the corrected times had been the real ones (src/budget.stet).
+  that it would have had if the corrected times had been the real ones (src/right_bills.stet).
 - **A mended clock.** If every saved bill was right before a correction, each is right after it, even
-  with sessions that are later than now (src/budget.stet). That check-ins and check-outs keep them right
+  with sessions that are later than now (src/right_bills.stet). That check-ins and check-outs keep them right
   while there are such sessions is checked by the database, and tested.
 - **Checking in and canceling.** A booking can be checked in to only during its slot, and canceled
   only before the slot ends. Neither is possible once it's been started or canceled

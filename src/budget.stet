@@ -1,13 +1,12 @@
-// Proves that only an overrun or a correction takes a grant past its budget, and that every saved
-// bill is right, over every history that history.stet allows. Nothing here runs.
-import ./billing { Session }
+// Proves that only an overrun or a correction takes a grant past its budget, over every history
+// that history.stet allows. Nothing here runs.
 import ./history {
-  Lab, billed_from, booking_is_added, budget_changes, check_out_is_corrected, is_fair_change,
-  is_history, is_step, overrun, reserved, total_overrun, total_reserved, total_used, used,
+  Lab, billed_from, booking_is_added, check_out_is_corrected, is_history, is_step, overrun,
+  reserved, total_overrun, total_reserved, total_used, used,
 }
 import ./lifecycle { Booking }
-import ./minute { Minute }
-import ./saved_sessions { has_right_bill, session_of, sessions_of }
+import ./right_bills { goes_on, history_is_in_order, is_in_order }
+import ./saved_sessions { session_of }
 
 // What corrections have added to a grant. Each session counts by itself, so minutes that one gives
 // up aren't set against those that another gains.
@@ -69,47 +68,9 @@ pub proof fn only_overruns_and_corrections_pass_a_budget(labs: [Lab], grant: Int
     total_used(lab, grant) + total_reserved(lab, grant) <= allowed
   }
 
-  history_is_covered(labs, grant)
+  shares_are_covered(labs, grant)
+  history_is_in_order(labs, grant)
   totals_add_up(lab, lab.bookings, grant)
-}
-
-// A bill depends only on the times as they now stand, and not on how they got there. So what
-// billing.stet proves, that each minute is billed once, holds after any corrections.
-pub proof fn bills_are_as_if_corrected_times_were_real(
-  labs: [Lab],
-  grant: Int,
-  booking: Booking,
-  all: [Session],
-) {
-  require is_history(labs, grant)
-  require labs[labs.size - 1].bookings.has(booking) and booking.checked_out_at is not none
-  require all == sessions_of(labs[labs.size - 1].bookings, labs[labs.size - 1].now)
-
-  spec session = session_of(booking, labs[labs.size - 1].now)
-  claim booking.billed_minutes == Int(billing.bill(session, all).minutes)
-  claim booking.overrun_minutes == Int(billing.bill(session, all).overrun_minutes)
-
-  history_is_covered(labs, grant)
-}
-
-// This takes nothing for granted about the clock, so it covers recovering from a wrong one.
-pub proof fn a_correction_keeps_every_bill_right_at_any_time(before: Lab, after: Lab) {
-  require check_out_is_corrected(before, after)
-  require every booking in before.bookings {
-    has_right_bill(booking, before.bookings) and has_times_in_order(booking)
-  }
-
-  claim every booking in after.bookings { has_right_bill(booking, after.bookings) }
-
-  prove every i in 0..after.bookings.size { has_right_bill(after.bookings[i], after.bookings) } by {
-    bill_is_right_after_correction(before, after, i)
-  }
-}
-
-// The database's `bill_adds_up` and `checked_out_by_close`.
-spec fn has_times_in_order(booking: Booking) -> Bool {
-  left = booking.checked_out_at else return booking.closed_at is none
-  booking.checked_in_at is some(came) and came <= left <= (booking.closed_at else left)
 }
 
 // ## Why it holds
@@ -126,99 +87,44 @@ spec fn total_share(lab: Lab, grant: Int) -> Int {
   lab.bookings.sum(booking => share(lab, booking, grant))
 }
 
-spec fn is_sound(booking: Booking, now: Minute) -> Bool {
-  if booking.checked_out_at is none and booking.closed_at is not none { return false }
-  at = booking.checked_in_at else return booking.checked_out_at is none
-  booking.canceled_at is none
-    and booking.starts_at
-      <= at
-      <= (booking.checked_out_at else now)
-      <= booking.correctable_until(now)
-      <= now
-}
-
-spec fn is_in_order(lab: Lab) -> Bool {
-  every booking in lab.bookings {
-    is_sound(booking, lab.now) and has_right_bill(booking, lab.bookings)
-  }
-}
-
-spec fn is_covered(lab: Lab, grant: Int, budget: Int) -> Bool {
-  total_share(lab, grant) <= budget and is_in_order(lab)
-}
-
-proof fn history_is_covered(labs: [Lab], grant: Int) {
+proof fn shares_are_covered(labs: [Lab], grant: Int) {
   require is_history(labs, grant)
 
-  claim is_covered(
-    labs[labs.size - 1],
-    grant,
-    labs[labs.size - 1].budget + total_added(labs, grant),
-  )
+  spec lab = labs[labs.size - 1]
+  claim total_share(lab, grant) <= lab.budget + total_added(labs, grant)
 
   if labs.size > 1 {
-    history_is_covered(labs[..labs.size - 1], grant)
+    spec earlier = labs[..labs.size - 1]
     spec before = labs[labs.size - 2]
-    spec after = labs[labs.size - 1]
-    spec so_far = total_added(labs[..labs.size - 1], grant)
-    if after.budget != before.budget {
-      new_budget_is_covered(before, after, grant, so_far)  // This is kept for the reader.
-    } else if after.correction is none {
-      step_is_covered(before, after, grant, so_far)
+    shares_are_covered(earlier, grant)
+    history_is_in_order(earlier, grant)
+    if lab.budget != before.budget {
+      totals_add_up(before, before.bookings, grant)
+    } else if lab.correction is none {
+      step_is_covered(before, lab, grant, total_added(earlier, grant))
     } else {
-      correction_keeps_order(before, after)
-      shares_grow_by_what_is_added(before, after, grant, before.bookings.size)
+      history_is_in_order(labs, grant)
+      shares_grow_by_what_is_added(before, lab, grant, before.bookings.size)
     }
   }
 }
 
-// The prover can do without this. It shows why a cut is safe: what it has to cover is the shares.
-proof fn new_budget_is_covered(before: Lab, after: Lab, grant: Int, extra: Int) {
-  require extra >= 0 and is_covered(before, grant, before.budget + extra)
-  require budget_changes(before, after, grant)
-
-  claim is_covered(after, grant, after.budget + extra)
-
-  totals_add_up(before, before.bookings, grant)
-}
-
 proof fn step_is_covered(before: Lab, after: Lab, grant: Int, extra: Int) {
-  require extra >= 0 and is_covered(before, grant, before.budget + extra)
+  require is_in_order(before) and extra >= 0 and total_share(before, grant) <= before.budget + extra
   require after.budget == before.budget
   require after.correction is none and is_step(before, after, grant)
 
-  claim is_covered(after, grant, after.budget + extra)
+  claim total_share(after, grant) <= after.budget + extra
 
-  spec count = before.bookings.size
-  shares_never_grow(before, after, grant, count)
-  prove every i in 0..count {
-    is_sound(after.bookings[i], after.now) and has_right_bill(after.bookings[i], after.bookings)
-  } by {
-    bill_stays_right(before, after, i)
-  }
-
-  if after.bookings.size > count {
+  shares_never_grow(before, after, grant, before.bookings.size)
+  if after.bookings.size > before.bookings.size {
     totals_add_up(before, before.bookings, grant)
     prove total_overrun(before, grant) >= 0
   }
 }
 
-spec fn goes_on(before: Lab, after: Lab) -> Bool {
-  before.now <= after.now
-    and before.bookings.size <= after.bookings.size
-    and every i in before.bookings.size..after.bookings.size { after.bookings[i].is_untouched() }
-    and every i in 0..before.bookings.size {
-      is_sound(before.bookings[i], before.now)
-        and if before.now == after.now {
-          is_fair_change(before, before.bookings[i], after.bookings[i])
-        } else {
-          after.bookings[i] == before.bookings[i]
-        }
-    }
-}
-
 proof fn shares_never_grow(before: Lab, after: Lab, grant: Int, count: Int) {
-  require goes_on(before, after) and 0 <= count <= before.bookings.size
+  require is_in_order(before) and goes_on(before, after) and 0 <= count <= before.bookings.size
 
   claim after.bookings[..count].sum(booking => share(after, booking, grant))
     <= before.bookings[..count].sum(booking => share(before, booking, grant))
@@ -230,7 +136,7 @@ proof fn shares_never_grow(before: Lab, after: Lab, grant: Int, count: Int) {
 }
 
 proof fn share_never_grows(before: Lab, after: Lab, grant: Int, at: Int) {
-  require goes_on(before, after) and 0 <= at < before.bookings.size
+  require is_in_order(before) and goes_on(before, after) and 0 <= at < before.bookings.size
 
   claim share(after, after.bookings[at], grant) <= share(before, before.bookings[at], grant)
 
@@ -238,35 +144,6 @@ proof fn share_never_grows(before: Lab, after: Lab, grant: Int, at: Int) {
   prove if before.bookings[at].status(before.now) is :in_use {
     billed_from(before, before.bookings[at]) <= billed_from(after, before.bookings[at])
   }
-}
-
-// Whoever comes or stays after a session has left makes no difference to its bill.
-proof fn bill_stays_right(before: Lab, after: Lab, at: Int) {
-  require goes_on(before, after) and is_in_order(before) and 0 <= at < before.bookings.size
-
-  claim is_sound(after.bookings[at], after.now)
-  claim has_right_bill(after.bookings[at], after.bookings)
-
-  prove if after.bookings[at].checked_out_at is not none {
-    billed_from(after, after.bookings[at]) == billed_from(before, before.bookings[at])
-  }
-}
-
-proof fn correction_keeps_order(before: Lab, after: Lab) {
-  require is_in_order(before) and check_out_is_corrected(before, after)
-
-  claim is_in_order(after)
-
-  a_correction_keeps_every_bill_right_at_any_time(before, after)
-}
-
-proof fn bill_is_right_after_correction(before: Lab, after: Lab, at: Int) {
-  require check_out_is_corrected(before, after) and 0 <= at < before.bookings.size
-  require every booking in before.bookings {
-    has_right_bill(booking, before.bookings) and has_times_in_order(booking)
-  }
-
-  claim has_right_bill(after.bookings[at], after.bookings)
 }
 
 proof fn shares_grow_by_what_is_added(before: Lab, after: Lab, grant: Int, count: Int) {

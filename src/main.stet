@@ -23,6 +23,7 @@ import ./ledger
 import ./mended_clock
 import ./people
 import ./rebilling
+import ./right_bills
 import ./saved_sessions
 import ./sessions
 import ./usage

@@ -90,7 +90,7 @@ pub spec fn is_moved(
 // ## Who pays for a shared minute
 
 // The database's `check_in_during_slot`.
-spec fn began_in_its_slot(booking: Booking) -> Bool {
+pub spec fn began_in_its_slot(booking: Booking) -> Bool {
   if booking.checked_in_at is some(at) {
     booking.canceled_at is none and booking.starts_at <= at < booking.ends_at
   } else {
