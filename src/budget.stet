@@ -103,7 +103,6 @@ proof fn shares_are_covered(labs: [Lab], grant: Int) {
     } else if lab.correction is none {
       step_is_covered(before, lab, grant, total_added(earlier, grant))
     } else {
-      history_is_in_order(labs, grant)
       shares_grow_by_what_is_added(before, lab, grant, before.bookings.size)
     }
   }
