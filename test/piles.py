@@ -3,67 +3,49 @@
 Work that grows with the square of a pile doesn't finish within a request's limits, and nor does
 reading one into memory.
 """
-import math, time
-from datetime import datetime, timedelta, timezone
-from harness import ADMIN, Lab, ok, serving, sql
+import math
+from datetime import timedelta
+from harness import (
+    ADMIN, DAY, MINUTE, Lab, insert_bookings, load, minute_to_book, new_booking, ok, serving,
+    this_minute, timed,
+)
 
 SIZE = 50_000
 STEP = 4_000
 
-# Each pile has a booking for every minute `at` of the last five weeks. These are its ends_at,
-# canceled_at, checked_in_at and checked_out_at.
+
+def unbilled(left):
+    """Returns the columns of a session that lasted from `at` until `left`, inside another's overrun."""
+    return dict(
+        checked_in_at="at", checked_out_at=left, billed_from=left, billed_minutes=0, overrun_minutes=0
+    )
+
+
+# Each pile has a booking for every minute `at` of the last five weeks, with these columns.
 USED = {
-    "left open": "at + '1m', null, at, null",
-    "finished": "at + '1m', null, at, at + '1m'",
+    "left open": dict(ends_at="at + '1m'", checked_in_at="at"),
+    "finished": dict(ends_at="at + '1m'", **unbilled("at + '1m'")),
 }
 UNUSED = {
-    "missed": "at + '1m', null, null, null",
-    "canceled, with days still booked": "at + '1000h', at, null, null",
-    "left at once, with days still booked": "at + '1000h', null, at, at",
+    "missed": dict(ends_at="at + '1m'"),
+    "canceled, with days still booked": dict(ends_at="at + '1000h'", canceled_at="at"),
+    "left at once, with days still booked": dict(ends_at="at + '1000h'", **unbilled("at")),
 }
-
-
-def this_minute():
-    return datetime.now(timezone.utc).replace(second=0, microsecond=0)
 
 
 def pile_up(lab, mode, grant, pile, began):
     """Returns the id of a session that was there before the pile, and so pays for all of it."""
-    columns = "researcher_id, grant_id, instrument_id, mode_id, starts_at, ends_at"
-    booked = f"{lab.person}, {grant}, instrument_id, id"
-    sql(f"""
-        alter table booking disable trigger user;
-        insert into booking (id, {columns}, checked_in_at)
-        select -id, {booked}, '{began}', '{began + timedelta(minutes=1)}', '{began}'
-        from mode where id = {mode};
-        insert into booking ({columns}, canceled_at, checked_in_at, checked_out_at,
-          billed_from, billed_minutes, overrun_minutes)
-        select {booked}, at, ends_at, canceled::timestamptz, came::timestamptz, went::timestamptz,
-          went::timestamptz, nothing, nothing
-        from mode, generate_series(1, {SIZE}) n,
-          lateral (select timestamptz '{began}' + n * interval '1m' as at) slot,
-          lateral (select {pile}) times (ends_at, canceled, came, went),
-          lateral (select case when went is not null then 0 end as nothing) bill
-        where id = {mode};
-        alter table booking enable trigger user;
-        analyze booking""")
+    whose = (lab.person, grant, [mode])
+    load(
+        insert_bookings(*whose, began, id=-mode, ends_at="at + '1m'", checked_in_at="at"),
+        insert_bookings(*whose, began + MINUTE, SIZE, **pile),
+    )
     return -mode
-
-
-def timed(token, method, path, body=None):
-    started = time.monotonic()
-    reply = ok(token, method, path, body)
-    print(f"  {method} {path}: {1000 * (time.monotonic() - started):.0f} ms", flush=True)
-    return reply
 
 
 def use_every_route(lab, mode, grant, first, began):
     def send(method, path, body=None, token=lab.token):
         return timed(token, method, path, body)
-
-    def book(start):
-        slot = {"starts_at": start.isoformat(), "ends_at": (start + timedelta(hours=1)).isoformat()}
-        return send("POST", "/bookings", {"mode_id": mode, "grant_id": grant, **slot})
 
     # The first session pays for every minute, so that's all that the grant has used.
     def check_used(path, method="GET", field="used_minutes"):
@@ -71,10 +53,10 @@ def use_every_route(lab, mode, grant, first, began):
         used = timedelta(minutes=send(method, path)[field])
         assert before <= began + used <= this_minute(), (path, used)
 
-    # A booking for this minute has to get there before the next.
-    if datetime.now().second >= 55:
-        time.sleep(5)
-    due, unwanted, coming = [book(this_minute() + timedelta(days=days)) for days in range(3)]
+    now = minute_to_book()
+    due, unwanted, coming = [
+        send("POST", "/bookings", new_booking(mode, grant, now + days * DAY)) for days in range(3)
+    ]
     send("POST", f"/bookings/{due['id']}/check-in")
     send("POST", f"/bookings/{unwanted['id']}/cancel")
 

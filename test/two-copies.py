@@ -2,10 +2,13 @@
 """Races two real copies of the server on one database, and then gives them years of history."""
 import collections, time
 from concurrent.futures import ThreadPoolExecutor
-from datetime import datetime, timedelta, timezone
-from harness import ADMIN, Lab, call, ok, psql, serving, sql
+from datetime import datetime, timedelta
+from harness import (
+    ADMIN, DAY, HOUR, Lab, add_instrument, add_researcher, call, insert_bookings, load, minute_to_book,
+    ok, psql, serving, this_minute, timed,
+)
 
-TOMORROW = datetime.now(timezone.utc).replace(second=0, microsecond=0) + timedelta(days=1)
+TOMORROW = this_minute() + DAY
 
 
 def at_once(count, request):
@@ -51,20 +54,15 @@ def race_past_the_server(lab):
     # These aren't serializable, and check nothing first, so only the database keeps the budget.
     # Each has its own researcher and instrument, so that no other rule has them take turns.
     grant = lab.new_grant(3)
-    people = []
-    for mode in lab.modes:
-        person = ok(ADMIN, "POST", "/people", {"name": "Bo", "role": "researcher"})["id"]
-        ok(ADMIN, "PUT", f"/people/{person}/certifications/{mode}")
+    people = [add_researcher("Bo", [mode])[0] for mode in lab.modes]
+    for person in people:
         ok(lab.token, "PUT", f"/grants/{grant}/spenders/{person}")
-        people.append(person)
 
     def insert(i, days=45):
         start = TOMORROW + timedelta(days=days)
         done = psql(f"""
             begin isolation level read committed;
-            insert into booking (researcher_id, grant_id, instrument_id, mode_id, starts_at, ends_at)
-            select {people[i]}, {grant}, instrument_id, id, '{start}', '{start + timedelta(hours=1)}'
-            from mode where id = {lab.modes[i]};
+            {insert_bookings(people[i], grant, [lab.modes[i]], start, ends_at="at + '1h'")};
             select pg_sleep(0.2);
             commit""")
         return "refused" if "booked_within_budget" in done.stderr else done.returncode
@@ -89,44 +87,32 @@ def race_past_the_server(lab):
 
 def years_of_history(lab):
     # The largest budget has 40,000 finished sessions, 10,000 bookings to come, and a session on
-    # the first instrument that should have ended an hour ago. The rules let no session be added
-    # whole, so they're off while the history is loaded.
-    grant = lab.new_grant(1_000_000)
-    columns = "researcher_id, grant_id, instrument_id, mode_id, starts_at, ends_at"
-    sql(f"""
-        alter table booking disable trigger user;
-        insert into booking ({columns},
-          checked_in_at, checked_out_at, billed_from, billed_minutes, overrun_minutes)
-        select {lab.person}, {grant}, instrument_id, id, at, at + '1h', at, at + '65m', at, 65, 5
-        from mode, generate_series(1, 5000) n,
-          lateral (select date_trunc('minute', now()) - n * interval '5h' as at) slot;
-        insert into booking ({columns})
-        select {lab.person}, {grant}, instrument_id, id, at, at + '1h'
-        from mode, generate_series(1, 1250) n,
-          lateral (select date_trunc('minute', now()) + '100 days' + n * interval '5h' as at) slot;
-        insert into booking (id, {columns}, checked_in_at)
-        select 0, {lab.person}, {grant}, instrument_id, id, at, at + '1h', at
-        from mode, (select date_trunc('minute', now()) - interval '2h' as at) slot
-        where id = {lab.modes[0]};
-        alter table booking enable trigger user;
-        analyze booking""")
+    # the first instrument that should have ended an hour ago.
+    grant, now = lab.new_grant(1_000_000), this_minute()
+    load(
+        insert_bookings(
+            lab.person, grant, lab.modes, now - 5 * HOUR, 5000, every=-5 * HOUR,
+            ends_at="at + '1h'", checked_in_at="at", checked_out_at="at + '65m'",
+            billed_from="at", billed_minutes=65, overrun_minutes=5,
+        ),
+        insert_bookings(
+            lab.person, grant, lab.modes, now + 100 * DAY, 1250, every=5 * HOUR, ends_at="at + '1h'"
+        ),
+        insert_bookings(
+            lab.person, grant, lab.modes[:1], now - 2 * HOUR, id=0, ends_at="at + '1h'", checked_in_at="at"
+        ),
+    )
 
-    def timed(method, path):
-        started = time.monotonic()
-        reply = ok(lab.token, method, path)
-        print(f"{method} {path}: {1000 * (time.monotonic() - started):.0f} ms")
-        return reply
-
-    bill = timed("POST", "/bookings/0/check-out")
+    bill = timed(lab.token, "POST", "/bookings/0/check-out")
     assert bill["overrun_minutes"] == bill["billed_minutes"] - 60 >= 60, bill
-    usage = timed("GET", f"/grants/{grant}/usage")
+    usage = timed(lab.token, "GET", f"/grants/{grant}/usage")
     assert usage["used_minutes"] == 40_000 * 65 + bill["billed_minutes"], usage
     assert usage["overrun_minutes"] == 40_000 * 5 + bill["overrun_minutes"], usage
-    balance = timed("GET", f"/grants/{grant}/balance")
+    balance = timed(lab.token, "GET", f"/grants/{grant}/balance")
     assert (balance["used_minutes"], balance["reserved_minutes"]) == (usage["used_minutes"], 600_000)
-    assert len(timed("GET", "/bookings")["items"]) == 100
-    assert timed("GET", "/bookings?in_use=true")["items"] == []
-    assert len(timed("GET", "/instruments/1/schedule")["items"]) == 100
+    assert len(timed(lab.token, "GET", "/bookings")["items"]) == 100
+    assert timed(lab.token, "GET", "/bookings?in_use=true")["items"] == []
+    assert len(timed(lab.token, "GET", "/instruments/1/schedule")["items"]) == 100
 
     outcomes = at_once(20, lambda i: lab.book(i % 8, grant, TOMORROW + timedelta(days=50 + i), copy=i))
     assert outcomes == {201: 20}, outcomes
@@ -138,7 +124,7 @@ def years_of_history(lab):
     assert lab.book(0, grant, later, left) == 201
 
     # Removing the spender cancels all 10,021 bookings that are still to come, and no session.
-    timed("DELETE", f"/grants/{grant}/spenders/{lab.person}")
+    timed(lab.token, "DELETE", f"/grants/{grant}/spenders/{lab.person}")
     balance = ok(lab.token, "GET", f"/grants/{grant}/balance")
     assert (balance["used_minutes"], balance["reserved_minutes"]) == (usage["used_minutes"], 0)
 
@@ -147,13 +133,6 @@ def race_check_ins(lab):
     # On every instrument at once, one copy gets a check-in while the other gets its cancellation.
     grant = lab.new_grant(100)
 
-    def book_now(mode):
-        start = datetime.now(timezone.utc).replace(second=0, microsecond=0)
-        outcome = lab.book(mode, grant, start)
-        if outcome == "in_the_past":  # The minute has just turned.
-            outcome = lab.book(mode, grant, start + timedelta(minutes=1))
-        assert outcome == 201, outcome
-
     def check_in_or_cancel(i):
         action = "cancel" if i % 2 else "check-in"
         status, reply = call(lab.token, "POST", f"/bookings/{ids[i // 2]}/{action}", copy=i)
@@ -161,7 +140,7 @@ def race_check_ins(lab):
 
     for _ in range(5):
         for mode in range(8):
-            book_now(mode)
+            assert lab.book(mode, grant, minute_to_book()) == 201
         newest = f"/bookings?grant_id={grant}&limit=8"
         ids = [booking["id"] for booking in ok(lab.token, "GET", newest)["items"]]
         outcomes = at_once(16, check_in_or_cancel)
@@ -177,17 +156,11 @@ def race_check_ins(lab):
 def race_corrections(lab):
     # Twenty sessions have each been left open since a minute after the last. Both copies then get
     # check-outs and corrections of all of them at once.
-    instrument = ok(ADMIN, "POST", "/instruments", {"name": "forgotten"})["id"]
-    mode = ok(ADMIN, "POST", f"/instruments/{instrument}/modes", {"name": "confocal"})["id"]
-    grant = lab.new_grant(1)
-    began = TOMORROW - timedelta(days=1, hours=1)
-    sql(f"""
-        alter table booking disable trigger user;
-        insert into booking (id, researcher_id, grant_id, instrument_id, mode_id, starts_at, ends_at,
-          checked_in_at)
-        select -1 - n, {lab.person}, {grant}, {instrument}, {mode}, at, at + '1m', at
-        from generate_series(0, 19) n, lateral (select timestamptz '{began}' + n * interval '1m' as at) slot;
-        alter table booking enable trigger user""")
+    mode, grant = add_instrument("forgotten"), lab.new_grant(1)
+    began = TOMORROW - DAY - HOUR
+    load(insert_bookings(
+        lab.person, grant, [mode], began, 20, id="-n", ends_at="at + '1m'", checked_in_at="at"
+    ))
     first_bills, replies = {}, {}
 
     def check_out_or_correct(i):

@@ -2,19 +2,12 @@
 """Makes large changes to one grant, each as the first of its minute, and sees who has to wait."""
 import time
 from concurrent.futures import ThreadPoolExecutor
-from datetime import datetime, timedelta, timezone
-from harness import ADMIN, Lab, call, ok, psql, serving, sql
+from harness import (
+    ADMIN, DAY, HOUR, Lab, add_researcher, insert_bookings, load, minute_to_book, new_booking, ok,
+    psql, serving, sql, this_minute, timed,
+)
 
 SIZE = 50_000
-COLUMNS = "researcher_id, grant_id, instrument_id, mode_id, starts_at, ends_at"
-
-
-def timed(token, method, path, body=None):
-    started = time.monotonic()
-    status, reply = call(token, method, path, body)
-    seconds = time.monotonic() - started
-    print(f"{method} {path}: {status} in {1000 * seconds:.0f} ms", flush=True)
-    return reply.get("code", status), seconds
 
 
 def begin_a_minute():
@@ -24,33 +17,21 @@ def begin_a_minute():
 def cut_behind_corrections(lab, grant):
     # The sessions are an hour each, back to back. Every 25th was left open for ten minutes more,
     # and that was corrected while the next was in use.
-    sql(f"""
-        alter table booking disable trigger user;
-        alter table correction disable trigger user;
-        insert into booking ({COLUMNS},
-          checked_in_at, checked_out_at, closed_at, billed_from, billed_minutes, overrun_minutes)
-        select {lab.person}, {grant}, instrument_id, id, at, at + '1h',
-          at, at + '1h', case when n % 25 = 0 then at + '70m' end, at, 60, 0
-        from mode, generate_series(1, {SIZE}) n,
-          lateral (select date_trunc('minute', now()) - n * interval '1h' as at) slot
-        where id = {lab.modes[0]};
+    sessions = insert_bookings(
+        lab.person, grant, lab.modes[:1], this_minute() - HOUR, SIZE, every=-HOUR,
+        ends_at="at + '1h'", checked_in_at="at", checked_out_at="at + '1h'",
+        closed_at="case when n % 25 = 0 then at + '70m' end",
+        billed_from="at", billed_minutes=60, overrun_minutes=0,
+    )
+    load(sessions, """
         insert into correction (booking_id, made_at, staff_id, reason, previous_checked_out_at, checked_out_at)
         select id, closed_at + '10m', 1, 'She forgot.', closed_at, checked_out_at
-        from booking where closed_at is not null order by starts_at;
-        alter table booking enable trigger user;
-        alter table correction enable trigger user;
-        analyze""")
+        from booking where closed_at is not null order by starts_at""")
+    sql("analyze")
 
     for hours, answer in [(40, "below_commitments"), (SIZE - 1, "below_commitments"), (SIZE, 200)]:
         begin_a_minute()
-        outcome, seconds = timed(ADMIN, "PUT", f"/grants/{grant}/budget", {"budget_hours": hours})
-        assert outcome == answer and seconds < 1, (hours, outcome, seconds)
-
-
-def new_researcher(name, mode):
-    person = ok(ADMIN, "POST", "/people", {"name": name, "role": "researcher"})["id"]
-    ok(ADMIN, "PUT", f"/people/{person}/certifications/{mode}")
-    return person, ok(ADMIN, "POST", f"/people/{person}/token")["token"]
+        timed(ADMIN, "PUT", f"/grants/{grant}/budget", {"budget_hours": hours}, answer, within=1)
 
 
 def wait_until_running(statement):
@@ -64,33 +45,22 @@ def wait_until_running(statement):
 
 
 def check_in_during_removal(lab, grant, statement):
-    (bo, _), (cy, cys_token) = new_researcher("Bo", lab.modes[0]), new_researcher("Cy", lab.modes[1])
+    bo, _ = add_researcher("Bo", [lab.modes[0]])
     ok(lab.token, "PUT", f"/grants/{grant}/spenders/{bo}")
-    sql(f"""
-        alter table booking disable trigger user;
-        insert into booking ({COLUMNS})
-        select {bo}, {grant}, instrument_id, id, at, at + '1m'
-        from mode, generate_series(1, {SIZE}) n,
-          lateral (select date_trunc('minute', now()) + '1 day' + n * interval '1m' as at) slot
-        where id = {lab.modes[0]};
-        alter table booking enable trigger user;
-        analyze""")
+    load(insert_bookings(bo, grant, lab.modes[:1], this_minute() + DAY, SIZE, ends_at="at + '1m'"))
+    sql("analyze")
 
-    # A booking for this minute has to get there before the next.
-    if datetime.now().second >= 55:
-        time.sleep(5)
-    start = datetime.now(timezone.utc).replace(second=0, microsecond=0)
-    slot = {"starts_at": start.isoformat(), "ends_at": (start + timedelta(hours=1)).isoformat()}
-    cys_grant = ok(ADMIN, "POST", "/grants", {"name": "K99", "holder_id": cy, "budget_hours": 10})
-    booking = ok(cys_token, "POST", "/bookings", {"mode_id": lab.modes[1], "grant_id": cys_grant["id"], **slot})
+    cy, cys_token = add_researcher("Cy", [lab.modes[1]])
+    cys_grant = lab.new_grant(10, holder=cy)
+    booking = ok(cys_token, "POST", "/bookings", new_booking(lab.modes[1], cys_grant, minute_to_book()))
 
     begin_a_minute()
     with ThreadPoolExecutor(1) as pool:
-        removal = pool.submit(timed, lab.token, "DELETE", f"/grants/{grant}/spenders/{bo}")
+        removal = pool.submit(timed, lab.token, "DELETE", f"/grants/{grant}/spenders/{bo}", answer=204)
         wait_until_running(statement)
-        outcome, seconds = timed(cys_token, "POST", f"/bookings/{booking['id']}/check-in")
-        assert outcome == 200 and seconds < 1 and not removal.done(), (outcome, seconds)
-        assert removal.result()[0] == 204
+        timed(cys_token, "POST", f"/bookings/{booking['id']}/check-in", answer=200, within=1)
+        assert not removal.done()
+        removal.result()
     assert ok(ADMIN, "GET", f"/grants/{grant}/balance")["reserved_minutes"] == 0
     ok(cys_token, "POST", f"/bookings/{booking['id']}/check-out")
 
