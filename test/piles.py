@@ -4,6 +4,7 @@ Work that grows with the square of a pile doesn't finish within a request's limi
 reading one into memory.
 """
 import math
+from dataclasses import dataclass
 from datetime import timedelta
 from harness import (
     ADMIN, DAY, MINUTE, Lab, insert_bookings, load, minute_to_book, new_booking, ok, serving,
@@ -14,6 +15,16 @@ SIZE = 50_000
 STEP = 4_000
 
 
+@dataclass
+class Pile:
+    """A booking for every minute `at` of the last five weeks, with these columns."""
+
+    name: str
+    columns: dict
+    is_in_use: bool = False
+    is_billed_again: bool = False  # Correcting the session ahead of it changes its saved bills.
+
+
 def unbilled(left):
     """Returns the columns of a session that lasted from `at` until `left`, inside another's overrun."""
     return dict(
@@ -21,16 +32,15 @@ def unbilled(left):
     )
 
 
-# Each pile has a booking for every minute `at` of the last five weeks, with these columns.
-USED = {
-    "left open": dict(ends_at="at + '1m'", checked_in_at="at"),
-    "finished": dict(ends_at="at + '1m'", **unbilled("at + '1m'")),
-}
-UNUSED = {
-    "missed": dict(ends_at="at + '1m'"),
-    "canceled, with days still booked": dict(ends_at="at + '1000h'", canceled_at="at"),
-    "left at once, with days still booked": dict(ends_at="at + '1000h'", **unbilled("at")),
-}
+USED = [
+    Pile("left open", dict(ends_at="at + '1m'", checked_in_at="at"), is_in_use=True),
+    Pile("finished", dict(ends_at="at + '1m'", **unbilled("at + '1m'")), is_billed_again=True),
+]
+UNUSED = [
+    Pile("missed", dict(ends_at="at + '1m'")),
+    Pile("canceled, with days still booked", dict(ends_at="at + '1000h'", canceled_at="at")),
+    Pile("left at once, with days still booked", dict(ends_at="at + '1000h'", **unbilled("at"))),
+]
 
 
 def pile_up(lab, mode, grant, pile, began):
@@ -38,7 +48,7 @@ def pile_up(lab, mode, grant, pile, began):
     whose = (lab.person, grant, [mode])
     load(
         insert_bookings(*whose, began, id=-mode, ends_at="at + '1m'", checked_in_at="at"),
-        insert_bookings(*whose, began + MINUTE, SIZE, **pile),
+        insert_bookings(*whose, began + MINUTE, SIZE, **pile.columns),
     )
     return -mode
 
@@ -74,7 +84,7 @@ def use_every_route(lab, mode, grant, first, began):
     assert send("GET", f"/bookings/{coming['id']}")["status"] == "canceled"
 
 
-def correct_and_undo(lab, grant, first, began, name):
+def correct_and_undo(lab, grant, first, began, pile):
     def correct(to):
         body = {"checked_out_at": to, "reason": "Forgot to check out."}
         return timed(ADMIN, "POST", f"/bookings/{first}/corrections", body)
@@ -88,20 +98,20 @@ def correct_and_undo(lab, grant, first, began, name):
 
     # A correction has to read the sessions whose bills it changes, so a small server takes a pile
     # of finished ones a step at a time.
-    steps = [SIZE - n * STEP for n in (1, 2, 3)] if name == "finished" else [0]
+    steps = [SIZE - n * STEP for n in (1, 2, 3)] if pile.is_billed_again else [0]
     was = ok(ADMIN, "GET", f"/bookings/{first}")
     for minutes in steps:
         assert correct((began + timedelta(minutes=minutes)).isoformat())["billed_minutes"] == minutes
 
     # The pile's sessions now pay for the minutes that they were there.
-    if name == "finished":
+    if pile.is_billed_again:
         assert newest_adjustments() == [1] * 100
         assert SIZE + 1 <= used() <= was["billed_minutes"]
 
     for minutes in reversed(steps[:-1]):
         correct((began + timedelta(minutes=minutes)).isoformat())
     assert correct(was["checked_out_at"]) == was
-    if name != "left open":  # That pile goes on using the instrument.
+    if not pile.is_in_use:  # Such a pile goes on using the instrument.
         assert used() == was["billed_minutes"]
     assert len(timed(lab.token, "GET", f"/bookings/{first}/corrections")["items"]) == 2 * len(steps)
 
@@ -121,17 +131,17 @@ def run(piles):
     with serving(copies=1):
         lab = Lab()
 
-    for mode, (name, pile) in zip(lab.modes, piles.items()):
-        print(name, flush=True)
+    for mode, pile in zip(lab.modes, piles):
+        print(pile.name, flush=True)
 
         # Only sessions that are still running may be read into memory, and there's at most one more
         # of those each minute. A small server stands in for a much larger pile of any other kind.
-        settings = {} if name == "left open" else {"STET_MEMORY": "24M"}
+        settings = {} if pile.is_in_use else {"STET_MEMORY": "24M"}
         with serving(copies=1, **settings):
             grant = lab.new_grant(10_000)
             began = this_minute() - timedelta(minutes=SIZE + 1)
             first = pile_up(lab, mode, grant, pile, began)
             use_every_route(lab, mode, grant, first, began)
             assert lab.set_budget(grant, 0) == "below_commitments"
-            correct_and_undo(lab, grant, first, began, name)
+            correct_and_undo(lab, grant, first, began, pile)
             change_budget(lab, grant)
