@@ -1,5 +1,6 @@
 """Runs the built server for the scripts in this folder, and calls it."""
-import contextlib, json, os, subprocess, time, urllib.error, urllib.request
+import collections, contextlib, json, os, subprocess, time, urllib.error, urllib.request
+from concurrent.futures import ThreadPoolExecutor
 from datetime import datetime, timedelta, timezone
 
 ADMIN = "the-admin-token-for-this-script"
@@ -39,6 +40,14 @@ def timed(token, method, path, body=None, answer=None, within=None):
     assert is_right, (method, path, status, reply)
     assert within is None or seconds < within, (method, path, seconds)
     return reply
+
+
+def at_once(count, request):
+    started = time.monotonic()
+    with ThreadPoolExecutor(count) as pool:
+        outcomes = collections.Counter(pool.map(request, range(count)))
+    print(f"{count} at once: {dict(outcomes)} in {time.monotonic() - started:.2f} s")
+    return outcomes
 
 
 def this_minute():
@@ -161,3 +170,11 @@ class Lab:
         body = new_booking(self.modes[mode], grant, start, length)
         status, reply = call(self.token, "POST", "/bookings", body, copy)
         return reply.get("code", status)
+
+    def load_past_sessions(self, grant):
+        """Adds 40,000 over nearly three years. Each was billed 65 minutes, and 5 of those were overrun."""
+        load(insert_bookings(
+            self.person, grant, self.modes, this_minute() - 5 * HOUR, 5000, every=-5 * HOUR,
+            ends_at="at + '1h'", checked_in_at="at", checked_out_at="at + '65m'",
+            billed_from="at", billed_minutes=65, overrun_minutes=5,
+        ))

@@ -1,22 +1,13 @@
 #!/usr/bin/env python3
-"""Races two real copies of the server on one database, and then gives them years of history."""
-import collections, time
-from concurrent.futures import ThreadPoolExecutor
+"""Races two real copies of the server on one database."""
+import collections
 from datetime import datetime, timedelta
 from harness import (
-    ADMIN, DAY, HOUR, Lab, add_instrument, add_researcher, call, insert_bookings, load, minute_to_book,
-    ok, psql, serving, this_minute, timed,
+    ADMIN, DAY, HOUR, Lab, add_instrument, add_researcher, at_once, call, insert_bookings, load,
+    minute_to_book, ok, psql, serving, this_minute,
 )
 
 TOMORROW = this_minute() + DAY
-
-
-def at_once(count, request):
-    started = time.monotonic()
-    with ThreadPoolExecutor(count) as pool:
-        outcomes = collections.Counter(pool.map(request, range(count)))
-    print(f"{count} at once: {dict(outcomes)} in {time.monotonic() - started:.2f} s")
-    return outcomes
 
 
 def race(lab):
@@ -83,50 +74,6 @@ def race_past_the_server(lab):
 
     assert lab.set_budget(grant, 4) == 200
     assert at_once(2, cut_or_insert) == {0: 1, "refused": 1}
-
-
-def years_of_history(lab):
-    # The largest budget has 40,000 finished sessions, 10,000 bookings to come, and a session on
-    # the first instrument that should have ended an hour ago.
-    grant, now = lab.new_grant(1_000_000), this_minute()
-    load(
-        insert_bookings(
-            lab.person, grant, lab.modes, now - 5 * HOUR, 5000, every=-5 * HOUR,
-            ends_at="at + '1h'", checked_in_at="at", checked_out_at="at + '65m'",
-            billed_from="at", billed_minutes=65, overrun_minutes=5,
-        ),
-        insert_bookings(
-            lab.person, grant, lab.modes, now + 100 * DAY, 1250, every=5 * HOUR, ends_at="at + '1h'"
-        ),
-        insert_bookings(
-            lab.person, grant, lab.modes[:1], now - 2 * HOUR, id=0, ends_at="at + '1h'", checked_in_at="at"
-        ),
-    )
-
-    bill = timed(lab.token, "POST", "/bookings/0/check-out")
-    assert bill["overrun_minutes"] == bill["billed_minutes"] - 60 >= 60, bill
-    usage = timed(lab.token, "GET", f"/grants/{grant}/usage")
-    assert usage["used_minutes"] == 40_000 * 65 + bill["billed_minutes"], usage
-    assert usage["overrun_minutes"] == 40_000 * 5 + bill["overrun_minutes"], usage
-    balance = timed(lab.token, "GET", f"/grants/{grant}/balance")
-    assert (balance["used_minutes"], balance["reserved_minutes"]) == (usage["used_minutes"], 600_000)
-    assert len(timed(lab.token, "GET", "/bookings")["items"]) == 100
-    assert timed(lab.token, "GET", "/bookings?in_use=true")["items"] == []
-    assert len(timed(lab.token, "GET", "/instruments/1/schedule")["items"]) == 100
-
-    outcomes = at_once(20, lambda i: lab.book(i % 8, grant, TOMORROW + timedelta(days=50 + i), copy=i))
-    assert outcomes == {201: 20}, outcomes
-
-    # One booking may take all that's left, and not a minute more.
-    left = timedelta(minutes=ok(lab.token, "GET", f"/grants/{grant}/balance")["available_minutes"])
-    later = TOMORROW + timedelta(days=1000)
-    assert lab.book(0, grant, later, left + timedelta(minutes=1)) == "over_budget"
-    assert lab.book(0, grant, later, left) == 201
-
-    # Removing the spender cancels all 10,021 bookings that are still to come, and no session.
-    timed(lab.token, "DELETE", f"/grants/{grant}/spenders/{lab.person}")
-    balance = ok(lab.token, "GET", f"/grants/{grant}/balance")
-    assert (balance["used_minutes"], balance["reserved_minutes"]) == (usage["used_minutes"], 0)
 
 
 def race_check_ins(lab):
@@ -203,6 +150,8 @@ with serving(copies=2):
     race(lab)
     race_cuts(lab)
     race_past_the_server(lab)
-    years_of_history(lab)
+
+    # With a large table, Postgres reads by index, and so looks for conflicts among fewer rows.
+    lab.load_past_sessions(lab.new_grant(1_000_000))
     race_check_ins(lab)
     race_corrections(lab)
