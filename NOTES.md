@@ -33,8 +33,8 @@ These are the ones that neither SPEC.md nor README.md gives.
   lock someone out, replace their token and keep the new one.
 - A certification is for one mode of one instrument, and doesn't expire. Staff may certify themselves.
 - A grant's holder starts as its only spender, and may remove themselves.
-- Withdrawing a certification, or removing a spender, cancels bookings for good. A session that has
-  started goes on, and is billed.
+- A booking that's canceled by the loss of a certification or of a holder's leave stays canceled, even
+  if that's given back. A session that has started goes on, and is billed.
 - Of the bookings that they can't see, a researcher learns when an instrument is taken, the totals of
   a grant that they may spend, and from their own bill, how long an overrun into their session lasted.
   A holder learns from an adjustment when that overrun was corrected. `clock_behind` tells that some

@@ -1,44 +1,74 @@
 # Microscope scheduler
 
-An HTTP service on Postgres, where certified researchers book microscope time against grant budgets.
-They check in and out, and the grant is billed for the minutes that they used. An overrun is billed
-even past the budget, and minutes that it shares with the next session are billed only to the one
-that ran over. Staff can correct a check-out, which bills that instrument's sessions again and leaves
-a record. They can also change a grant's budget. NOTES.md has the finer rules, such as those for
-canceling and correcting, and the limits.
+This is an HTTP service for a lab whose researchers share microscopes. A researcher who is certified
+for an imaging mode books an instrument against a grant's budget of hours, and then checks in and out.
+The grant is billed for the minutes that were used, and its holder can see who used them.
 
-## Running it
-Postgres 14 or later has to be installed. This serves on 127.0.0.1:8080, with a development database:
+Time past the booked end is called overrun, and is billed even past the budget. If it overlaps the
+next person's session, those minutes are billed only to the session that ran over. Staff can correct a
+check-out, which bills that instrument's sessions again and leaves a record. They can also change a
+grant's budget. The data is kept in Postgres, and NOTES.md has the finer rules and the limits.
 
-    export ADMIN_TOKEN=$(openssl rand -hex 16)
-    stet build
-    kit/bin/with-database tmp/main &
+## Trying it
+You need `stet`, Postgres 14 or later, `bash`, `curl` 7.82 or later, `jq` and `openssl`. Paste these
+three blocks into one shell, in this folder. The first builds the server, and starts it on
+127.0.0.1:8080 with a new, empty database.
 
-To deploy, build it with `stet release`, and set `ADMIN_TOKEN` and `DATABASE_URL`, and if you need
-them `HOST`, `PORT` and `HOSTS` (the names that it answers to). It creates its own tables, and any
-number of copies can share them. `ADMIN_TOKEN` signs in the first member of staff, and only changing
-that setting ends it. A token that's issued to that person works beside it, and outlasts such a change.
+```sh
+export ADMIN_TOKEN=$(openssl rand -hex 16)
+stet build
+DATA=$(mktemp -d) kit/bin/with-database tmp/main > server.log 2>&1 &
+curl -s -o /dev/null --retry 60 --retry-delay 1 --retry-connrefused 127.0.0.1:8080/healthz
+```
 
-The upgrade that adds corrections rebuilds an index on the bookings, which took under 4 s for 50,000.
-With many more than that, stop the old build first, since a migration may only hold it up for 5 s.
+In the second, staff add Ann and a microscope, certify her for its one mode, and give her a grant.
 
-Once it's listening, set up a lab, and have Ann use an hour that starts now:
+```sh
+api() { curl -s -X "$2" "127.0.0.1:8080$3" -H "Authorization: Bearer $1" ${4:+--json "$4"}; }
 
-    api() { curl -s -X "$2" "127.0.0.1:8080$3" -H "Authorization: Bearer $1" ${4:+--json "$4"}; echo; }
-    at() { date -u -d "$1" +%FT%H:%M:00Z; }
+api $ADMIN_TOKEN POST /people '{"name": "Ann", "role": "researcher"}' | jq -c .
+ANN=$(api $ADMIN_TOKEN POST /people/2/token | jq -r .token)
+api $ADMIN_TOKEN POST /instruments '{"name": "Zeiss LSM 980"}' | jq -c .
+api $ADMIN_TOKEN POST /instruments/1/modes '{"name": "confocal"}' | jq -c .
+api $ADMIN_TOKEN PUT /people/2/certifications/1
+api $ADMIN_TOKEN POST /grants '{"name": "R01", "holder_id": 2, "budget_hours": 40}' | jq -c .
+```
 
-    api $ADMIN_TOKEN POST /people '{"name": "Ann", "role": "researcher"}'
-    ANN=$(api $ADMIN_TOKEN POST /people/2/token | jq -r .token)
-    api $ADMIN_TOKEN POST /instruments '{"name": "Zeiss LSM 980"}'
-    api $ADMIN_TOKEN POST /instruments/1/modes '{"name": "confocal"}'
-    api $ADMIN_TOKEN PUT /people/2/certifications/1
-    api $ADMIN_TOKEN POST /grants '{"name": "R01", "holder_id": 2, "budget_hours": 40}'
+It prints what was added:
 
-    slot="\"starts_at\": \"$(at now)\", \"ends_at\": \"$(at '1 hour')\""
-    api $ANN POST /bookings "{\"mode_id\": 1, \"grant_id\": 1, $slot}"
-    api $ANN POST /bookings/1/check-in
-    api $ANN POST /bookings/1/check-out
-    api $ANN GET /grants/1/usage
+```text
+{"id":2,"name":"Ann","role":"researcher"}
+{"id":1,"name":"Zeiss LSM 980"}
+{"id":1,"instrument_id":1,"name":"confocal"}
+{"id":1,"name":"R01","holder_id":2,"budget_hours":40}
+```
+
+In the third, Ann books one minute and stays for two. Time is billed in whole minutes of the real
+clock, so this takes about two minutes to run.
+
+```sh
+wait_until() { while [ $(date +%s) -le $1 ]; do sleep 1; done; }
+start=$(( ($(date +%s) + 10) / 60 * 60 ))  # This minute, or the next if it's nearly over.
+booking=$(jq -n "{mode_id: 1, grant_id: 1, starts_at: ($start | todate), ends_at: ($start + 60 | todate)}")
+
+api $ANN POST /bookings "$booking" | jq -c '{id, status}'
+wait_until $start
+api $ANN POST /bookings/1/check-in | jq -c '{id, status}'
+wait_until $((start + 120))
+api $ANN POST /bookings/1/check-out | jq -c '{id, status, billed_minutes, overrun_minutes}'
+api $ANN GET /grants/1/usage | jq -c '.lines[]'
+```
+
+She's billed for both minutes, and her grant's report shows that the second was overrun:
+
+```text
+{"id":1,"status":"booked"}
+{"id":1,"status":"in_use"}
+{"id":1,"status":"finished","billed_minutes":2,"overrun_minutes":1}
+{"researcher_id":2,"researcher":"Ann","instrument_id":1,"instrument":"Zeiss LSM 980","used_minutes":2,"overrun_minutes":1}
+```
+
+To stop the server and its database, run `kill $!`.
 
 ## Routes
 All but `GET /healthz` need `Authorization: Bearer TOKEN`. Bodies are JSON, and times are RFC 3339,
@@ -72,8 +102,11 @@ comes after a 401 and the 403 of a route for staff, and before its other refusal
 
 A new `name` is 1 to 200 characters, and not all white space.
 
-A list has up to 100 `items`. If it has a `next`, pass that as `?after=` for more. A write that's
-sent again with the same `Idempotency-Key` header gets its first reply, apart from a new token.
+A list has up to 100 `items`. If it has a `next`, pass that as `?after=` for more.
+
+A write that's sent again with the same `Idempotency-Key` header gets its first reply, except that
+asking for a token always issues a new one. A key lasts a day, and a refusal isn't kept. So a repeat
+that comes later than that, or after a refusal, is carried out as a new request.
 
 A refusal has an `error` to read, and often a `code`. A booking's, in the order that they're tested,
 are `not_a_spender` and `not_certified` (403), `empty_slot` (400), and `in_the_past`, `over_budget`
@@ -84,7 +117,27 @@ booking was never checked in to, `out_of_range` or `unchanged`. So is a new budg
 `below_commitments`: the grant has used and booked too much for that cut. Its `error` gives the
 lowest figure that would do, and canceling bookings can lower that.
 
-## Recovering from a clock that was set forward
+## Running it for a lab
+Build it with `stet release`, and set `ADMIN_TOKEN` and `DATABASE_URL`. If you need them, also set
+`HOST`, `PORT` and `HOSTS`, which lists the names that it answers to. It creates its own tables, and any
+number of copies can share them.
+
+- `ADMIN_TOKEN` signs in the first member of staff, and only changing that setting ends it. A token
+  that's issued to that person works beside it, and outlasts such a change.
+- If `ADMIN_TOKEN` leaks, staff have to change it and replace every issued token too, including the
+  first member of staff's, since the thief could have issued any of them.
+- Restoring a backup brings back the tokens that were replaced since, so staff have to replace those again.
+- Another program that writes bookings can overspend a grant unless its transactions are serializable,
+  as the server's are.
+- Upgrading from a build that had no corrections rebuilds an index, which took under 4 s for 50,000
+  bookings. With many more, stop the old build first, since a migration may only hold it up for 5 s.
+
+On a grant with 50,000 bookings, the routes that add them up took 10 to 130 ms, and canceling 10,000
+at once took about half a second. A correction that changed one bill took about 25 ms, and one that
+changed 50,000 took 15 s. Raising its budget took about 5 ms and any cut under 100 ms, even behind
+2,000 corrections. NOTES.md says who may have to wait for a slow change.
+
+### Recovering from a clock that was set forward
 The service's time never runs backward by itself. So once a change has been made by a wrong clock:
 1. Put the database's clock right.
 2. Mend the lab's: `update lab_clock set latest = date_trunc('minute', now())`.
@@ -97,7 +150,7 @@ The service's time never runs backward by itself. So once a change has been made
 Between steps 2 and 4, a request that can't be answered because of such a session gets 409
 `clock_behind` and changes nothing. Bookings can be listed, read and corrected throughout.
 
-Its limits:
+The recovery has these limits:
 - A check-in can't be moved. So a session that began by the wrong clock is billed nothing, its booking is
   used up, and the part of its slot before the check-in stays taken, though the schedule doesn't show it.
 - A session that was last corrected before step 2 keeps its slot in the same way, until its booked end
@@ -109,91 +162,63 @@ Its limits:
   keep the wrong times at which they were made, so those adjustments are listed as the newest.
 - If time catches up with a session before it's corrected, it counts as real, and is billed.
 
-## What's proved, checked and tested
-**Proved.** No proof sees the database. Each rule below is proved of the rights, totals, sessions and
-time that the server read, and of what it passes to the function that saves. These are only tested:
-- that it reads the right ones, and that each of those functions writes just what it was given
-- that a route accepts everything that its rule allows
+## What's proved, and what's only tested
+`stet prove` checks the proofs, and `stet test --scripts` runs the tests, whose scripts need Python 3 and
+`psql`.
 
-The rules about whole histories, in src/history.stet, take it that `lab_clock` is never mended.
+### Proved
+The proofs cover the server's decisions, for every input, but they can't see the database. So it's only
+tested that the server reads the right rows, totals and time, and that it writes just what it decided.
 
-The rules:
-- **Booking.** A request passes the rule exactly when the researcher is certified and may spend the
-  grant, the slot has a length and isn't in the past, and it fits in the budget beside what's used
-  and reserved (src/admission.stet). A booking is saved only after it passes, in the same transaction
-  (src/main.stet). Whether the slot is free is left to the database.
-- **Staying within a budget.** An accepted booking leaves its grant within its budget. After any
-  bookings, cancellations, sessions, corrections and changes of budget, what a grant has used and
-  reserved is over its budget by no more than its own overruns plus the minutes that corrections
-  added to its sessions (src/budget.stet).
-- **Cutting a budget.** A cut is saved only if it covers all that the grant has used and reserved but
-  its overruns, by its balance and report in the same transaction (src/main.stet). The check reads
-  nothing else but the time (src/grants.stet), and its formula for the hours that are needed is exact
-  (src/admission.stet). That a refusal names the lowest figure is only tested.
-- **Bills.** Each minute that an instrument is in use is billed to exactly one session. A session's
-  overrun is its billed minutes past the booked end. A bill stays right however long the other
-  sessions then go on (src/billing.stet), and a check-out saves that bill (src/main.stet).
-- **Handovers.** Whoever pays for a minute that two sessions share has run over (src/saved_sessions.stet).
-  That relies on the database's checks that slots don't overlap, and that a check-in is during its slot.
-- **Corrections.** A check-out can be corrected only to a different time, from the check-in to when
-  the session was really closed, and those bounds never move unless that close is later than now. The
-  rule lets any session in use be corrected to no length (src/lifecycle.stet). A correction moves
-  no other check-out (src/rebilling.stet). After any corrections, every finished session has the bill
-  that it would have had if the corrected times had been the real ones (src/right_bills.stet).
-- **A mended clock.** If every saved bill was right before a correction, each is right after it, even
-  with sessions that are later than now (src/right_bills.stet). That check-ins and check-outs keep them right
-  while there are such sessions is checked by the database, and tested.
-- **Checking in and canceling.** A booking can be checked in to only during its slot, and canceled
-  only before the slot ends. Neither is possible once it's been started or canceled
-  (src/lifecycle.stet). Withdrawing a certification or removing a spender cancels every booking that
-  needed it and can still be canceled (src/bookings.stet). Finding those bookings is only tested.
+- **Bookings.** A booking is saved only if the researcher is certified and may spend the grant, the slot
+  has a length and isn't in the past, and the grant can cover it (src/admission.stet).
+- **Checking in and canceling.** A booking can be checked in to only during its slot, and canceled only
+  before the slot ends. Neither is possible once it's been started or canceled (src/lifecycle.stet).
+  Withdrawing a certification or removing a spender cancels each booking that's found to need it, if it
+  can still be canceled (src/bookings.stet).
+- **Bills.** Each minute that an instrument is in use is billed to exactly one session, and is overrun
+  only if it's past that session's booked end (src/billing.stet). Whoever pays for a shared minute has
+  run over, as long as the database keeps slots apart and check-ins inside them (src/saved_sessions.stet).
+- **Corrections.** A check-out can be corrected only to a different time between the check-in and when
+  the session was closed (src/lifecycle.stet), and no other check-out moves (src/rebilling.stet). Every
+  bill is then what it would have been if the corrected times were the real ones (src/right_bills.stet).
+- **Budgets.** A cut is saved only if it covers all that the grant has used and reserved, apart from its
+  overruns. After any bookings, sessions, corrections and cuts, a grant is over its budget by no more than
+  its own overruns and the minutes that corrections added to it (src/budget.stet).
 
-Six functions save bookings and budgets, and the rules for saving hold whichever route calls them.
-src/main.stet lists every function that may write, and the proof fails if there's another. That the
-rest of that list leave bookings and budgets alone is only tested.
+No route can skip these decisions. src/main.stet lists every function that may write, and the six that
+save bookings and budgets are proved to be given only what the rules allow, such as the right bill.
 
-**Checked by the database at run time,** whichever program writes (src/database.stet):
-- No two bookings hold one slot, and each booking and check-in has its certification and its
-  holder's leave.
-- A new booking fits in its grant's budget at the lab's time, by a second sum of the saved bookings,
-  and no cut leaves a grant over by more than its overruns. That holds for simultaneous writers if all
-  are serializable, as the server is, or all are at read committed, but not for a mix. While a session
-  has a time that's later than now, the sum for a new booking may come out too low.
-- No two bills share a minute. Each starts just when the sessions ahead of it had left, and agrees
-  with its times.
-- A bill or a check-out changes only in a transaction that records a correction, and a check-out
-  never moves past when the session was really closed. The database writes an adjustment for each
-  change to a finished session's minutes, and refuses any other. No correction or adjustment is
-  altered or removed. That only staff make corrections is left to the server.
-- A booking's terms never change, and a check-in or a cancellation is never undone. A check-in is
-  during its slot, and a cancellation is before its end. The database doesn't compare those times
-  with the clock.
+The proofs that follow bills and budgets over time assume that `lab_clock` is never mended. If it is,
+it's still proved that any session in use can be corrected to no length, and that a correction leaves
+every bill right if they all were before.
 
-**Only tested:**
-- The balance, the holder's report, the adjustments and which cuts are refused, against a
-  minute-by-minute model over days of random requests, corrections and changes of budget.
-- Who may see and change what. Each route is tried as another researcher. Seven scenes are also
-  played with and without something that one researcher may not see, and each of their replies and
-  refusals has to be the same in both. That doesn't compare how long a reply takes.
-- Requests that arrive together: two bookings, two check-outs, a booking and the loss of a right,
-  a check-in against a cancellation, the loss of a right or the last session's check-out, a
-  correction against a check-in, a check-out or another correction, and a cut against a booking or
-  another budget. Each is simulated in a sample of orders, and a script races bookings, check-ins,
-  cancellations, check-outs, corrections and cuts on two real copies of the server.
-- That a slow change doesn't hold up a check-in on another instrument and grant. Each kind is stalled
-  in a simulation, and a script checks in while 50,000 bookings are being canceled.
-- That every route refuses a token that was replaced while the request was arriving, and that a
-  token can't renew itself in a race with its replacement.
-- Recovering from a clock that was set forward, and who gets `clock_behind`, against a minute-by-minute
-  model over random sessions and corrections while the clock jumps and is mended.
-- That every write refuses a body that it has no use for, and that a new name can't be blank.
-- Retries, a clock that's set back, and correcting a session or changing a budget from before the
-  upgrade that allowed it.
-- That the routes on bookings and budgets still work after 50,000 bookings have piled up, whether they
-  were left open, finished, left early, missed or canceled. Behind the finished ones, each correction
-  there changes 4,000 bills.
+### Checked by the database
+Postgres refuses a write that breaks one of these, whichever program sends it (src/database/rules.stet).
 
-On a grant with 50,000 bookings, the routes that add them up took 10 to 130 ms, and canceling 10,000
-at once took about half a second. A correction that changed one bill took about 25 ms, and one that
-changed 50,000 took 15 s. Raising its budget took about 5 ms and any cut under 100 ms, even behind
-2,000 corrections. NOTES.md says who may have to wait for a slow change.
+- No two bookings hold one slot. The server relies on this check alone.
+- Each booking and each check-in has its certification and its holder's leave.
+- A booking's terms never change, and a check-in or a cancellation is never undone. A check-in is during
+  its slot and a cancellation is before its end, though neither is compared with the clock.
+- No two bills share a minute. Each agrees with its times, and starts when the sessions ahead of it left.
+- A bill changes only along with a recorded correction, which can't move a check-out past when the session
+  was closed. The database writes the adjustments itself, and lets no record be altered or removed.
+- A new booking fits in its grant's budget, and a cut covers all but the overruns, by the database's own
+  sums. Simultaneous writers have to be all serializable or all at read committed for that. The sum for a
+  booking may also be too low while a session has a time that's later than now.
+
+### Only tested
+- **The totals.** Balances, reports, adjustments and the answers to bookings, corrections and cuts are
+  compared with a minute-by-minute model, over days of random requests. No proof says that a route accepts
+  all that it should, or that a refused cut names the lowest figure.
+- **Who may do what.** Every route is tried as another researcher, and with a token that's replaced while
+  the request arrives. Seven scenes are also played with and without something that a researcher may not
+  see, and their replies have to be the same in both. That doesn't compare how long a reply takes.
+- **Requests that arrive together.** Bookings, check-ins, check-outs, cancellations, corrections, cuts and
+  the loss of a right or a token are raced in a sample of orders, and most also on two real servers. A slow
+  change is shown not to hold up a check-in on another instrument and grant.
+- **A wrong clock.** Recovering from one, and who gets `clock_behind`, are compared with a second model
+  while the clock jumps and is mended.
+- **Large labs.** The routes on bookings and budgets are used behind 50,000 bookings of each kind.
+- **The rest.** Plain tests cover retries, names, unwanted bodies, a clock that's set back and data from
+  older builds. That the other functions that write leave bookings and budgets alone is also only tested.
