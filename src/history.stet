@@ -112,7 +112,7 @@ pub spec fn check_out_is_corrected(before: Lab, after: Lab) -> Bool {
     and saved_sessions.is_corrected(before.bookings, after.bookings, target, to, before.now)
 }
 
-pub spec fn budget_changes(before: Lab, after: Lab, grant: Int) -> Bool {
+spec fn budget_changes(before: Lab, after: Lab, grant: Int) -> Bool {
   after.now == before.now
     and after.bookings == before.bookings
     and after.correction is none
